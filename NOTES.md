@@ -1,0 +1,15 @@
+# Notes
+
+## Open questions
+SPEC.md is a short brief, so these are decisions that the owner may want to change.
+- **Who may upload?** Only couriers in the operator's file of keys. A transfer number can be read off restaurant wireless, so it can't be enough by itself. Packets are signed, but not encrypted.
+- **What's the "small fixed multiple"?** Three, as in QUIC. It counts UDP payloads, and holds for each datagram by itself, so an address can't save up.
+- **May an abandoned upload be dropped?** Yes, three days after its last new packet, and the phone is told so if it comes back. Otherwise lost phones would fill the disk.
+
+## Rules that must always hold
+1. An unconfirmed address never receives more than three times the bytes that it sent.
+2. A late packet from an old address never drags my transfer back.
+3. Changing paths never discards an acknowledged piece, and nor does a crash or a power cut.
+4. Replies move only to an address that has answered its own challenge.
+5. Nobody without my key can add to my photo or change it.
+6. When I'm told that my photo is finished, it's on disk, byte for byte, with the history of its paths.
