@@ -1,0 +1,49 @@
+// scooter --listen HOST:PORT --couriers FILE --data FOLDER
+//
+// A UDP server that keeps couriers' photo uploads alive as their phones change addresses.
+// README.md describes the protocol.
+
+import cli
+import io
+import net
+import serving
+import system
+import tasks
+import server/config
+import server/saved_state
+import ./couriers { Couriers }
+import ./state { database }
+import ./talk
+
+data Options is cli.Cli {
+  listen: net.Address,  // where phones send their datagrams
+  couriers: cli.File,   // a line for each courier, with a number and a key of 64 hex digits
+  data: cli.File,       // the folder for unfinished uploads
+}
+
+// The exit code is 2 for a bad setting, 3 if the data is in use, 4 if it's damaged, and 1 for any
+// other failure.
+fn main() {
+  system.private_file_modes()  // so that this machine's other users can't read what it saves
+  options = cli.read<Options>("scooter")
+  fleet = couriers.parse(io.read_text(options.couriers.path())) catch e {
+    fail config.exit_error(2, "--couriers: {e}")
+  }
+
+  with saved_state.Store = database.open_in(options.data.path()) {
+    database.upkeep().run(() => serve_until_stopped(options.listen, fleet))
+  }
+}
+
+fn serve_until_stopped(address: net.Address, fleet: Couriers) {
+  _serving = serving.begin()
+  socket = net.listen_udp(address.host, address.port)
+  Console.line("listening on {address}")
+  tasks.cancel_when(
+    () => {
+      talk.serve(socket, fleet)
+      if not tasks.is_canceled() { fail config.exit_error(1, "the socket failed") }
+    },
+    () => { _ = Signal.wait_for_term() },
+  )
+}

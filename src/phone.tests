@@ -1,0 +1,53 @@
+// A phone for the scenes. It follows README.md's layout, and shares no code with the server.
+import codec
+import sha256
+import server/scenarios { udp_connect_to, write_bytes }
+
+// What the server sent to an address.
+pub type Heard = nothing | opened | refused(code: u8)
+
+pub data Phone { courier: u32 = 7, transfer: u64 = 42, photo: List<u8>, last_packet: u64 = 0 }
+
+fn key_of(courier: u32) -> [u8; 32] { sha256.sha256("key {courier}") }
+
+pub fn couriers_file() -> Text { "7 {codec.hex(key_of(7))}\n8 {codec.hex(key_of(8))}\n" }
+
+// Each of its pieces is different.
+pub fn photo_of(size: Size) -> List<u8> { List.filled_by(size, at => u8(at % 251)) }
+
+// Builds the phone's next datagram. A test can send it late, or twice.
+pub fn Phone.packet(edit self, kind: u8, body: [u8]) -> List<u8> {
+  @last_packet += 1
+  var bytes: List<u8> = ['S', kind]
+  bytes.put_be32(@courier)
+  bytes.put_be64(@transfer)
+  bytes.put_be64(@last_packet)
+  bytes.extend(body)
+  bytes.extend(sha256.hmac_bytes(key_of(@courier), bytes)[..16])
+  bytes
+}
+
+pub fn Phone.open(edit self) -> List<u8> { @open_with_size(u32(@photo.size)) }
+
+pub fn Phone.open_with_size(edit self, size: u32) -> List<u8> {
+  @packet(0x01, concat([size.be_bytes(), sha256.sha256(@photo)]))
+}
+
+// Sends a datagram from the named address, and returns the next one that arrives there.
+pub fn send(address: Str, datagram: [u8]) -> Heard {
+  udp_connect_to(address, 8090)
+  reply = write_bytes(address, datagram, 300ms).bytes()
+  if reply.is_empty() { :nothing } else { read_reply(reply) }
+}
+
+fn read_reply(reply: [u8]) -> Heard {
+  signed = reply[..reply.size - 16]
+  courier = reply.be32(2) else panic("a reply has a header")
+  expect reply[0] == 'S'
+  expect reply[signed.size..] == sha256.hmac_bytes(key_of(courier), signed)[..16]
+  match (reply[1], signed[22..]) {
+    (0x81, []) => :opened
+    (0x84, [code]) => :refused(code)
+    else => panic("that isn't a reply")
+  }
+}

@@ -1,0 +1,17 @@
+// What names a transfer, and what describes its photo.
+
+pub const piece_size = 1024  // With its header and tag, a piece fits any network's datagrams.
+pub const max_pieces = 16_384
+pub const max_photo_size = max_pieces * piece_size
+
+pub type CourierId = u32
+pub type PacketNumber = u64
+pub type PhotoSize = Int where 1 <= it <= max_photo_size
+pub type Digest = [u8; 32]  // SHA-256
+
+// Each courier's phone chooses its own transfer numbers.
+pub data TransferId { courier: CourierId, number: u64 }
+pub TransferId is Ordered
+
+// What the phone says that it's going to send.
+pub data Photo { size: PhotoSize, digest: Digest }

@@ -1,0 +1,71 @@
+// The packets, as bytes. README.md has their layout.
+import cursor
+import ./couriers { Couriers }
+import ./transfer { Digest, PacketNumber, TransferId }
+
+const version: u8 = 'S'
+pub const max_datagram_size = 1200
+
+pub data Header { id: TransferId, packet: PacketNumber }
+
+// From the phone.
+pub type Message = open(size: u32, digest: Digest)
+
+// Only `parse` makes one of these, so its courier has signed it.
+pub type Request { pub readonly header: Header, pub readonly message: Message }
+
+// From the server.
+pub type Reply = opened | refused(Refusal)
+
+pub table Refusal | code: u8 {
+  conflict        | 2
+  bad_size        | 3
+  too_many        | 4
+}
+
+// Returns none for anything but a well-formed request that its courier has signed.
+pub fn parse(datagram: [u8], fleet: Couriers) -> Request? {
+  signed = try fleet.verify(try datagram.be32(2), datagram)
+  parse_signed(signed) catch _ { none }
+}
+
+fn parse_signed(bytes: [u8]) -> Request? {
+  var fields = cursor.new(bytes)
+  if fields.u8() != version { return none }
+  kind = fields.u8()
+  courier = fields.be32()
+  number = fields.be64()
+  header = Header { id: TransferId { courier, number }, packet: fields.be64() }
+  message: Message = match kind {
+    0x01 => {
+      size = fields.be32()
+      var digest = [u8(0); 32]
+      digest.copy_from(fields.bytes(digest.size))
+      :open(size, digest)
+    }
+    else => return none
+  }
+
+  if fields.is_at_end() { Request { header, message } } else { none }
+}
+
+// A reply's kind is never a request's, so one that's sent back to the server is ignored.
+fn Reply.kind(self) -> u8 {
+  match self {
+    :opened => 0x81
+    :refused(_) => 0x84
+  }
+}
+
+pub fn encode(header: Header, reply: Reply, fleet: Couriers) -> List<u8> {
+  var bytes: List<u8> = [version, reply.kind()]
+  bytes.put_be32(header.id.courier)
+  bytes.put_be64(header.id.number)
+  bytes.put_be64(header.packet)
+  match reply {
+    :opened => {}
+    :refused(refusal) => bytes.push(refusal.code)
+  }
+
+  fleet.sign(header.id.courier, bytes)
+}
