@@ -11,6 +11,7 @@ import system
 import tasks
 import server/config
 import server/saved_state
+import server/saved_state_disk
 import ./couriers { Couriers }
 import ./state { database }
 import ./talk
@@ -30,7 +31,7 @@ fn main() {
     fail config.exit_error(2, "--couriers: {e}")
   }
 
-  with saved_state.Store = database.open_in(options.data.path()) {
+  with saved_state.Store = saved_state_disk.open_in(database, options.data.path()) {
     database.upkeep().run(() => serve_until_stopped(options.listen, fleet))
   }
 }

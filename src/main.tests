@@ -1,5 +1,7 @@
 // These tests run the real main on a simulated network, disk and clock.
-import server/scenarios { checkpoint, power_loss, run_command, send_sigterm, start }
+import server/scenarios {
+  checkpoint, power_loss, run_command, send_sigterm, set_disk_fault, start, wait,
+}
 import ./phone { Phone, photo_of, send }
 
 with scenarios
@@ -18,15 +20,15 @@ fn with_server(scene: fn()) {
 test "a transfer number stands for one photo, even after a power cut" {
   with_server(() => {
     var first = Phone { photo: photo_of(10) }, second = Phone { photo: photo_of(11) }
-    expect send("wifi", first.open()) == :opened
+    expect send("wifi", first.open()) == :has([])
 
     power_loss()
     start([])
     expect send("wifi", second.open()) == :refused(2)
-    expect send("wifi", first.open()) == :opened
+    expect send("wifi", first.open()) == :has([])
 
     second.courier = 8
-    expect send("mobile", second.open()) == :opened
+    expect send("mobile", second.open()) == :has([])
   })
 }
 
@@ -35,7 +37,7 @@ test "a photo has from 1 byte to 16 MiB" {
     var rider = Phone { photo: [] }
     expect send("wifi", rider.open_with_size(0)) == :refused(3)
     expect send("wifi", rider.open_with_size((16 << 20) + 1)) == :refused(3)
-    expect send("wifi", rider.open_with_size(16 << 20)) == :opened
+    expect send("wifi", rider.open_with_size(16 << 20)) == :has([])
   })
 }
 
@@ -48,7 +50,7 @@ test "a courier may have 100 unfinished uploads, whatever the others have" {
     }
 
     rider.courier = 8
-    expect send("wifi", rider.open()) == :opened
+    expect send("wifi", rider.open()) == :has([])
   })
 }
 
@@ -67,6 +69,51 @@ test "a datagram that's forged or malformed gets no reply" {
     ] {
       expect send("wifi", datagram) == :nothing
     }
+  })
+}
+
+// ## Pieces
+
+test "pieces may come in any order, or twice" {
+  with_server(() => {
+    var rider = Phone { photo: photo_of(300 * 1024) }
+    _ = send("wifi", rider.open())
+    expect send("wifi", rider.piece(255)) == :has([255])
+    expect send("wifi", rider.piece(1)) == :has([1, 255])
+    expect send("wifi", rider.piece(0)) == :has([0, 1, 255])
+    expect send("wifi", rider.piece(1)) == :has([0, 1, 255])
+    expect send("wifi", rider.piece(257)) == :has([0, 1, 255, 257])
+  })
+}
+
+test "a piece is refused if it isn't part of an open photo, or is beyond the window" {
+  with_server(() => {
+    var rider = Phone { photo: photo_of(2050) }
+    expect send("wifi", rider.piece(0)) == :refused(1)
+    _ = send("wifi", rider.open())
+    for (index, size) in [(0, 1023), (0, 1025), (2, 1), (2, 1024), (3, 0), (3, 2), (65_535, 2)] {
+      body = concat([u16(index).be_bytes(), photo_of(size)])
+      expect send("wifi", rider.packet(0x02, body)) == :refused(5)
+    }
+
+    expect send("wifi", rider.piece(2)) == :has([2])
+
+    var other = Phone { transfer: 43, photo: photo_of(300 * 1024) }
+    _ = send("wifi", other.open())
+    expect send("wifi", other.piece(256)) == :refused(5)
+  })
+}
+
+test "a piece that can't be saved isn't acknowledged" {
+  with_server(() => {
+    var rider = Phone { photo: photo_of(5000) }
+    _ = send("wifi", rider.open())
+    set_disk_fault(:full)
+    expect send("wifi", rider.piece(0)) == :nothing
+
+    set_disk_fault(:ok)
+    wait(5s)
+    expect send("wifi", rider.piece(1)) == :has([1])
   })
 }
 

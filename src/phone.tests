@@ -4,7 +4,7 @@ import sha256
 import server/scenarios { udp_connect_to, write_bytes }
 
 // What the server sent to an address.
-pub type Heard = nothing | opened | refused(code: u8)
+pub type Heard = nothing | has(pieces: List<Int>) | refused(code: u8)
 
 pub data Phone { courier: u32 = 7, transfer: u64 = 42, photo: List<u8>, last_packet: u64 = 0 }
 
@@ -33,6 +33,10 @@ pub fn Phone.open_with_size(edit self, size: u32) -> List<u8> {
   @packet(0x01, concat([size.be_bytes(), sha256.sha256(@photo)]))
 }
 
+pub fn Phone.piece(edit self, index: u16) -> List<u8> {
+  @packet(0x02, concat([index.be_bytes(), @photo[Int(index) * 1024..].first_items(1024)]))
+}
+
 // Sends a datagram from the named address, and returns the next one that arrives there.
 pub fn send(address: Str, datagram: [u8]) -> Heard {
   udp_connect_to(address, 8090)
@@ -46,8 +50,19 @@ fn read_reply(reply: [u8]) -> Heard {
   expect reply[0] == 'S'
   expect reply[signed.size..] == sha256.hmac_bytes(key_of(courier), signed)[..16]
   match (reply[1], signed[22..]) {
-    (0x81, []) => :opened
+    (0x81, body) => :has(acknowledged_pieces(body))
     (0x84, [code]) => :refused(code)
     else => panic("that isn't a reply")
   }
+}
+
+fn acknowledged_pieces(body: [u8]) -> List<Int> {
+  expect body.size == 34
+  first_missing = Int(body.be16(0) else panic("it has 34 bytes"))
+  var pieces = List.filled_by(first_missing, index => Int(index))
+  for offset in 0..256 {
+    if ((body[2 + offset / 8] >> (offset % 8)) & 1) == 1 { pieces.push(first_missing + offset) }
+  }
+
+  pieces
 }

@@ -5,6 +5,7 @@ import tasks
 import server/rules
 import ./couriers { Couriers }
 import ./state { database }
+import ./transfer { TransferId }
 import ./wire { Request }
 
 const max_batch_size = 512
@@ -43,11 +44,26 @@ fn arrival_of(sender: net.Peer, datagram: [u8], fleet: Couriers) -> Arrival? {
 }
 
 fn handle_batch(socket: net.Socket, fleet: Couriers, batch: [Arrival]) {
-  replies = database.change(
+  refusals = database.change(
     rules.no_caller(),
     (state, _) => batch.map(arrival => state.receive(arrival.request)),
   )
+
+  // Each transfer gets one acknowledgment for the whole batch.
+  var latest = Map<TransferId, Arrival>()
   for at, arrival in batch {
-    _ = Udp.reply(socket, arrival.sender, wire.encode(arrival.request.header, replies[at], fleet))
+    header = arrival.request.header
+    if refusals[at] is some(refusal) {
+      _ = Udp.reply(socket, arrival.sender, wire.encode(header, :refused(refusal), fleet))
+    } else {
+      latest[header.id] = arrival
+    }
+  }
+
+  // It's read from the saved state, so it never names a piece that a crash could lose.
+  for id, arrival in latest {
+    received = database.state().progress_of(id) else continue
+    bytes = wire.encode(arrival.request.header, :progress(received), fleet)
+    _ = Udp.reply(socket, arrival.sender, bytes)
   }
 }

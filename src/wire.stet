@@ -1,6 +1,7 @@
 // The packets, as bytes. README.md has their layout.
 import cursor
 import ./couriers { Couriers }
+import ./progress { Progress }
 import ./transfer { Digest, PacketNumber, TransferId }
 
 const version: u8 = 'S'
@@ -9,18 +10,20 @@ pub const max_datagram_size = 1200
 pub data Header { id: TransferId, packet: PacketNumber }
 
 // From the phone.
-pub type Message = open(size: u32, digest: Digest)
+pub type Message = open(size: u32, digest: Digest) | piece(index: u16, bytes: List<u8>)
 
 // Only `parse` makes one of these, so its courier has signed it.
 pub type Request { pub readonly header: Header, pub readonly message: Message }
 
 // From the server.
-pub type Reply = opened | refused(Refusal)
+pub type Reply = progress(Progress) | refused(Refusal)
 
 pub table Refusal | code: u8 {
+  unknown         | 1
   conflict        | 2
   bad_size        | 3
   too_many        | 4
+  bad_piece       | 5
 }
 
 // Returns none for anything but a well-formed request that its courier has signed.
@@ -43,6 +46,10 @@ fn parse_signed(bytes: [u8]) -> Request? {
       digest.copy_from(fields.bytes(digest.size))
       :open(size, digest)
     }
+    0x02 => {
+      index = fields.be16()
+      :piece(index, fields.bytes(fields.remaining()))
+    }
     else => return none
   }
 
@@ -52,7 +59,7 @@ fn parse_signed(bytes: [u8]) -> Request? {
 // A reply's kind is never a request's, so one that's sent back to the server is ignored.
 fn Reply.kind(self) -> u8 {
   match self {
-    :opened => 0x81
+    :progress(_) => 0x81
     :refused(_) => 0x84
   }
 }
@@ -63,9 +70,22 @@ pub fn encode(header: Header, reply: Reply, fleet: Couriers) -> List<u8> {
   bytes.put_be64(header.id.number)
   bytes.put_be64(header.packet)
   match reply {
-    :opened => {}
+    :progress(received) => {
+      bytes.put_be16(u16(received.first_missing))
+      bytes.extend(window_bits(received))
+    }
     :refused(refusal) => bytes.push(refusal.code)
   }
 
   fleet.sign(header.id.courier, bytes)
+}
+
+// Has a bit for each piece from the first that's missing, starting with the first byte's lowest.
+fn window_bits(received: Progress) -> [u8; progress.window / 8] {
+  var bits = [u8(0); progress.window / 8]
+  for offset in 0..progress.window {
+    if received.has(received.first_missing + offset) { bits[offset / 8] |= 1 << (offset % 8) }
+  }
+
+  bits
 }
