@@ -16,6 +16,9 @@ import ./couriers { Couriers }
 import ./state { database }
 import ./talk
 
+// There's no way to send but these two, and each has its own claims.
+claim never uses Udp.reply except [talk.reply_to_sender, talk.acknowledge]
+
 data Options is cli.Cli {
   listen: net.Address,  // where phones send their datagrams
   couriers: cli.File,   // a line for each courier, with a number and a key of 64 hex digits

@@ -2,7 +2,7 @@
 import server/scenarios {
   checkpoint, power_loss, run_command, send_sigterm, set_disk_fault, start, wait,
 }
-import ./phone { Phone, photo_of, send }
+import ./phone { listen, Phone, photo_of, send }
 
 with scenarios
 
@@ -20,15 +20,15 @@ fn with_server(scene: fn()) {
 test "a transfer number stands for one photo, even after a power cut" {
   with_server(() => {
     var first = Phone { photo: photo_of(10) }, second = Phone { photo: photo_of(11) }
-    expect send("wifi", first.open()) == :has([])
+    expect first.join("wifi") == :has([])
 
     power_loss()
     start([])
-    expect send("wifi", second.open()) == :refused(2)
-    expect send("wifi", first.open()) == :has([])
+    expect second.join("wifi") == :refused(2)
+    expect first.join("wifi") == :has([])
 
     second.courier = 8
-    expect send("mobile", second.open()) == :has([])
+    expect second.join("mobile") == :has([])
   })
 }
 
@@ -37,7 +37,7 @@ test "a photo has from 1 byte to 16 MiB" {
     var rider = Phone { photo: [] }
     expect send("wifi", rider.open_with_size(0)) == :refused(3)
     expect send("wifi", rider.open_with_size((16 << 20) + 1)) == :refused(3)
-    expect send("wifi", rider.open_with_size(16 << 20)) == :has([])
+    expect send("wifi", rider.open_with_size(16 << 20)) is :challenge(_)
   })
 }
 
@@ -46,11 +46,11 @@ test "a courier may have 100 unfinished uploads, whatever the others have" {
     var rider = Phone { photo: photo_of(10) }
     for number in 1..=101 {
       rider.transfer = u64(number)
-      expect (send("wifi", rider.open()) == :refused(4)) == (number == 101)
+      expect (rider.join("wifi") == :refused(4)) == (number == 101)
     }
 
     rider.courier = 8
-    expect send("wifi", rider.open()) == :has([])
+    expect rider.join("wifi") == :has([])
   })
 }
 
@@ -77,7 +77,7 @@ test "a datagram that's forged or malformed gets no reply" {
 test "pieces may come in any order, or twice" {
   with_server(() => {
     var rider = Phone { photo: photo_of(300 * 1024) }
-    _ = send("wifi", rider.open())
+    _ = rider.join("wifi")
     expect send("wifi", rider.piece(255)) == :has([255])
     expect send("wifi", rider.piece(1)) == :has([1, 255])
     expect send("wifi", rider.piece(0)) == :has([0, 1, 255])
@@ -90,7 +90,7 @@ test "a piece is refused if it isn't part of an open photo, or is beyond the win
   with_server(() => {
     var rider = Phone { photo: photo_of(2050) }
     expect send("wifi", rider.piece(0)) == :refused(1)
-    _ = send("wifi", rider.open())
+    _ = rider.join("wifi")
     for (index, size) in [(0, 1023), (0, 1025), (2, 1), (2, 1024), (3, 0), (3, 2), (65_535, 2)] {
       body = concat([u16(index).be_bytes(), photo_of(size)])
       expect send("wifi", rider.packet(0x02, body)) == :refused(5)
@@ -99,7 +99,7 @@ test "a piece is refused if it isn't part of an open photo, or is beyond the win
     expect send("wifi", rider.piece(2)) == :has([2])
 
     var other = Phone { transfer: 43, photo: photo_of(300 * 1024) }
-    _ = send("wifi", other.open())
+    _ = other.join("wifi")
     expect send("wifi", other.piece(256)) == :refused(5)
   })
 }
@@ -107,13 +107,85 @@ test "a piece is refused if it isn't part of an open photo, or is beyond the win
 test "a piece that can't be saved isn't acknowledged" {
   with_server(() => {
     var rider = Phone { photo: photo_of(5000) }
-    _ = send("wifi", rider.open())
+    _ = rider.join("wifi")
     set_disk_fault(:full)
     expect send("wifi", rider.piece(0)) == :nothing
 
     set_disk_fault(:ok)
     wait(5s)
     expect send("wifi", rider.piece(1)) == :has([1])
+  })
+}
+
+// ## Paths
+
+test "pieces are accepted from a new address, whose replies wait for its answer" {
+  with_server(() => {
+    var rider = Phone { photo: photo_of(9000) }
+    _ = rider.join("wifi")
+    expect send("wifi", rider.piece(0)) == :has([0])
+
+    challenge = send("mobile", rider.piece(1))
+    expect listen("wifi") == :has([0, 1])
+    expect listen("mobile") == :nothing
+
+    expect send("mobile", rider.answer(challenge)) == :has([0, 1])
+    expect send("mobile", rider.piece(2)) == :has([0, 1, 2])
+    expect listen("wifi") == :nothing
+  })
+}
+
+test "a late piece from the old address is kept, and acknowledged on the new path" {
+  with_server(() => {
+    var rider = Phone { photo: photo_of(9000) }
+    _ = rider.join("wifi")
+    late = rider.piece(0)
+    _ = rider.join("mobile")
+    _ = listen("wifi")
+
+    expect send("wifi", late) == :nothing
+    expect listen("mobile") == :has([0])
+
+    // A new packet from there is the phone itself, coming back.
+    expect send("wifi", rider.piece(1)) == :has([0, 1])
+    expect listen("mobile") == :nothing
+  })
+}
+
+test "a packet that was late before a restart is late after it" {
+  with_server(() => {
+    var rider = Phone { photo: photo_of(9000) }
+    _ = rider.join("wifi")
+    late = rider.piece(0)
+    _ = rider.join("mobile")
+    _ = listen("wifi")
+
+    power_loss()
+    start([])
+    expect send("wifi", late) == :nothing
+    expect send("mobile", rider.answer(send("mobile", rider.piece(1)))) == :has([0, 1])
+  })
+}
+
+test "a forged address gets one challenge for each new packet, and nothing more" {
+  with_server(() => {
+    var rider = Phone { photo: photo_of(9000) }
+    _ = rider.join("wifi")
+    stolen = rider.piece(0)
+    expect send("victim", stolen) is :challenge(_)
+    expect send("victim", stolen) == :nothing
+    expect send("victim", rider.answer(:challenge([0; 8]))) is :challenge(_)
+    wait(1m)
+    expect listen("victim") == :nothing
+  })
+}
+
+test "each trial has a token of its own" {
+  with_server(() => {
+    var rider = Phone { photo: photo_of(9000) }
+    first = send("wifi", rider.open())
+    second = send("victim", rider.answer(first))
+    expect second is :challenge(_) and second != first
   })
 }
 
@@ -130,7 +202,7 @@ test "a bad file of keys stops the server from starting, and isn't logged" {
 test "a shutdown doesn't wait for an upload" {
   with_server(() => {
     var rider = Phone { photo: photo_of(10) }
-    _ = send("wifi", rider.open())
+    _ = rider.join("wifi")
     since = checkpoint()
     send_sigterm()
     expect since.exit_codes() == [0] and checkpoint().at - since.at < 1000

@@ -4,7 +4,7 @@ import sha256
 import server/scenarios { udp_connect_to, write_bytes }
 
 // What the server sent to an address.
-pub type Heard = nothing | has(pieces: List<Int>) | refused(code: u8)
+pub type Heard = nothing | has(pieces: List<Int>) | challenge(token: List<u8>) | refused(code: u8)
 
 pub data Phone { courier: u32 = 7, transfer: u64 = 42, photo: List<u8>, last_packet: u64 = 0 }
 
@@ -37,6 +37,19 @@ pub fn Phone.piece(edit self, index: u16) -> List<u8> {
   @packet(0x02, concat([index.be_bytes(), @photo[Int(index) * 1024..].first_items(1024)]))
 }
 
+pub fn Phone.answer(edit self, heard: Heard) -> List<u8> {
+  :challenge(token) = heard else panic("there was no challenge to answer")
+  @packet(0x03, token)
+}
+
+// Opens the transfer from this address, and answers a challenge if one comes.
+pub fn Phone.join(edit self, address: Str) -> Heard {
+  heard = send(address, @open())
+  if heard is :challenge(_) { send(address, @answer(heard)) } else { heard }
+}
+
+pub fn listen(address: Str) -> Heard { send(address, []) }
+
 // Sends a datagram from the named address, and returns the next one that arrives there.
 pub fn send(address: Str, datagram: [u8]) -> Heard {
   udp_connect_to(address, 8090)
@@ -51,6 +64,7 @@ fn read_reply(reply: [u8]) -> Heard {
   expect reply[signed.size..] == sha256.hmac_bytes(key_of(courier), signed)[..16]
   match (reply[1], signed[22..]) {
     (0x81, body) => :has(acknowledged_pieces(body))
+    (0x82, token) => :challenge(token)
     (0x84, [code]) => :refused(code)
     else => panic("that isn't a reply")
   }

@@ -1,26 +1,38 @@
 // The stored data, and what each request does to it.
+import net
 import server/saved_state
 import server/store
 import ./progress { Progress }
-import ./transfer { CourierId, Digest, Photo, PhotoSize, PieceIndex, TransferId }
-import ./wire { Refusal, Request }
+import ./route { Packet, Route, Token }
+import ./transfer { CourierId, Digest, PacketNumber, Photo, PhotoSize, PieceIndex, TransferId }
+import ./wire { Header, Refusal, Reply, Request }
 
 const max_uploads_per_courier = 100
 
+pub data Arrival { sender: net.Peer, request: Request, at: MonotonicTime }
+
 // A transfer that hasn't ended.
-data Upload { photo: Photo, received: Progress = Progress() }
+pub data Upload {
+  photo: Photo,
+  received: Progress = Progress(),
+  newest_packet: PacketNumber = 0,  // so that a late packet is still late after a restart
+}
 
 data Piece { bytes: List<u8> }
 
-data UploadIndexes { courier: store.Index<CourierId> }
+pub data UploadIndexes { courier: store.Index<CourierId> }
 
-UploadIndexes is store.Indexes<TransferId, Upload> {
+pub UploadIndexes is store.Indexes<TransferId, Upload> {
   fn add_keys(edit self, id: TransferId, _upload: Upload) { @courier.add(id.courier) }
 }
 
 pub type State {
-  uploads: store.Table<TransferId, Upload, store.InMemory, UploadIndexes> = store.Table(),
+  pub readonly uploads: store.Table<TransferId, Upload, store.InMemory, UploadIndexes> =
+    store.Table(),
   pieces: store.Table<(TransferId, Int), Piece, store.OnDisk> = store.Table(),
+
+  // After a restart, every address has to be confirmed again.
+  pub readonly routes: store.Table<TransferId, Route<net.Peer>, store.Unsaved> = store.Table(),
 }
 
 pub State is store.Tables
@@ -37,22 +49,22 @@ pub State is saved_state.Stored {
   }
 }
 
-// Returns why the request was refused, if it was.
-pub fn State.receive(edit self, request: Request) -> Refusal? {
-  id = request.header.id
+// Returns what to tell the sender, whose address may not be confirmed. Acknowledgments are
+// separate, since they go by the transfer's route.
+pub fn State.receive(edit self, arrival: Arrival, new_token: Token) -> Reply? {
+  id = arrival.request.header.id
   {
-    match request.message {
+    match arrival.request.message {
       :open(size, digest) => @open(id, size, digest)
       :piece(index, bytes) => @add_piece(id, index, bytes)
+      :answer(_) => if not @uploads.has(id) { fail Refusal.unknown }
     }
   } catch refusal {
-    return refusal
+    return :refused(refusal)
   }
 
-  none
+  :challenge(try @follow(arrival, new_token))
 }
-
-pub fn State.progress_of(self, id: TransferId) -> Progress? { @uploads.get(id)?.received }
 
 // Opening a transfer again changes nothing, so a phone can repeat it.
 fn State.open(edit self, id: TransferId, size: u32, digest: Digest) fails Refusal {
@@ -77,4 +89,17 @@ fn State.add_piece(edit self, id: TransferId, number: u16, bytes: [u8]) fails Re
   @pieces.insert((id, index), Piece { bytes })
   upload.received.add(index)
   @uploads.put(id, upload)
+}
+
+// Tells the transfer's route of a packet. Returns a challenge for its sender, if there is one.
+fn State.follow(edit self, arrival: Arrival, new_token: Token) -> Token? {
+  Header { id, packet: number } = arrival.request.header
+  var upload = @uploads.get(id) else panic("a packet for an unknown transfer has been refused")
+  var way = @routes.get(id) else Route.new<net.Peer>(upload.newest_packet)
+  answer = if arrival.request.message is :answer(token) { some(token) } else { none }
+  decision = way.hear(Packet { sender: arrival.sender, number, answer, at: arrival.at }, new_token)
+  upload.newest_packet = way.newest
+  @uploads.put(id, upload)
+  @routes.put(id, way)
+  decision.challenge
 }

@@ -4,14 +4,13 @@ import net
 import tasks
 import server/rules
 import ./couriers { Couriers }
-import ./state { database }
+import ./route { Token }
+import ./state { Arrival, database, State }
 import ./transfer { TransferId }
-import ./wire { Request }
+import ./wire { Header, Reply }
 
 const max_batch_size = 512
 const pause_after_failure = 1s
-
-data Arrival { sender: net.Peer, request: Request }
 
 // Returns once it's canceled, or the socket has failed.
 pub fn serve(socket: net.Socket, fleet: Couriers) {
@@ -40,30 +39,48 @@ fn receive_batch(socket: net.Socket, fleet: Couriers) -> List<Arrival>? {
 }
 
 fn arrival_of(sender: net.Peer, datagram: [u8], fleet: Couriers) -> Arrival? {
-  Arrival { sender, request: try wire.parse(datagram, fleet) }
+  Arrival { sender, request: try wire.parse(datagram, fleet), at: Clock.monotonic() }
 }
 
 fn handle_batch(socket: net.Socket, fleet: Couriers, batch: [Arrival]) {
-  refusals = database.change(
+  replies = database.change(
     rules.no_caller(),
-    (state, _) => batch.map(arrival => state.receive(arrival.request)),
+    (state, _) => batch.map(arrival => state.receive(arrival, new_token())),
   )
-
-  // Each transfer gets one acknowledgment for the whole batch.
-  var latest = Map<TransferId, Arrival>()
+  var accepted = Set<TransferId>()
   for at, arrival in batch {
-    header = arrival.request.header
-    if refusals[at] is some(refusal) {
-      _ = Udp.reply(socket, arrival.sender, wire.encode(header, :refused(refusal), fleet))
-    } else {
-      latest[header.id] = arrival
-    }
+    if replies[at] is some(reply) { reply_to_sender(socket, fleet, arrival, reply) }
+    if replies[at] is none | some(:challenge(_)) { accepted.add(arrival.request.header.id) }
   }
 
-  // It's read from the saved state, so it never names a piece that a crash could lose.
-  for id, arrival in latest {
-    received = database.state().progress_of(id) else continue
-    bytes = wire.encode(arrival.request.header, :progress(received), fleet)
-    _ = Udp.reply(socket, arrival.sender, bytes)
+  // Each transfer gets one acknowledgment for the whole batch. It's read from the saved state, so
+  // it never names a piece that a crash could lose.
+  for id in accepted { acknowledge(socket, fleet, database.state(), id) }
+}
+
+fn new_token() -> Token {
+  Random.bytes(8).be64(0) else panic("a token has eight bytes")
+}
+
+// The sender's address may be forged, so call this at most once for a datagram. A reply that can't
+// be sent is like one that's lost on the way, here and below.
+pub fn reply_to_sender(socket: net.Socket, fleet: Couriers, arrival: Arrival, reply: Reply) {
+  claim Udp.reply.calls.size <= 1
+  claim before Udp.reply(_, to, bytes) {
+    to == arrival.sender and bytes.size <= 3 * arrival.request.datagram_size
   }
+
+  _ = Udp.reply(socket, arrival.sender, wire.encode(arrival.request.header, reply, fleet))
+}
+
+pub fn acknowledge(socket: net.Socket, fleet: Couriers, saved: State, id: TransferId) {
+  claim before Udp.reply(_, to, _) {
+    saved.routes.row(id) is some(way) and way.current?.address == to and way.answered.has(to)
+  }
+
+  upload = saved.uploads.get(id) else return
+  way = saved.routes.get(id) else return
+  to = way.reply_address(Clock.monotonic()) else return
+  header = Header { id, packet: upload.newest_packet }
+  _ = Udp.reply(socket, to, wire.encode(header, :progress(upload.received), fleet))
 }

@@ -2,6 +2,7 @@
 import cursor
 import ./couriers { Couriers }
 import ./progress { Progress }
+import ./route { Token }
 import ./transfer { Digest, PacketNumber, TransferId }
 
 const version: u8 = 'S'
@@ -10,13 +11,21 @@ pub const max_datagram_size = 1200
 pub data Header { id: TransferId, packet: PacketNumber }
 
 // From the phone.
-pub type Message = open(size: u32, digest: Digest) | piece(index: u16, bytes: List<u8>)
+pub type Message =
+  | open(size: u32, digest: Digest)
+  | piece(index: u16, bytes: List<u8>)
+  | answer(Token)
 
 // Only `parse` makes one of these, so its courier has signed it.
-pub type Request { pub readonly header: Header, pub readonly message: Message }
+pub type Request {
+  pub readonly header: Header,
+  pub readonly message: Message,
+  pub readonly datagram_size: Size,
+}
+  claim @datagram_size >= 38
 
 // From the server.
-pub type Reply = progress(Progress) | refused(Refusal)
+pub type Reply = progress(Progress) | challenge(Token) | refused(Refusal)
 
 pub table Refusal | code: u8 {
   unknown         | 1
@@ -28,11 +37,14 @@ pub table Refusal | code: u8 {
 
 // Returns none for anything but a well-formed request that its courier has signed.
 pub fn parse(datagram: [u8], fleet: Couriers) -> Request? {
+  claim if result is some(request) { request.datagram_size == datagram.size }
+
   signed = try fleet.verify(try datagram.be32(2), datagram)
-  parse_signed(signed) catch _ { none }
+  (header, message) = try (parse_signed(signed) catch _ { none })
+  Request { header, message, datagram_size: datagram.size }
 }
 
-fn parse_signed(bytes: [u8]) -> Request? {
+fn parse_signed(bytes: [u8]) -> (Header, Message)? {
   var fields = cursor.new(bytes)
   if fields.u8() != version { return none }
   kind = fields.u8()
@@ -50,21 +62,25 @@ fn parse_signed(bytes: [u8]) -> Request? {
       index = fields.be16()
       :piece(index, fields.bytes(fields.remaining()))
     }
+    0x03 => :answer(fields.be64())
     else => return none
   }
 
-  if fields.is_at_end() { Request { header, message } } else { none }
+  if fields.is_at_end() { (header, message) } else { none }
 }
 
 // A reply's kind is never a request's, so one that's sent back to the server is ignored.
 fn Reply.kind(self) -> u8 {
   match self {
     :progress(_) => 0x81
+    :challenge(_) => 0x82
     :refused(_) => 0x84
   }
 }
 
 pub fn encode(header: Header, reply: Reply, fleet: Couriers) -> List<u8> {
+  claim result.size <= 72
+
   var bytes: List<u8> = [version, reply.kind()]
   bytes.put_be32(header.id.courier)
   bytes.put_be64(header.id.number)
@@ -74,6 +90,7 @@ pub fn encode(header: Header, reply: Reply, fleet: Couriers) -> List<u8> {
       bytes.put_be16(u16(received.first_missing))
       bytes.extend(window_bits(received))
     }
+    :challenge(token) => bytes.put_be64(token)
     :refused(refusal) => bytes.push(refusal.code)
   }
 
