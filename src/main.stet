@@ -1,4 +1,4 @@
-// scooter --listen HOST:PORT --couriers FILE --data FOLDER
+// scooter --listen HOST:PORT --couriers FILE --data FOLDER --photos FOLDER
 //
 // A UDP server that keeps couriers' photo uploads alive as their phones change addresses.
 // README.md describes the protocol.
@@ -13,6 +13,7 @@ import server/config
 import server/saved_state
 import server/saved_state_disk
 import ./couriers { Couriers }
+import ./delivery
 import ./state { database }
 import ./talk
 
@@ -23,6 +24,7 @@ data Options is cli.Cli {
   listen: net.Address,  // where phones send their datagrams
   couriers: cli.File,   // a line for each courier, with a number and a key of 64 hex digits
   data: cli.File,       // the folder for unfinished uploads
+  photos: cli.File,     // the folder for finished photos
 }
 
 // The exit code is 2 for a bad setting, 3 if the data is in use, 4 if it's damaged, and 1 for any
@@ -34,12 +36,14 @@ fn main() {
     fail config.exit_error(2, "--couriers: {e}")
   }
 
+  photos = options.photos.path()
+  io.make_folders(photos)
   with saved_state.Store = saved_state_disk.open_in(database, options.data.path()) {
-    database.upkeep().run(() => serve_until_stopped(options.listen, fleet))
+    database.upkeep().run(() => serve_until_stopped(options.listen, fleet, photos))
   }
 }
 
-fn serve_until_stopped(address: net.Address, fleet: Couriers) {
+fn serve_until_stopped(address: net.Address, fleet: Couriers, photos: Path) {
   _serving = serving.begin()
   socket = net.listen_udp(address.host, address.port)
   Console.line("listening on {address}")
@@ -48,6 +52,6 @@ fn serve_until_stopped(address: net.Address, fleet: Couriers) {
       talk.serve(socket, fleet)
       if not tasks.is_canceled() { fail config.exit_error(1, "the socket failed") }
     },
-    () => { _ = Signal.wait_for_term() },
+    () => tasks.cancel_when(() => delivery.run(photos), () => { _ = Signal.wait_for_term() }),
   )
 }

@@ -1,15 +1,18 @@
 // These tests run the real main on a simulated network, disk and clock.
 import server/scenarios {
-  checkpoint, power_loss, run_command, send_sigterm, set_disk_fault, start, wait,
+  checkpoint, day, power_loss, read_file_bytes, remove_file, run_command, send_sigterm,
+  set_disk_fault, start, wait, write_file,
 }
-import ./phone { listen, Phone, photo_of, send }
+import ./phone { Heard, listen, Phone, photo_of, send }
 
 with scenarios
+
+const flags = "--listen 127.0.0.1:8090 --couriers couriers --data data --photos photos"
 
 fn with_server(scene: fn()) {
   scenarios.run(
     main,
-    settings: ["--listen", "127.0.0.1:8090", "--couriers", "couriers", "--data", "data"],
+    settings: flags.words().list(),
     files: [("couriers", phone.couriers_file())],
     scene,
   )
@@ -189,11 +192,128 @@ test "each trial has a token of its own" {
   })
 }
 
+// ## Finishing
+
+test "a photo that came by two paths is saved whole, and its transfer stays finished" {
+  size = each(1025, 2048)
+  with_server(() => {
+    var rider = Phone { photo: photo_of(size) }
+    _ = rider.join("wifi")
+    _ = send("wifi", rider.piece(1))
+    expect read_file_bytes("photos/7/42.photo") is none
+    _ = send("mobile", rider.piece(0))
+    wait(1s)
+    expect send("mobile", rider.open()) == rider.finished()
+    expect read_file_bytes("photos/7/42.photo") == rider.photo
+
+    remove_file("photos/7/42.photo")
+    power_loss()
+    start([])
+    for datagram in [rider.open(), rider.piece(0), rider.piece(1)] {
+      expect send("cafe", datagram) == rider.finished()
+    }
+
+    expect read_file_bytes("photos/7/42.photo") is none
+    rider.photo[0] += 1
+    expect send("cafe", rider.open()) == :refused(2)
+  })
+}
+
+test "a second copy of a piece doesn't replace the first" {
+  with_server(() => {
+    var rider = Phone { photo: photo_of(1025) }
+    _ = rider.join("wifi")
+    _ = send("wifi", rider.piece(1))
+    expect send("wifi", rider.packet(0x02, [0, 1, 0xff])) == :has([1])
+    _ = send("wifi", rider.piece(0))
+    wait(1s)
+    expect read_file_bytes("photos/7/42.photo") == rider.photo
+  })
+}
+
+test "a photo that doesn't match its digest isn't saved" {
+  with_server(() => {
+    var rider = Phone { photo: photo_of(1) }
+    _ = rider.join("wifi")
+    _ = send("wifi", rider.packet(0x02, [0, 0, 0xff]))
+    wait(1s)
+    expect send("wifi", rider.open()) == :refused(6)
+    expect read_file_bytes("photos/7/42.photo") is none
+  })
+}
+
+test "a photo that can't be written isn't finished until it is, and holds up no others" {
+  with_server(() => {
+    write_file("photos/7", "this is in the folder's way")
+    var rider = Phone { photo: photo_of(1) }, other = Phone { courier: 8, photo: photo_of(2) }
+    _ = rider.join("wifi")
+    _ = send("wifi", rider.piece(0))
+    _ = other.join("cafe")
+    _ = send("cafe", other.piece(0))
+    wait(1s)
+    expect send("cafe", other.open()) == other.finished()
+    wait(day * 5)
+    expect rider.join("wifi") == :has([0])
+
+    remove_file("photos/7")
+    wait(1m)
+    expect send("wifi", rider.open()) == rider.finished()
+  })
+}
+
+// This runs many times, with a crash, a power cut or a bad disk at each write and sync in turn.
+test "whatever fails while the phone moves, what it was told stays true" {
+  with_server(() => {
+    var rider = Phone { photo: photo_of(2050) }
+    _ = rider.join("wifi")
+    var told = List<Heard>()
+    simulate(() => {
+      told.push(send("wifi", rider.piece(2)))
+      told.push(send("mobile", rider.piece(0)))
+      told.push(rider.join("mobile"))
+      told.push(send("mobile", rider.piece(1)))
+      wait(200ms)
+      told.push(send("mobile", rider.open()))
+    })
+
+    power_loss()
+    start([])
+    if told.has(rider.finished()) { expect read_file_bytes("photos/7/42.photo") == rider.photo }
+
+    // The phone never sends an acknowledged piece again.
+    for index in 0..3 {
+      if not told.any(heard => heard is :has(pieces) and pieces.has(index)) {
+        _ = send("cafe", rider.piece(u16(index)))
+      }
+    }
+
+    wait(1m)
+    expect send("late", rider.open()) == rider.finished()
+    expect read_file_bytes("photos/7/42.photo") == rider.photo
+  })
+}
+
+test "couriers who upload at once, under the same number, each get their own photo" {
+  with_server(() => {
+    photos = simulate(only: [], () => tasks.map([7, 8], courier => {
+      var rider = Phone { courier: u32(courier), photo: photo_of(2000 + courier) }
+      _ = rider.join("wifi-{courier}")
+      _ = send("wifi-{courier}", rider.piece(1))
+      _ = send("mobile-{courier}", rider.piece(0))
+      rider.photo
+    }))
+
+    wait(1s)
+    expect read_file_bytes("photos/7/42.photo") == photos[0]
+    expect read_file_bytes("photos/8/42.photo") == photos[1]
+  })
+}
+
 // ## Starting and stopping
 
 test "a bad file of keys stops the server from starting, and isn't logged" {
   scenarios.run(main, autostart: false, files: [("couriers", "7 c0ffee\n")], () => {
-    result = run_command("--listen 127.0.0.1:8090 --couriers couriers --data data")
+    result = run_command(flags)
     expect result.exit_code == 2
     expect result.stderr.contains("line 1") and not result.stderr.contains("c0ffee")
   })

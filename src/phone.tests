@@ -4,7 +4,12 @@ import sha256
 import server/scenarios { udp_connect_to, write_bytes }
 
 // What the server sent to an address.
-pub type Heard = nothing | has(pieces: List<Int>) | challenge(token: List<u8>) | refused(code: u8)
+pub type Heard =
+  | nothing
+  | has(pieces: List<Int>)
+  | challenge(token: List<u8>)
+  | finished(digest: List<u8>)
+  | refused(code: u8)
 
 pub data Phone { courier: u32 = 7, transfer: u64 = 42, photo: List<u8>, last_packet: u64 = 0 }
 
@@ -48,6 +53,8 @@ pub fn Phone.join(edit self, address: Str) -> Heard {
   if heard is :challenge(_) { send(address, @answer(heard)) } else { heard }
 }
 
+pub fn Phone.finished(self) -> Heard { :finished(copy sha256.sha256(@photo)[..]) }
+
 pub fn listen(address: Str) -> Heard { send(address, []) }
 
 // Sends a datagram from the named address, and returns the next one that arrives there.
@@ -65,6 +72,7 @@ fn read_reply(reply: [u8]) -> Heard {
   match (reply[1], signed[22..]) {
     (0x81, body) => :has(acknowledged_pieces(body))
     (0x82, token) => :challenge(token)
+    (0x83, digest) => :finished(digest)
     (0x84, [code]) => :refused(code)
     else => panic("that isn't a reply")
   }

@@ -1,11 +1,12 @@
 // The stored data, and what each request does to it.
 import net
-import server/saved_state
+import server/jobs
+import server/saved_state { Tx }
 import server/store
 import ./progress { Progress }
 import ./route { Packet, Route, Token }
 import ./transfer { CourierId, Digest, PacketNumber, Photo, PhotoSize, PieceIndex, TransferId }
-import ./wire { Header, Refusal, Reply, Request }
+import ./wire { Header, Message, Refusal, Reply, Request }
 
 const max_uploads_per_courier = 100
 
@@ -18,7 +19,25 @@ pub data Upload {
   newest_packet: PacketNumber = 0,  // so that a late packet is still late after a restart
 }
 
+fn Upload.is_complete(self) -> Bool { @received.first_missing == @photo.piece_count() }
+
 data Piece { bytes: List<u8> }
+
+pub type Ending = finished | damaged
+
+// It's kept for good, so that a late or replayed packet can't begin the transfer again.
+data Receipt { photo: Photo, ending: Ending }
+
+fn Receipt.reply_to(self, message: Message) -> Reply {
+  if message is :open(size, digest) and (size != @photo.size or digest != @photo.digest) {
+    return :refused(:conflict)
+  }
+
+  match @ending {
+    :finished => :finished(@photo.digest)
+    :damaged => :refused(:damaged)
+  }
+}
 
 pub data UploadIndexes { courier: store.Index<CourierId> }
 
@@ -30,6 +49,7 @@ pub type State {
   pub readonly uploads: store.Table<TransferId, Upload, store.InMemory, UploadIndexes> =
     store.Table(),
   pieces: store.Table<(TransferId, Int), Piece, store.OnDisk> = store.Table(),
+  receipts: store.Table<TransferId, Receipt, store.OnDisk> = store.Table(),
 
   // After a restart, every address has to be confirmed again.
   pub readonly routes: store.Table<TransferId, Route<net.Peer>, store.Unsaved> = store.Table(),
@@ -40,23 +60,45 @@ pub State is store.Tables
 pub const database = saved_state.Database<State>.new()
 
 pub State is saved_state.Stored {
+  keeps_jobs = true
+
   // This runs after every change, and nothing is saved if a rule is broken.
-  fn rules(before: State, after: State, edit tx: saved_state.Tx) {
-    tx.guard_rule(
-      "a piece is never discarded",
-      after.pieces.all_old_rows(before.pieces, _ => false),
-    )
+  fn rules(before: State, after: State, edit tx: Tx) {
+    pieces_are_kept = after.pieces.all_changes(before.pieces, (key, was, now) => {
+      was is none or (now is none and after.receipts.has(key.0))
+    })
+
+    tx.guard_rule("a piece is kept unchanged until its transfer has ended", pieces_are_kept)
+
+    endings_are_final = after.receipts.all_old_rows(before.receipts, _ => false)
+    tx.guard_rule("how a transfer ended never changes", endings_are_final)
   }
 }
 
+// Has a job for each upload whose pieces have all arrived.
+pub data Deliveries {}
+
+pub Deliveries is jobs.Queue {
+  name = "deliveries"
+  Value = TransferId
+}
+
+// ## Requests
+
 // Returns what to tell the sender, whose address may not be confirmed. Acknowledgments are
 // separate, since they go by the transfer's route.
-pub fn State.receive(edit self, arrival: Arrival, new_token: Token) -> Reply? {
+pub fn State.receive(edit self, edit tx: Tx, arrival: Arrival, new_token: Token) -> Reply? {
   id = arrival.request.header.id
+  if not @uploads.has(id) and @receipts.get(id) is some(receipt) {
+    return receipt.reply_to(arrival.request.message)
+  }
+
   {
     match arrival.request.message {
       :open(size, digest) => @open(id, size, digest)
-      :piece(index, bytes) => @add_piece(id, index, bytes)
+      :piece(index, bytes) => if @add_piece(id, index, bytes) {
+        Deliveries {}.add(edit tx, "{id.courier}", id)
+      }
       :answer(_) => if not @uploads.has(id) { fail Refusal.unknown }
     }
   } catch refusal {
@@ -78,17 +120,18 @@ fn State.open(edit self, id: TransferId, size: u32, digest: Digest) fails Refusa
   @uploads.insert(id, Upload { photo })
 }
 
-// The first copy of a piece is the one that's kept.
-fn State.add_piece(edit self, id: TransferId, number: u16, bytes: [u8]) fails Refusal {
+// The first copy of a piece is the one that's kept. Returns true if this was the last one missing.
+fn State.add_piece(edit self, id: TransferId, number: u16, bytes: [u8]) -> Bool fails Refusal {
   var upload = @uploads.get(id) else fail :unknown
   index = PieceIndex.of(number) else fail :bad_piece
   if not upload.photo.fits(index, bytes.size) { fail :bad_piece }
   if not upload.received.has_room_for(index) { fail :bad_piece }
-  if upload.received.has(index) { return }
+  if upload.received.has(index) { return false }
 
   @pieces.insert((id, index), Piece { bytes })
   upload.received.add(index)
   @uploads.put(id, upload)
+  upload.is_complete()
 }
 
 // Tells the transfer's route of a packet. Returns a challenge for its sender, if there is one.
@@ -102,4 +145,23 @@ fn State.follow(edit self, arrival: Arrival, new_token: Token) -> Token? {
   @uploads.put(id, upload)
   @routes.put(id, way)
   decision.challenge
+}
+
+// ## Ending
+
+// Returns what the phone said that it would send, and what it did send.
+pub fn State.assemble(self, id: TransferId) -> (Photo, List<u8>) {
+  upload = @uploads.get(id) else panic("only its delivery ends a complete upload")
+  var bytes = List<u8>()
+  for row in @pieces.all().under(id) { bytes.extend(row.value().bytes) }
+
+  (upload.photo, bytes)
+}
+
+pub fn State.end(edit self, id: TransferId, ending: Ending) {
+  upload = @uploads.get(id) else panic("a transfer ends only once")
+  @receipts.insert(id, Receipt { photo: upload.photo, ending })
+  @uploads.remove(id)
+  @routes.remove(id)
+  for key in @pieces.all().under(id).keys() { @pieces.remove(key) }
 }

@@ -45,7 +45,7 @@ fn arrival_of(sender: net.Peer, datagram: [u8], fleet: Couriers) -> Arrival? {
 fn handle_batch(socket: net.Socket, fleet: Couriers, batch: [Arrival]) {
   replies = database.change(
     rules.no_caller(),
-    (state, _) => batch.map(arrival => state.receive(arrival, new_token())),
+    (state, tx) => batch.map(arrival => state.receive(edit tx, arrival, new_token())),
   )
   var accepted = Set<TransferId>()
   for at, arrival in batch {

@@ -1,4 +1,5 @@
 // What names a transfer, and what describes its photo.
+import json { Json }
 
 pub const piece_size = 1024  // With its header and tag, a piece fits any network's datagrams.
 pub const max_pieces = 16_384
@@ -13,6 +14,7 @@ pub type Digest = [u8; 32]  // SHA-256
 // Each courier's phone chooses its own transfer numbers.
 pub data TransferId { courier: CourierId, number: u64 }
 pub TransferId is Ordered
+pub TransferId is Json { is_saved = true }
 
 // What the phone says that it's going to send.
 pub data Photo { size: PhotoSize, digest: Digest }

@@ -25,7 +25,7 @@ pub type Request {
   claim @datagram_size >= 38
 
 // From the server.
-pub type Reply = progress(Progress) | challenge(Token) | refused(Refusal)
+pub type Reply = progress(Progress) | challenge(Token) | finished(Digest) | refused(Refusal)
 
 pub table Refusal | code: u8 {
   unknown         | 1
@@ -33,6 +33,7 @@ pub table Refusal | code: u8 {
   bad_size        | 3
   too_many        | 4
   bad_piece       | 5
+  damaged         | 6
 }
 
 // Returns none for anything but a well-formed request that its courier has signed.
@@ -74,6 +75,7 @@ fn Reply.kind(self) -> u8 {
   match self {
     :progress(_) => 0x81
     :challenge(_) => 0x82
+    :finished(_) => 0x83
     :refused(_) => 0x84
   }
 }
@@ -91,6 +93,7 @@ pub fn encode(header: Header, reply: Reply, fleet: Couriers) -> List<u8> {
       bytes.extend(window_bits(received))
     }
     :challenge(token) => bytes.put_be64(token)
+    :finished(digest) => bytes.extend(digest)
     :refused(refusal) => bytes.push(refusal.code)
   }
 

@@ -1,0 +1,37 @@
+// Writes each complete upload to the folder of photos. That's a job, so a crash or a full disk only
+// delays it, and the phone isn't told that its photo is finished until it's done.
+import error
+import io
+import sha256
+import server/jobs { Queue }
+import server/store
+import ./state { database, Deliveries, Ending, State }
+import ./transfer { Photo, TransferId }
+
+const options = jobs.Options { waits: [1s, 5s, 30s], give_up: :not_ever }
+
+// Returns once it's canceled.
+pub fn run(photos: Path) {
+  // allow(mass-assignment): a job's value is an id that this server saved.
+  Deliveries {}.run(
+    database,
+    :exact,
+    job => deliver(photos, job.value),
+    (edit state, _, id, ending) => state.end(id, ending),
+    options,
+  )
+}
+
+// Two tries write the same bytes under the same name, so it's safe to repeat.
+fn deliver(photos: Path, id: TransferId) -> Ending fails error.Error {
+  (photo, bytes) = store.read_state(database.state(), state => state.assemble(id))
+  save_if_whole(photos, id, photo, bytes) catch e { fail error.other("can't save a photo: {e}") }
+}
+
+fn save_if_whole(photos: Path, id: TransferId, photo: Photo, bytes: [u8]) -> Ending {
+  if sha256.sha256(bytes) != photo.digest { return :damaged }
+
+  io.make_folders("{photos}/{id.courier}")
+  io.save("{photos}/{id.courier}/{id.number}.photo", bytes)
+  :finished
+}
