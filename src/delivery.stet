@@ -5,8 +5,8 @@ import io
 import sha256
 import server/jobs { Queue }
 import server/store
-import ./state { database, Deliveries, Ending, State }
-import ./transfer { Photo, TransferId }
+import ./state { Assembled, database, Deliveries, Ending }
+import ./transfer { TransferId }
 
 const options = jobs.Options { waits: [1s, 5s, 30s], give_up: :not_ever }
 
@@ -22,16 +22,18 @@ pub fn run(photos: Path) {
   )
 }
 
-// Two tries write the same bytes under the same name, so it's safe to repeat.
+// A second try writes the same photo under the same name, so it's safe to repeat.
 fn deliver(photos: Path, id: TransferId) -> Ending fails error.Error {
-  (photo, bytes) = store.read_state(database.state(), state => state.assemble(id))
-  save_if_whole(photos, id, photo, bytes) catch e { fail error.other("can't save a photo: {e}") }
+  upload = store.read_state(database.state(), state => state.assemble(id))
+  save_if_whole(photos, id, upload) catch e { fail error.other("can't save a photo: {e}") }
 }
 
-fn save_if_whole(photos: Path, id: TransferId, photo: Photo, bytes: [u8]) -> Ending {
-  if sha256.sha256(bytes) != photo.digest { return :damaged }
+// The history goes first, so whoever finds a photo finds its history too.
+fn save_if_whole(photos: Path, id: TransferId, upload: Assembled) -> Ending {
+  if sha256.sha256(upload.bytes) != upload.promised.digest { return :damaged }
 
   io.make_folders("{photos}/{id.courier}")
-  io.save("{photos}/{id.courier}/{id.number}.photo", bytes)
+  io.save("{photos}/{id.courier}/{id.number}.json", upload.history.to_json())
+  io.save("{photos}/{id.courier}/{id.number}.photo", upload.bytes)
   :finished
 }

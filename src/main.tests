@@ -1,8 +1,9 @@
 // These tests run the real main on a simulated network, disk and clock.
 import server/scenarios {
-  checkpoint, day, power_loss, read_file_bytes, remove_file, run_command, send_sigterm,
+  checkpoint, day, power_loss, read_file, read_file_bytes, remove_file, run_command, send_sigterm,
   set_disk_fault, start, wait, write_file,
 }
+import json
 import ./phone { Heard, listen, Phone, photo_of, send }
 
 with scenarios
@@ -219,6 +220,54 @@ test "a photo that came by two paths is saved whole, and its transfer stays fini
   })
 }
 
+// Returns a line for each path and then each event. A path is named by its place in the list.
+fn saved_history() -> List<Text> {
+  saved = json.parse(read_file("photos/7/42.json") else panic("there's no history"))
+  var addresses = List<Text>(), lines = List<Text>()
+  for path in saved.at("paths").items() {
+    addresses.push(path.at("address").text())
+    lines.push("{path.at("pieces").int()} pieces, confirmed {path.at("confirmed").bool()}")
+  }
+
+  for event in saved.at("events").items() {
+    path = addresses.find(event.at("address").text()) else panic("an event's path isn't listed")
+    lines.push("{event.at("turn").text()} {path}")
+  }
+
+  lines
+}
+
+test "a photo comes with the history of its paths, from before a restart too" {
+  with_server(() => {
+    var rider = Phone { photo: photo_of(5000) }
+    _ = rider.join("wifi")
+    _ = send("wifi", rider.piece(0))
+    _ = send("cafe", rider.piece(1))
+    _ = listen("wifi")
+    _ = send("wifi", rider.piece(1))
+    _ = send("wifi", rider.piece(2))
+
+    power_loss()
+    start([])
+    _ = rider.join("mobile")
+    for index in 3..5 { _ = send("mobile", rider.piece(u16(index))) }
+
+    wait(1s)
+    expect saved_history() == [
+      "2 pieces, confirmed true",
+      "1 pieces, confirmed false",
+      "2 pieces, confirmed true",
+      "challenged 0",
+      "confirmed 0",
+      "challenged 1",
+      "abandoned 1",
+      "returned 0",
+      "challenged 2",
+      "confirmed 2",
+    ]
+  })
+}
+
 test "a second copy of a piece doesn't replace the first" {
   with_server(() => {
     var rider = Phone { photo: photo_of(1025) }
@@ -278,6 +327,10 @@ test "whatever fails while the phone moves, what it was told stays true" {
 
     power_loss()
     start([])
+    if read_file_bytes("photos/7/42.photo") is not none {
+      expect read_file("photos/7/42.json") is not none
+    }
+
     if told.has(rider.finished()) { expect read_file_bytes("photos/7/42.photo") == rider.photo }
 
     // The phone never sends an acknowledged piece again.

@@ -4,6 +4,7 @@
 // Only the packet with the highest number so far says where the phone is. If that's a new address,
 // the address is put on trial, and replies stay on the old path until it echoes a random token.
 // Nothing here runs on a timer, so whatever an address is sent, a packet has just asked for.
+import json { Json }
 import ./transfer { PacketNumber }
 
 // A crowded mobile network can take seconds to carry a packet.
@@ -42,6 +43,8 @@ pub type Turn =
   | confirmed   // It answered, and replies moved there.
   | abandoned   // It didn't answer in time, or the phone was heard from somewhere else first.
   | returned    // The phone came back to this confirmed address, and replies go there.
+
+pub Turn is Json
 
 // `challenge` is for the packet's sender.
 pub data Decision<A> { challenge: Token? = none, turns: List<(Turn, A)> = [] }

@@ -1,14 +1,17 @@
 // The stored data, and what each request does to it.
+import addr { Endpoint }
 import net
 import server/jobs
 import server/saved_state { Tx }
 import server/store
+import ./history { Event, History }
 import ./progress { Progress }
 import ./route { Packet, Route, Token }
 import ./transfer { CourierId, Digest, PacketNumber, Photo, PhotoSize, PieceIndex, TransferId }
 import ./wire { Header, Message, Refusal, Reply, Request }
 
 const max_uploads_per_courier = 100
+const max_events_per_upload = 10_000  // Later ones are only counted.
 
 pub data Arrival { sender: net.Peer, request: Request, at: MonotonicTime }
 
@@ -17,11 +20,12 @@ pub data Upload {
   photo: Photo,
   received: Progress = Progress(),
   newest_packet: PacketNumber = 0,  // so that a late packet is still late after a restart
+  event_count: Int = 0,
 }
 
 fn Upload.is_complete(self) -> Bool { @received.first_missing == @photo.piece_count() }
 
-data Piece { bytes: List<u8> }
+data Piece { bytes: List<u8>, source: Endpoint }
 
 pub type Ending = finished | damaged
 
@@ -49,6 +53,7 @@ pub type State {
   pub readonly uploads: store.Table<TransferId, Upload, store.InMemory, UploadIndexes> =
     store.Table(),
   pieces: store.Table<(TransferId, Int), Piece, store.OnDisk> = store.Table(),
+  events: store.Table<(TransferId, Int), Event, store.OnDisk> = store.Table(),
   receipts: store.Table<TransferId, Receipt, store.OnDisk> = store.Table(),
 
   // After a restart, every address has to be confirmed again.
@@ -96,7 +101,10 @@ pub fn State.receive(edit self, edit tx: Tx, arrival: Arrival, new_token: Token)
   {
     match arrival.request.message {
       :open(size, digest) => @open(id, size, digest)
-      :piece(index, bytes) => if @add_piece(id, index, bytes) {
+      :piece(index, bytes) => if @add_piece(id, index, Piece {
+        bytes,
+        source: endpoint_of(arrival.sender),
+      }) {
         Deliveries {}.add(edit tx, "{id.courier}", id)
       }
       :answer(_) => if not @uploads.has(id) { fail Refusal.unknown }
@@ -105,7 +113,7 @@ pub fn State.receive(edit self, edit tx: Tx, arrival: Arrival, new_token: Token)
     return :refused(refusal)
   }
 
-  :challenge(try @follow(arrival, new_token))
+  :challenge(try @follow(arrival, new_token, tx.now))
 }
 
 // Opening a transfer again changes nothing, so a phone can repeat it.
@@ -121,41 +129,62 @@ fn State.open(edit self, id: TransferId, size: u32, digest: Digest) fails Refusa
 }
 
 // The first copy of a piece is the one that's kept. Returns true if this was the last one missing.
-fn State.add_piece(edit self, id: TransferId, number: u16, bytes: [u8]) -> Bool fails Refusal {
+fn State.add_piece(edit self, id: TransferId, number: u16, take piece: Piece) -> Bool
+    fails Refusal {
   var upload = @uploads.get(id) else fail :unknown
   index = PieceIndex.of(number) else fail :bad_piece
-  if not upload.photo.fits(index, bytes.size) { fail :bad_piece }
+  if not upload.photo.fits(index, piece.bytes.size) { fail :bad_piece }
   if not upload.received.has_room_for(index) { fail :bad_piece }
   if upload.received.has(index) { return false }
 
-  @pieces.insert((id, index), Piece { bytes })
+  @pieces.insert((id, index), piece)
   upload.received.add(index)
   @uploads.put(id, upload)
   upload.is_complete()
 }
 
 // Tells the transfer's route of a packet. Returns a challenge for its sender, if there is one.
-fn State.follow(edit self, arrival: Arrival, new_token: Token) -> Token? {
+fn State.follow(edit self, arrival: Arrival, new_token: Token, now: Moment) -> Token? {
   Header { id, packet: number } = arrival.request.header
   var upload = @uploads.get(id) else panic("a packet for an unknown transfer has been refused")
   var way = @routes.get(id) else Route.new<net.Peer>(upload.newest_packet)
   answer = if arrival.request.message is :answer(token) { some(token) } else { none }
   decision = way.hear(Packet { sender: arrival.sender, number, answer, at: arrival.at }, new_token)
+  for (turn, peer) in decision.turns {
+    if upload.event_count < max_events_per_upload {
+      @events.insert((id, upload.event_count), Event { at: now, turn, address: endpoint_of(peer) })
+    }
+
+    upload.event_count += 1
+  }
+
   upload.newest_packet = way.newest
   @uploads.put(id, upload)
   @routes.put(id, way)
   decision.challenge
 }
 
+fn endpoint_of(peer: net.Peer) -> Endpoint {
+  peer.endpoint() else panic("a UDP sender has an address")
+}
+
 // ## Ending
 
-// Returns what the phone said that it would send, and what it did send.
-pub fn State.assemble(self, id: TransferId) -> (Photo, List<u8>) {
-  upload = @uploads.get(id) else panic("only its delivery ends a complete upload")
-  var bytes = List<u8>()
-  for row in @pieces.all().under(id) { bytes.extend(row.value().bytes) }
+// `promised` is what the phone said that it would send, and `bytes` is what it did send.
+pub data Assembled { promised: Photo, bytes: List<u8>, history: History }
 
-  (upload.photo, bytes)
+pub fn State.assemble(self, id: TransferId) -> Assembled {
+  upload = @uploads.get(id) else panic("only its delivery ends a complete upload")
+  var bytes = List<u8>(), sources = List<Endpoint>()
+  for row in @pieces.all().under(id) {
+    piece = row.value()
+    bytes.extend(piece.bytes)
+    sources.push(piece.source)
+  }
+
+  events = @events.all().under(id).values()
+  left_out = upload.event_count - events.size
+  Assembled { promised: upload.photo, bytes, history: History(events, left_out, sources) }
 }
 
 pub fn State.end(edit self, id: TransferId, ending: Ending) {
@@ -164,4 +193,5 @@ pub fn State.end(edit self, id: TransferId, ending: Ending) {
   @uploads.remove(id)
   @routes.remove(id)
   for key in @pieces.all().under(id).keys() { @pieces.remove(key) }
+  for key in @events.all().under(id).keys() { @events.remove(key) }
 }
