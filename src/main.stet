@@ -52,6 +52,10 @@ fn serve_until_stopped(address: net.Address, fleet: Couriers, photos: Path) {
       talk.serve(socket, fleet)
       if not tasks.is_canceled() { fail config.exit_error(1, "the socket failed") }
     },
-    () => tasks.cancel_when(() => delivery.run(photos), () => { _ = Signal.wait_for_term() }),
+    () => tasks.cancel_when(() => run_jobs(photos), () => { _ = Signal.wait_for_term() }),
   )
+}
+
+fn run_jobs(photos: Path) {
+  _ = tasks.all(() => delivery.run(photos), state.expire_uploads)
 }

@@ -12,12 +12,14 @@ import ./wire { Header, Message, Refusal, Reply, Request }
 
 const max_uploads_per_courier = 100
 const max_events_per_upload = 10_000  // Later ones are only counted.
+const max_silence = 72h
 
 pub data Arrival { sender: net.Peer, request: Request, at: MonotonicTime }
 
 // A transfer that hasn't ended.
 pub data Upload {
   photo: Photo,
+  heard_at: Moment,  // when its newest packet came
   received: Progress = Progress(),
   newest_packet: PacketNumber = 0,  // so that a late packet is still late after a restart
   event_count: Int = 0,
@@ -27,7 +29,7 @@ fn Upload.is_complete(self) -> Bool { @received.first_missing == @photo.piece_co
 
 data Piece { bytes: List<u8>, source: Endpoint }
 
-pub type Ending = finished | damaged
+pub type Ending = finished | damaged | expired
 
 // It's kept for good, so that a late or replayed packet can't begin the transfer again.
 data Receipt { photo: Photo, ending: Ending }
@@ -40,13 +42,17 @@ fn Receipt.reply_to(self, message: Message) -> Reply {
   match @ending {
     :finished => :finished(@photo.digest)
     :damaged => :refused(:damaged)
+    :expired => :refused(:expired)
   }
 }
 
-pub data UploadIndexes { courier: store.Index<CourierId> }
+pub data UploadIndexes { courier: store.Index<CourierId>, expires: store.Due }
 
 pub UploadIndexes is store.Indexes<TransferId, Upload> {
-  fn add_keys(edit self, id: TransferId, _upload: Upload) { @courier.add(id.courier) }
+  fn add_keys(edit self, id: TransferId, upload: Upload) {
+    @courier.add(id.courier)
+    if not upload.is_complete() { @expires.add(upload.heard_at + max_silence) }
+  }
 }
 
 pub type State {
@@ -100,7 +106,7 @@ pub fn State.receive(edit self, edit tx: Tx, arrival: Arrival, new_token: Token)
 
   {
     match arrival.request.message {
-      :open(size, digest) => @open(id, size, digest)
+      :open(size, digest) => @open(id, size, digest, tx.now)
       :piece(index, bytes) => if @add_piece(id, index, Piece {
         bytes,
         source: endpoint_of(arrival.sender),
@@ -117,7 +123,7 @@ pub fn State.receive(edit self, edit tx: Tx, arrival: Arrival, new_token: Token)
 }
 
 // Opening a transfer again changes nothing, so a phone can repeat it.
-fn State.open(edit self, id: TransferId, size: u32, digest: Digest) fails Refusal {
+fn State.open(edit self, id: TransferId, size: u32, digest: Digest, now: Moment) fails Refusal {
   photo = Photo { size: PhotoSize.of(size) else fail :bad_size, digest }
   if @uploads.get(id) is some(upload) {
     if upload.photo != photo { fail :conflict }
@@ -125,7 +131,7 @@ fn State.open(edit self, id: TransferId, size: u32, digest: Digest) fails Refusa
   }
 
   if @uploads.count_by(it => it.courier, id.courier) >= max_uploads_per_courier { fail :too_many }
-  @uploads.insert(id, Upload { photo })
+  @uploads.insert(id, Upload { photo, heard_at: now })
 }
 
 // The first copy of a piece is the one that's kept. Returns true if this was the last one missing.
@@ -158,6 +164,7 @@ fn State.follow(edit self, arrival: Arrival, new_token: Token, now: Moment) -> T
     upload.event_count += 1
   }
 
+  if number > upload.newest_packet { upload.heard_at = now }
   upload.newest_packet = way.newest
   @uploads.put(id, upload)
   @routes.put(id, way)
@@ -194,4 +201,13 @@ pub fn State.end(edit self, id: TransferId, ending: Ending) {
   @routes.remove(id)
   for key in @pieces.all().under(id).keys() { @pieces.remove(key) }
   for key in @events.all().under(id).keys() { @events.remove(key) }
+}
+
+// Drops the uploads that their phones have abandoned. Returns once it's canceled.
+pub fn expire_uploads() {
+  jobs.when_due(
+    database,
+    state => state.uploads.times(it => it.expires),
+    (edit state, _, id) => state.end(id, :expired),
+  )
 }

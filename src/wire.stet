@@ -34,6 +34,7 @@ pub table Refusal | code: u8 {
   too_many        | 4
   bad_piece       | 5
   damaged         | 6
+  expired         | 7
 }
 
 // Returns none for anything but a well-formed request that its courier has signed.
