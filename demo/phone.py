@@ -1,0 +1,149 @@
+#!/usr/bin/env python3
+"""Uploads a photo as a courier's phone would, hopping to a new address as it goes."""
+import argparse
+import hashlib
+import hmac
+import random
+import socket
+import struct
+import sys
+import time
+
+OPEN, PIECE, ANSWER = 0x01, 0x02, 0x03
+PROGRESS, CHALLENGE, FINISHED, REFUSED = 0x81, 0x82, 0x83, 0x84
+REFUSALS = {1: "unknown", 2: "conflict", 3: "bad size", 4: "too many", 5: "bad piece",
+            6: "damaged", 7: "expired"}
+HEADER = struct.Struct(">cBIQQ")
+PIECE_SIZE, WINDOW, TAG_SIZE = 1024, 256, 16
+MAX_IN_FLIGHT, RESEND_AFTER, GIVE_UP_AFTER = 64, 0.3, 60
+
+
+class Failed(Exception):
+    pass
+
+
+class Phone:
+    def __init__(self, server, courier, key, transfer, photo, loss=0.0):
+        self.server, self.courier, self.key = server, courier, key
+        self.transfer, self.photo, self.loss = transfer, photo, loss
+        self.digest = hashlib.sha256(photo).digest()
+        self.piece_count = -(-len(photo) // PIECE_SIZE)
+        self.first_missing, self.ahead = 0, set()  # what has been acknowledged
+        self.in_flight = {}  # when each piece was last sent
+        self.is_open = False
+        # Starting from the clock keeps the numbers rising if the app is restarted.
+        self.last_packet = time.time_ns() // 1000
+        self.socket = self.new_socket()
+
+    def new_socket(self):
+        family = socket.AF_INET6 if ":" in self.server[0] else socket.AF_INET
+        return socket.socket(family, socket.SOCK_DGRAM)
+
+    def hop(self):
+        """Takes a new address. Whatever is on its way to the old one is lost."""
+        old, self.socket = self.socket, self.new_socket()
+        old.close()
+
+    def tag(self, signed):
+        return hmac.digest(self.key, signed, "sha256")[:TAG_SIZE]
+
+    def packet(self, kind, body):
+        self.last_packet += 1
+        signed = HEADER.pack(b"S", kind, self.courier, self.transfer, self.last_packet) + body
+        return signed + self.tag(signed)
+
+    def open_packet(self):
+        return self.packet(OPEN, struct.pack(">I", len(self.photo)) + self.digest)
+
+    def piece_packet(self, index):
+        start = index * PIECE_SIZE
+        return self.packet(PIECE, struct.pack(">H", index) + self.photo[start:start + PIECE_SIZE])
+
+    def send(self, datagram):
+        if random.random() >= self.loss:
+            self.socket.sendto(datagram, self.server)
+
+    def receive(self):
+        """Returns the kind and body of the next reply, or none if the server is silent."""
+        self.socket.settimeout(RESEND_AFTER)
+        while True:
+            try:
+                datagram = self.socket.recv(2048)
+            except socket.timeout:
+                return None
+            signed, tag = datagram[:-TAG_SIZE], datagram[-TAG_SIZE:]
+            if hmac.compare_digest(tag, self.tag(signed)) and random.random() >= self.loss:
+                _, kind, _, transfer, _ = HEADER.unpack_from(signed)
+                if transfer == self.transfer and kind >= PROGRESS:
+                    return kind, signed[HEADER.size:]
+
+    def note_progress(self, body):
+        first, bits = struct.unpack_from(">H", body)[0], int.from_bytes(body[2:], "little")
+        self.is_open = True
+        self.first_missing = max(self.first_missing, first)
+        self.ahead |= {first + at for at in range(bits.bit_length()) if bits >> at & 1}
+        self.ahead = {index for index in self.ahead if index >= self.first_missing}
+        self.in_flight = {index: at for index, at in self.in_flight.items()
+                          if index >= self.first_missing and index not in self.ahead}
+
+    def send_pieces(self):
+        """Sends the pieces that are new or overdue. An acknowledged one is never sent again."""
+        now = time.monotonic()
+        for index in range(self.first_missing, min(self.first_missing + WINDOW, self.piece_count)):
+            if index in self.in_flight:
+                is_due = now - self.in_flight[index] >= RESEND_AFTER
+            else:
+                is_due = index not in self.ahead and len(self.in_flight) < MAX_IN_FLIGHT
+            if is_due:
+                self.in_flight[index] = now
+                self.send(self.piece_packet(index))
+
+    def upload(self, hop_every=None):
+        """Returns once the photo is finished. It hops each time that so many pieces are in."""
+        hopped_at, heard_at = 0, time.monotonic()
+        self.send(self.open_packet())
+        while time.monotonic() - heard_at < GIVE_UP_AFTER:
+            kind, body = self.receive() or (None, b"")
+            if kind is not None:
+                heard_at = time.monotonic()
+            if kind == FINISHED and body == self.digest:
+                return
+            if kind == REFUSED:
+                raise Failed("refused: " + REFUSALS[body[0]])
+            if kind == CHALLENGE:
+                self.send(self.packet(ANSWER, body))
+            if kind == PROGRESS:
+                self.note_progress(body)
+            if hop_every and hopped_at + hop_every <= self.first_missing < self.piece_count:
+                hopped_at = self.first_missing
+                self.hop()
+            if self.is_open and self.first_missing < self.piece_count:
+                self.send_pieces()
+            elif kind is None:
+                self.send(self.open_packet())
+        raise Failed("the server doesn't answer")
+
+
+def main():
+    parser = argparse.ArgumentParser(description=__doc__)
+    parser.add_argument("server", help="HOST:PORT")
+    parser.add_argument("courier", type=int)
+    parser.add_argument("key_file", help="a file with the courier's key, in hex")
+    parser.add_argument("transfer", type=int)
+    parser.add_argument("photo")
+    parser.add_argument("--hop-every", type=int, metavar="PIECES")
+    parser.add_argument("--loss", type=float, default=0.0, help="the share of datagrams to drop")
+    args = parser.parse_args()
+    host, port = args.server.rsplit(":", 1)
+    with open(args.key_file) as key, open(args.photo, "rb") as photo:
+        phone = Phone((host.strip("[]"), int(port)), args.courier, bytes.fromhex(key.read()),
+                      args.transfer, photo.read(), args.loss)
+    try:
+        phone.upload(args.hop_every)
+    except Failed as failure:
+        sys.exit(str(failure))
+    print("finished")
+
+
+if __name__ == "__main__":
+    main()
