@@ -1,6 +1,7 @@
-// Receives datagrams in batches. Each batch is one change to the store, so it shares one sync of
-// the disk, and its replies are sent only after that.
+// Receives requests, and handles them in batches. Each batch is one change to the store, so it
+// shares one sync of the disk, and its replies are sent only after that.
 import net
+import queue
 import tasks
 import server/rules
 import ./couriers { Couriers }
@@ -9,33 +10,42 @@ import ./state { Arrival, database, State }
 import ./transfer { TransferId }
 import ./wire { Header, Reply }
 
-const max_batch_size = 512
+const max_batch_size = 1024
+const max_waiting = 4 * max_batch_size
 const pause_after_failure = 1s
+
+shared port Inbox = queue.Queue<Arrival> { handle }
+
+fn inbox(take request: queue.Request<Arrival>) -> queue.Response<Arrival> { Inbox.handle(request) }
 
 // Returns once it's canceled, or the socket has failed.
 pub fn serve(socket: net.Socket, fleet: Couriers) {
-  while receive_batch(socket, fleet) is some(batch) {
-    if batch.is_empty() { continue }
-    handle_batch(socket, fleet, batch) catch e {
-      // Nothing was acknowledged, so the phones will send it all again.
-      Log.line("can't save what has arrived: {e}")
-      _ = tasks.sleep(pause_after_failure)
-    }
+  with Inbox = queue.Queue<Arrival>.new(max_waiting) {
+    tasks.cancel_when(() => receive_requests(socket, fleet), () => handle_requests(socket, fleet))
   }
 }
 
-// Waits for one datagram, and takes those behind it too. Keeps only the couriers' requests.
-fn receive_batch(socket: net.Socket, fleet: Couriers) -> List<Arrival>? {
-  var batch = List<Arrival>(), datagram = List<u8>()
-  :ok(_, first) = Udp.receive(socket, edit datagram, wire.max_datagram_size) else return none
-  if arrival_of(first, datagram, fleet) is some(arrival) { batch.push(arrival) }
-  for _ in 1..max_batch_size {
-    datagram.clear()
-    :ok(_, sender) = Udp.receive_now(socket, edit datagram, wire.max_datagram_size) else break
-    if arrival_of(sender, datagram, fleet) is some(arrival) { batch.push(arrival) }
-  }
+// This goes on while a batch is being synced. Otherwise a stranger's junk would fill the socket's
+// buffer in that time, and crowd out the couriers.
+fn receive_requests(socket: net.Socket, fleet: Couriers) {
+  var datagram = List<u8>()
+  while Udp.receive(socket, edit datagram, wire.max_datagram_size) is :ok(_, sender) {
+    if arrival_of(sender, datagram, fleet) is some(arrival) {
+      if not queue.put(inbox, arrival) { return }
+    }
 
-  batch
+    datagram.clear()
+  }
+}
+
+fn handle_requests(socket: net.Socket, fleet: Couriers) {
+  while queue.pop_many(inbox, max_batch_size) is :ok(batch) {
+    handle_batch(socket, fleet, batch) catch e {
+      // Nothing was acknowledged, so the phones will send it all again.
+      Log.line("can't save what has arrived: {e}")
+      if tasks.sleep(pause_after_failure) is not :woke { return }
+    }
+  }
 }
 
 fn arrival_of(sender: net.Peer, datagram: [u8], fleet: Couriers) -> Arrival? {
