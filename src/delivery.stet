@@ -30,6 +30,14 @@ fn deliver(photos: Path, id: TransferId) -> Ending fails error.Error {
 
 // The history goes first, so whoever finds a photo finds its history too.
 fn save_if_whole(photos: Path, id: TransferId, upload: Assembled) -> Ending {
+  claim if succeeds and result is :finished {
+    io.save(_, upload.bytes) returned _ and io.save.calls.size == 2
+  }
+
+  claim if succeeds {
+    (result is :finished) == (sha256.sha256(upload.bytes) == upload.promised.digest)
+  }
+
   if sha256.sha256(upload.bytes) != upload.promised.digest { return :damaged }
 
   io.make_folders("{photos}/{id.courier}")

@@ -96,9 +96,53 @@ pub Deliveries is jobs.Queue {
 
 // ## Requests
 
+// Whether an acknowledgment would name this piece.
+spec fn State.acknowledges(self, id: TransferId, index: Int) -> Bool {
+  @uploads.row(id) is some(upload) and upload.received.has(index)
+}
+
 // Returns what to tell the sender, whose address may not be confirmed. Acknowledgments are
 // separate, since they go by the transfer's route.
 pub fn State.receive(edit self, edit tx: Tx, arrival: Arrival, new_token: Token) -> Reply? {
+  spec header = arrival.request.header
+
+  // No packet, from any address, discards a piece, changes one or takes back its acknowledgment.
+  claim every key: (TransferId, Int) {
+    if (old @pieces).row(key) is some(piece) { @pieces.row(key) == piece }
+  }
+
+  claim every other: TransferId, index: Int {
+    if (old self).acknowledges(other, index) { @acknowledges(other, index) }
+  }
+
+  // A piece is acknowledged only when its bytes are stored.
+  claim every other: TransferId, index: Int {
+    if @acknowledges(other, index) and not (old self).acknowledges(other, index) {
+      other == header.id
+        and arrival.request.message is :piece(sent_index, bytes)
+        and sent_index == index
+        and @pieces.row((other, index)) is some(piece)
+        and piece.bytes == bytes
+    }
+  }
+
+  // A good piece is accepted, whether or not its address is confirmed.
+  claim if arrival.request.message is :piece(index, bytes)
+      and (old @uploads).row(header.id) is some(upload)
+      and 0 < bytes.size == min(1024, upload.photo.size - index * 1024)
+      and index < upload.received.first_missing + 256 {
+    @acknowledges(header.id, index)
+  }
+
+  // A late packet from an old address leaves the route as it was. So does another transfer's.
+  claim every other: TransferId {
+    if (old @routes).row(other) is some(was)
+        and (other != header.id
+          or (header.packet <= was.newest and was.newest_sender != arrival.sender)) {
+      @routes.row(other) is some(way) and identical(way, was)
+    }
+  }
+
   id = arrival.request.header.id
   if not @uploads.has(id) and @receipts.get(id) is some(receipt) {
     return receipt.reply_to(arrival.request.message)
@@ -107,11 +151,9 @@ pub fn State.receive(edit self, edit tx: Tx, arrival: Arrival, new_token: Token)
   {
     match arrival.request.message {
       :open(size, digest) => @open(id, size, digest, tx.now)
-      :piece(index, bytes) => if @add_piece(id, index, Piece {
-        bytes,
-        source: endpoint_of(arrival.sender),
-      }) {
-        Deliveries {}.add(edit tx, "{id.courier}", id)
+      :piece(index, bytes) => {
+        was_last = @add_piece(id, index, Piece { bytes, source: endpoint_of(arrival.sender) })
+        if was_last { Deliveries {}.add(edit tx, "{id.courier}", id) }
       }
       :answer(_) => if not @uploads.has(id) { fail Refusal.unknown }
     }
