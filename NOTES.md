@@ -13,3 +13,12 @@ SPEC.md is a short brief, so these are decisions that the owner may want to chan
 4. Replies move only to an address that has answered its own challenge.
 5. Nobody without my key can add to my photo or change it.
 6. When I'm told that my photo is finished, it's on disk, byte for byte, with the history of its paths.
+
+## Other rules
+- A photo's file appears whole, and after its history. After a crash, both may be written a second time.
+- A complete upload never expires. If its files can't be written, that's tried again until they can, and the phone keeps getting `progress` meanwhile.
+- How a transfer ended is remembered for good, even if its files are removed. After `damaged` or `expired`, the phone has to start again under a new number.
+- If two copies of a piece differ, the first is kept.
+- A refused packet changes nothing, not even the path.
+- While the data's disk is failing or full, what can't be saved gets no reply.
+- The photos and the data can be read only by the server's own user.

@@ -1,2 +1,76 @@
 # Uploads from a moving scooter
-A UDP server that keeps couriers' photo uploads alive as their phones change network addresses.
+A UDP server that keeps couriers' photo uploads alive as their phones change network addresses. It recognizes an upload by its transfer number, keeps accepting its pieces from a new address, and moves its replies there only once that address has answered a challenge. Each finished photo is saved with a history of the paths that it used.
+
+## Running it
+`stet build` writes the server to tmp/main. This gives courier 7 a key, starts the server, and has a demo phone upload a photo over a lossy network, changing its address about every 100 pieces:
+
+    mkdir -p run && cd run
+    python3 -c 'import secrets; print(secrets.token_hex(32))' > key
+    echo "7 $(cat key)" > couriers
+    head -c 300000 /dev/urandom > doorstep.jpg
+    ../tmp/main --listen 127.0.0.1:9000 --couriers couriers --data data --photos photos &
+    python3 ../demo/phone.py 127.0.0.1:9000 7 key 42 doorstep.jpg --hop-every 100 --loss 0.05
+    cmp doorstep.jpg photos/7/42.photo && cat photos/7/42.json
+    kill $!
+
+The file of couriers has a number and a key on each line, and is read at startup. Unfinished uploads are kept in `--data`, and carry on after a restart.
+
+A history lists the `paths`, each with its `address`, how many `pieces` came that way first, and whether it was ever `confirmed`. Then come the `events`, each with a time, an address and one of the turns below. After 10,000 events, the rest are only counted, in `events_left_out`.
+
+## How the path changes
+Each packet has a number. It's *new* if that's higher than any before it in its transfer, and otherwise it's *late*. Pieces are kept either way, but only a new packet says where the phone is.
+
+| What arrives | What happens | Turn |
+|-|-|-|
+| A new packet from an unconfirmed address | That address is sent a challenge, and again for each new packet. Acknowledgments stay on the old path | `challenged` |
+| The challenge's token, from that address, within 10 s | Acknowledgments move there | `confirmed` |
+| A new packet from elsewhere, or after those 10 s | The challenge no longer counts | `abandoned` |
+| A new packet on the current path during a challenge, or on the previous path | Acknowledgments go there, with no challenge | `returned` |
+| A late packet from an old address | The path stays as it is | |
+
+An address stays confirmed until it has sent no new packet for 30 s, or the server restarts.
+
+## The protocol
+Numbers are big-endian. Every datagram, in either direction, is:
+
+    'S' | kind (1 byte) | courier (4) | transfer number (8) | packet number (8) | body | tag (16)
+
+The tag is the first half of the HMAC-SHA-256 of all that's before it, under the courier's key. A datagram that's malformed or has a wrong tag is ignored.
+
+| Kind | From | Body |
+|-|-|-|
+| 0x01 open | phone | The photo's size (4), from 1 byte to 16 MiB, and its SHA-256 (32) |
+| 0x02 piece | phone | Its index (2), from 0, and its 1,024 bytes. The last has what's left |
+| 0x03 answer | phone | A challenge's token (8) |
+| 0x81 progress | server | The first missing index (2), and a bit for each of the 256 pieces from there (32), lowest bit first |
+| 0x82 challenge | server | A token (8) |
+| 0x83 finished | server | The photo's SHA-256 (32) |
+| 0x84 refused | server | Why (1): 1 the transfer isn't open, 2 its number is another photo's, 3 bad size, 4 the courier has 100 unfinished uploads, 5 bad piece, 6 the pieces don't match the SHA-256, 7 expired |
+
+Progress goes by the confirmed path, with the newest packet's number. The other replies go to the sender of the packet that they answer, with its number. The server never repeats anything by itself, so a phone has to:
+1. Choose a transfer number that it has never used, and repeat `open` until it gets `progress`.
+2. Send pieces, only among the 256 from the first that's missing, and repeat those that aren't acknowledged.
+3. Answer each challenge, from the address that it's using now.
+4. Once all are acknowledged, repeat `open` until it gets `finished` with its photo's SHA-256. Only then may it delete the photo.
+5. Give every datagram, even a repeat, a higher packet number than the last, starting above 0. That includes after the app restarts.
+
+## What's proved
+- **No flooding.** The server sends in only two ways. A reply to a packet's sender is one datagram, of at most three times that packet's size. An acknowledgment goes only to an address that echoed its own token, within 10 s, for that transfer. That each packet gets at most one such reply, and that tokens are random, is only tested.
+- **No dragging back.** A late packet from any address but the newest packet's leaves the transfer's path as it was, and replies only ever move to the sender of the newest packet. That a late packet is still late after a restart is only tested.
+- **Following the phone.** The rule for paths challenges every new packet that isn't on a confirmed path, and moves the replies for a right answer in time. That the server asks it about each packet, and sends what it says, is only tested.
+- **No lost pieces.** No packet discards or changes a stored piece, or takes back its acknowledgment. A piece counts as acknowledged only once its bytes are stored, and a good one is accepted from any address. This takes the store's word for its tables. Writing the acknowledgment's bits, and waiting for the disk before sending it, are only tested.
+
+These are checked as it runs. Nothing is saved that would change a piece, remove one before its transfer has ended, or change how a transfer ended. A photo is finished only if it matches its SHA-256, and it's proved that such a photo is saved before it counts as finished.
+
+The rest is only tested: tags, parsing, histories, quotas, expiry, and surviving crashes, power cuts and bad disks. test/run.py tries the built server with the largest photo, a kill, and 40 couriers at once.
+
+## What it leaves out
+- Photos are signed but not encrypted, and the SHA-256 library hasn't had a cryptographer's review.
+- Someone who can read a phone's packets, and get a copy of each to the server first, can hold up its acknowledgments for as long as they keep that up. They can't change or remove a piece.
+- There's no limit on a sender's pace, or on a courier's finished photos. Backing off on a crowded network is the phone's job.
+
+## The code
+- **route.stet** decides where replies go, and **progress.stet** tracks which pieces have arrived.
+- **state.stet** has the stored tables, and what each request does to them.
+- **talk.stet** receives and sends. **wire.stet** has the packets, **couriers.stet** their tags, and **transfer.stet** the types that they carry.
+- **delivery.stet** writes finished photos, and **history.stet** their histories.

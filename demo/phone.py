@@ -114,8 +114,9 @@ class Phone:
                 self.send(self.packet(ANSWER, body))
             if kind == PROGRESS:
                 self.note_progress(body)
-            if hop_every and hopped_at + hop_every <= self.first_missing < self.piece_count:
-                hopped_at = self.first_missing
+            acknowledged = self.first_missing + len(self.ahead)
+            if hop_every and hopped_at + hop_every <= acknowledged < self.piece_count:
+                hopped_at = acknowledged
                 self.hop()
             if self.is_open and self.first_missing < self.piece_count:
                 self.send_pieces()
