@@ -101,6 +101,10 @@ spec fn State.acknowledges(self, id: TransferId, index: Int) -> Bool {
   @uploads.row(id) is some(upload) and upload.received.has(index)
 }
 
+spec fn State.has_confirmed(self, id: TransferId, peer: net.Peer) -> Bool {
+  @routes.row(id) is some(way) and way.answered.has(peer)
+}
+
 // Returns what to tell the sender, whose address may not be confirmed. Acknowledgments are
 // separate, since they go by the transfer's route.
 pub fn State.receive(edit self, edit tx: Tx, arrival: Arrival, new_token: Token) -> Reply? {
@@ -140,6 +144,18 @@ pub fn State.receive(edit self, edit tx: Tx, arrival: Arrival, new_token: Token)
         and (other != header.id
           or (header.packet <= was.newest and was.newest_sender != arrival.sender)) {
       @routes.row(other) is some(way) and identical(way, was)
+    }
+  }
+
+  // An address is confirmed only by a datagram of its own, with the token that it was sent.
+  claim every other: TransferId, peer: net.Peer {
+    if @has_confirmed(other, peer) and not (old self).has_confirmed(other, peer) {
+      other == header.id
+        and peer == arrival.sender
+        and (old @routes).row(other)?.trial is some(trial)
+        and trial.address == peer
+        and arrival.request.message == :answer(trial.token)
+        and arrival.at - trial.began_at < 10s
     }
   }
 
