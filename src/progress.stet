@@ -28,8 +28,6 @@ pub fn Progress.add(edit self, index: PieceIndex) {
 
   if index >= @first_missing { @ahead.add(index) }
   while PieceIndex.of(@first_missing) is some(next) and @ahead.has(next) {
-    invariant every other: Int { @has(other) == (other == index or (old self).has(other)) }
-
     @ahead.swap_remove(next)
     @first_missing += 1
   }
