@@ -37,8 +37,19 @@ fn parse_line(line: Str) -> (CourierId, List<u8>)? {
   (try u32.of(try number.parse_digits(10)), key)
 }
 
+// Whether the datagram ends with the first half of the HMAC of the rest, under this courier's key.
+pub spec fn Couriers.is_signed_by(self, courier: CourierId, datagram: [u8]) -> Bool {
+  16 <= datagram.size <= 1 << 48
+    and @keys.get(courier) is some(key)
+    and datagram[datagram.size - 16..]
+      == sha256.hmac_bytes(key, datagram[..datagram.size - 16])[..16]
+}
+
 // Returns what comes before the datagram's tag, or none if this courier didn't sign it.
 pub fn Couriers.verify(self, courier: CourierId, datagram: [u8]) -> [u8]? {
+  claim (result is not none) == @is_signed_by(courier, datagram)
+  claim if result is some(signed) { signed == datagram[..datagram.size - 16] }
+
   if datagram.size < tag_size { return none }
   signed = datagram[..datagram.size - tag_size]
   expected = sha256.hmac_bytes(try @keys.get(courier), signed)

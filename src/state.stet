@@ -105,10 +105,29 @@ spec fn State.has_confirmed(self, id: TransferId, peer: net.Peer) -> Bool {
   @routes.row(id) is some(way) and way.answered.has(peer)
 }
 
+// Whether the two states agree on all that they hold for this transfer.
+spec fn State.agrees_with(self, other: State, id: TransferId) -> Bool {
+  identical(@uploads.row(id), other.uploads.row(id))
+    and identical(@routes.row(id), other.routes.row(id))
+    and identical(@receipts.row(id), other.receipts.row(id))
+    and every at: Int {
+      identical(@pieces.row((id, at)), other.pieces.row((id, at)))
+        and identical(@events.row((id, at)), other.events.row((id, at)))
+    }
+}
+
 // Returns what to tell the sender, whose address may not be confirmed. Acknowledgments are
 // separate, since they go by the transfer's route.
 pub fn State.receive(edit self, edit tx: Tx, arrival: Arrival, new_token: Token) -> Reply? {
   spec header = arrival.request.header
+
+  // A request touches only the transfer that it names, which is its own courier's. One that's
+  // refused, or whose transfer has ended, doesn't touch even that.
+  claim every other: TransferId {
+    if other != header.id or result is some(:refused(_) | :finished(_)) {
+      @agrees_with(old self, other)
+    }
+  }
 
   // No packet, from any address, discards a piece, changes one or takes back its acknowledgment.
   claim every key: (TransferId, Int) {

@@ -28,6 +28,13 @@ pub fn serve(socket: net.Socket, fleet: Couriers) {
 // This goes on while a batch is being synced. Otherwise a stranger's junk would fill the socket's
 // buffer in that time, and crowd out the couriers.
 fn receive_requests(socket: net.Socket, fleet: Couriers) {
+  // Nothing is passed on but the datagram that has just come, signed by the courier that it names.
+  claim before queue.put<Arrival>(_, arrival) {
+    last Udp.receive(_, datagram, _) returned :ok(_, sender)
+      and arrival.sender == sender
+      and arrival.request.is_authentic(datagram, fleet)
+  }
+
   var datagram = List<u8>()
   while Udp.receive(socket, edit datagram, wire.max_datagram_size) is :ok(_, sender) {
     if arrival_of(sender, datagram, fleet) is some(arrival) {

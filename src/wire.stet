@@ -16,7 +16,6 @@ pub type Message =
   | piece(index: u16, bytes: List<u8>)
   | answer(Token)
 
-// Only `parse` makes one of these, so its courier has signed it.
 pub type Request {
   pub readonly header: Header,
   pub readonly message: Message,
@@ -37,9 +36,52 @@ pub table Refusal | code: u8 {
   expired         | 7
 }
 
+// ## Requests
+
+// Whether the bytes begin as every datagram does.
+spec fn has_header(bytes: [u8], header: Header) -> Bool {
+  bytes.size >= 22
+    and bytes[0] == 'S'
+    and bytes.be32(2) == header.id.courier
+    and bytes.be64(6) == header.id.number
+    and bytes.be64(14) == header.packet
+}
+
+// `signed` is a datagram without its tag, here and below.
+spec fn is_well_formed(signed: [u8]) -> Bool {
+  signed.size >= 22 and signed[0] == 'S' and match signed[1] {
+    0x01 => signed.size == 58
+    0x02 => signed.size >= 24
+    0x03 => signed.size == 30
+    else => false
+  }
+}
+
+spec fn has_message(signed: [u8], message: Message) -> Bool {
+  is_well_formed(signed) and match message {
+    :open(size, digest) =>
+      signed[1] == 0x01 and signed.be32(22) == size and signed[26..] == digest[..]
+    :piece(index, bytes) => signed[1] == 0x02 and signed.be16(22) == index and signed[24..] == bytes
+    :answer(token) => signed[1] == 0x03 and signed.be64(22) == token
+  }
+}
+
+// Whether this is just what the datagram says, and the courier that it names has signed that.
+pub spec fn Request.is_authentic(self, datagram: [u8], fleet: Couriers) -> Bool {
+  fleet.is_signed_by(@header.id.courier, datagram)
+    and has_header(datagram[..datagram.size - 16], @header)
+    and has_message(datagram[..datagram.size - 16], @message)
+    and @datagram_size == datagram.size
+}
+
 // Returns none for anything but a well-formed request that its courier has signed.
 pub fn parse(datagram: [u8], fleet: Couriers) -> Request? {
-  claim if result is some(request) { request.datagram_size == datagram.size }
+  claim if result is some(request) { request.is_authentic(datagram, fleet) }
+  claim if datagram.be32(2) is some(courier)
+      and fleet.is_signed_by(courier, datagram)
+      and is_well_formed(datagram[..datagram.size - 16]) {
+    result is not none
+  }
 
   signed = try fleet.verify(try datagram.be32(2), datagram)
   (header, message) = try (parse_signed(signed) catch _ { none })
@@ -47,6 +89,11 @@ pub fn parse(datagram: [u8], fleet: Couriers) -> Request? {
 }
 
 fn parse_signed(bytes: [u8]) -> (Header, Message)? {
+  claim if is_well_formed(bytes) { succeeds and result is not none }
+  claim if succeeds and result is some((header, message)) {
+    has_header(bytes, header) and has_message(bytes, message)
+  }
+
   var fields = cursor.new(bytes)
   if fields.u8() != version { return none }
   kind = fields.u8()
@@ -70,6 +117,8 @@ fn parse_signed(bytes: [u8]) -> (Header, Message)? {
 
   if fields.is_at_end() { (header, message) } else { none }
 }
+
+// ## Replies
 
 // A reply's kind is never a request's, so one that's sent back to the server is ignored.
 fn Reply.kind(self) -> u8 {
