@@ -57,6 +57,8 @@ pub fn Couriers.verify(self, courier: CourierId, datagram: [u8]) -> [u8]? {
 }
 
 pub fn Couriers.sign(self, courier: CourierId, take bytes: List<u8>) -> List<u8> {
+  claim @is_signed_by(courier, result) and result[..result.size - 16] == old bytes
+
   key = @keys.get(courier) else panic("only a courier whose tag was verified gets a reply")
   tag = sha256.hmac_bytes(key, bytes)
   bytes.extend(tag[..tag_size])

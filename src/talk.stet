@@ -87,12 +87,24 @@ pub fn reply_to_sender(socket: net.Socket, fleet: Couriers, arrival: Arrival, re
     to == arrival.sender and bytes.size <= 3 * arrival.request.datagram_size
   }
 
+  claim before Udp.reply(_, _, bytes) { wire.is_reply(bytes, arrival.request.header, reply, fleet) }
+
   _ = Udp.reply(socket, arrival.sender, wire.encode(arrival.request.header, reply, fleet))
 }
 
 pub fn acknowledge(socket: net.Socket, fleet: Couriers, saved: State, id: TransferId) {
   claim before Udp.reply(_, to, _) {
     saved.routes.row(id) is some(way) and way.current?.address == to and way.answered.has(to)
+  }
+
+  claim before Udp.reply(_, _, bytes) {
+    saved.uploads.row(id) is some(upload)
+      and wire.is_reply(
+        bytes,
+        Header { id, packet: upload.newest_packet },
+        :progress(upload.received),
+        fleet,
+      )
   }
 
   upload = saved.uploads.get(id) else return

@@ -130,8 +130,39 @@ fn Reply.kind(self) -> u8 {
   }
 }
 
+spec fn has_bit(bits: [u8], at: Int) -> Bool {
+  0 <= at < 8 * bits.size and ((bits[at / 8] >> (at % 8)) & 1) == 1
+}
+
+// Whether a phone that reads this acknowledgment will take the piece as safely stored.
+pub spec fn names_piece(datagram: [u8], index: Int) -> Bool {
+  datagram.size == 72
+    and datagram[1] == 0x81
+    and datagram.be16(22) is some(first_missing)
+    and (0 <= index < first_missing or has_bit(datagram[24..56], index - first_missing))
+}
+
+// Whether the datagram is this reply, signed with the key of the courier that it's for.
+pub spec fn is_reply(datagram: [u8], header: Header, reply: Reply, fleet: Couriers) -> Bool {
+  fleet.is_signed_by(header.id.courier, datagram) and has_header(datagram, header) and match reply {
+    :progress(received) => datagram.size == 72
+      and datagram[1] == 0x81
+      and datagram.be16(22) is some(first_missing)
+      and first_missing == received.first_missing
+      and every index: Int {
+        names_piece(datagram, index) == (received.has(index) and index < first_missing + 256)
+      }
+    :challenge(token) => datagram.size == 46 and datagram[1] == 0x82 and datagram.be64(22) == token
+    :finished(digest) =>
+      datagram.size == 70 and datagram[1] == 0x83 and datagram[22..54] == digest[..]
+    :refused(refusal) =>
+      datagram.size == 39 and datagram[1] == 0x84 and datagram[22] == refusal.code
+  }
+}
+
 pub fn encode(header: Header, reply: Reply, fleet: Couriers) -> List<u8> {
   claim result.size <= 72
+  claim is_reply(result, header, reply, fleet)
 
   var bytes: List<u8> = [version, reply.kind()]
   bytes.put_be32(header.id.courier)
@@ -152,8 +183,16 @@ pub fn encode(header: Header, reply: Reply, fleet: Couriers) -> List<u8> {
 
 // Has a bit for each piece from the first that's missing, starting with the first byte's lowest.
 fn window_bits(received: Progress) -> [u8; progress.window / 8] {
+  claim every at in 0..256 {
+    has_bit(result, at) == received.has(received.first_missing + at)
+  }
+
   var bits = [u8(0); progress.window / 8]
   for offset in 0..progress.window {
+    invariant every at in 0..256 {
+      has_bit(bits, at) == (at < offset and received.has(received.first_missing + at))
+    }
+
     if received.has(received.first_missing + offset) { bits[offset / 8] |= 1 << (offset % 8) }
   }
 
