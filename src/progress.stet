@@ -24,7 +24,7 @@ pub fn Progress.has_room_for(self, index: PieceIndex) -> Bool { index < @first_m
 pub fn Progress.add(edit self, index: PieceIndex) {
   // No piece is forgotten, and none is made up.
   claim every other: Int { @has(other) == (other == index or (old self).has(other)) }
-  claim not @has(@first_missing)
+  claim not @has(@first_missing) and @first_missing >= old @first_missing
 
   if index >= @first_missing { @ahead.add(index) }
   while PieceIndex.of(@first_missing) is some(next) and @ahead.has(next) {

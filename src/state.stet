@@ -83,6 +83,36 @@ pub State is saved_state.Stored {
 
     endings_are_final = after.receipts.all_old_rows(before.receipts, _ => false)
     tx.guard_rule("how a transfer ended never changes", endings_are_final)
+
+    if not tx.skips_proof {
+      proved require if before.is_valid() { after.is_valid() }
+    }
+  }
+}
+
+// ## What's true of the tables
+// Every change is proved to keep this true. Nothing tests it as the server runs.
+
+pub spec fn State.is_valid(self) -> Bool { @pieces_match_progress() }
+
+pub proof fn new_state_is_valid() { claim State {}.is_valid() }
+
+pub spec fn State.stores(self, id: TransferId, index: Int) -> Bool {
+  @pieces.row((id, index)) is not none
+}
+
+// An upload's progress has just the pieces that are stored. Each is part of its photo, and is close
+// enough to the first gap for an acknowledgment to name it.
+spec fn State.pieces_match_progress(self) -> Bool {
+  every id: TransferId, index: Int {
+    if @pieces.row((id, index)) is some(piece) {
+      @uploads.row(id) is some(upload)
+        and upload.received.has(index)
+        and index < upload.received.first_missing + 256
+        and 0 < piece.bytes.size == min(1024, upload.photo.size - index * 1024)
+    } else {
+      not @acknowledges(id, index)
+    }
   }
 }
 
@@ -120,6 +150,8 @@ spec fn State.agrees_with(self, other: State, id: TransferId) -> Bool {
 // separate, since they go by the transfer's route.
 pub fn State.receive(edit self, edit tx: Tx, arrival: Arrival, new_token: Token) -> Reply? {
   spec header = arrival.request.header
+
+  claim if (old self).is_valid() { @is_valid() }
 
   // A request touches only the transfer that it names, which is its own courier's. One that's
   // refused, or whose transfer has ended, doesn't touch even that.
@@ -272,12 +304,34 @@ pub fn State.assemble(self, id: TransferId) -> Assembled {
 }
 
 pub fn State.end(edit self, id: TransferId, ending: Ending) {
+  claim if (old self).is_valid() { @is_valid() }
+
   upload = @uploads.get(id) else panic("a transfer ends only once")
   @receipts.insert(id, Receipt { photo: upload.photo, ending })
   @uploads.remove(id)
   @routes.remove(id)
-  for key in @pieces.all().under(id).keys() { @pieces.remove(key) }
-  for key in @events.all().under(id).keys() { @events.remove(key) }
+  remove_rows(edit @pieces, id)
+  remove_rows(edit @events, id)
+}
+
+fn remove_rows<V: Copy + Owned + store.DiskRow>(
+  edit rows: store.Table<(TransferId, Int), V, store.OnDisk>,
+  id: TransferId,
+) {
+  claim every key: (TransferId, Int) {
+    if key.0 == id { rows.row(key) is none } else { identical(rows.row(key), (old rows).row(key)) }
+  }
+
+  keys = rows.keys_in(:under(id))
+  for done, key in keys {
+    invariant every at in 0..done { rows.row(keys[at]) is none }
+    invariant every other: (TransferId, Int) {
+      identical(rows.row(other), (old rows).row(other))
+        or (other.0 == id and rows.row(other) is none)
+    }
+
+    rows.remove(key)
+  }
 }
 
 // Drops the uploads that their phones have abandoned. Returns once it's canceled.

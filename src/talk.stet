@@ -107,6 +107,13 @@ pub fn acknowledge(socket: net.Socket, fleet: Couriers, saved: State, id: Transf
       )
   }
 
+  // The phone is told of every piece that's stored, and of no other.
+  claim before Udp.reply(_, _, bytes) {
+    if saved.is_valid() {
+      every index: Int { wire.names_piece(bytes, index) == saved.stores(id, index) }
+    }
+  }
+
   upload = saved.uploads.get(id) else return
   way = saved.routes.get(id) else return
   to = way.reply_address(Clock.monotonic()) else return
