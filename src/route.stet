@@ -64,6 +64,10 @@ pub fn Route.reply_address(self, now: MonotonicTime) -> A? {
 fn Confirmed.is_trusted(self, now: MonotonicTime) -> Bool { now - @heard_at < trust_time }
 
 fn comes_by<A: Equal + Plain>(packet: Packet<A>, path: Confirmed<A>?) -> Bool {
+  // The claims below call this too, so only this one would notice a mistake in it.
+  claim result
+    == (path is some(known) and known.address == packet.sender and packet.at - known.heard_at < 30s)
+
   path is some(known) and known.address == packet.sender and known.is_trusted(packet.at)
 }
 

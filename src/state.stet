@@ -93,9 +93,15 @@ pub State is saved_state.Stored {
 // ## What's true of the tables
 // Every change is proved to keep this true. Nothing tests it as the server runs.
 
-pub spec fn State.is_valid(self) -> Bool { @pieces_match_progress() }
+pub spec fn State.is_valid(self) -> Bool { @pieces_match_progress() and @routes_match_uploads() }
 
 pub proof fn new_state_is_valid() { claim State {}.is_valid() }
+
+// A restart keeps what's saved, and loses the routes.
+pub proof fn restarted_state_is_valid(saved: State) {
+  require saved.is_valid()
+  claim State { ..saved, routes: store.Table() }.is_valid()
+}
 
 pub spec fn State.stores(self, id: TransferId, index: Int) -> Bool {
   @pieces.row((id, index)) is not none
@@ -113,6 +119,13 @@ spec fn State.pieces_match_progress(self) -> Bool {
     } else {
       not @acknowledges(id, index)
     }
+  }
+}
+
+// A route, which a restart loses, never knows of a newer packet than its upload has saved.
+spec fn State.routes_match_uploads(self) -> Bool {
+  every id: TransferId {
+    if @routes.row(id) is some(way) { @uploads.row(id)?.newest_packet == way.newest }
   }
 }
 
@@ -134,6 +147,19 @@ spec fn State.acknowledges(self, id: TransferId, index: Int) -> Bool {
 spec fn State.has_confirmed(self, id: TransferId, peer: net.Peer) -> Bool {
   @routes.row(id) is some(way) and way.answered.has(peer)
 }
+
+// Where the transfer's acknowledgments go.
+spec fn State.path_of(self, id: TransferId) -> net.Peer? { @routes.row(id)?.current?.address }
+
+// Whether it brings back the token that its address was sent, in time.
+spec fn State.is_answered_by(self, arrival: Arrival) -> Bool {
+  @routes.row(arrival.request.header.id)?.trial is some(trial)
+    and trial.address == arrival.sender
+    and arrival.request.message == :answer(trial.token)
+    and arrival.at - trial.began_at < 10s
+}
+
+spec fn is_accepted(reply: Reply?) -> Bool { reply is none | some(:challenge(_)) }
 
 // Whether the two states agree on all that they hold for this transfer.
 spec fn State.agrees_with(self, other: State, id: TransferId) -> Bool {
@@ -198,15 +224,57 @@ pub fn State.receive(edit self, edit tx: Tx, arrival: Arrival, new_token: Token)
     }
   }
 
+  // A packet is late for good, since the highest number that's been accepted is saved.
+  claim if (old self).is_valid() and is_accepted(result) {
+    @uploads.row(header.id)?.newest_packet
+      == max(header.packet, (old @uploads).row(header.id)?.newest_packet else 0)
+  }
+
+  // After a restart there's no route. A late packet then isn't challenged, and starts one that
+  // knows no address at all.
+  claim if (old @routes).row(header.id) is none
+      and (old @uploads).row(header.id) is some(upload)
+      and header.packet <= upload.newest_packet {
+    result is not some(:challenge(_))
+      and if @routes.row(header.id) is some(way) {
+        way.current is none
+          and way.previous is none
+          and way.trial is none
+          and way.newest_sender is none
+      }
+  }
+
+  // Restart or not, replies move only to the sender of the highest number so far.
+  claim if (old self).is_valid() and @path_of(header.id) != (old self).path_of(header.id) {
+    @path_of(header.id) == arrival.sender
+      and (old @uploads).row(header.id) is some(upload)
+      and (header.packet > upload.newest_packet
+        or (old @routes).row(header.id)?.newest_sender == arrival.sender)
+  }
+
+  // The phone is followed. A new packet is challenged unless the replies now go to its sender, and
+  // they go there once it has answered.
+  claim if (old self).is_valid()
+      and result is none
+      and header.packet > ((old @uploads).row(header.id)?.newest_packet else 0) {
+    @path_of(header.id) == arrival.sender
+  }
+
+  claim if (old self).is_valid() and (old self).is_answered_by(arrival) {
+    @path_of(header.id) == arrival.sender
+  }
+
+  // A token is shown only to the address that it tests.
+  claim if result is some(:challenge(token)) {
+    @routes.row(header.id)?.trial is some(trial)
+      and trial.address == arrival.sender
+      and trial.token == token
+  }
+
   // An address is confirmed only by a datagram of its own, with the token that it was sent.
   claim every other: TransferId, peer: net.Peer {
     if @has_confirmed(other, peer) and not (old self).has_confirmed(other, peer) {
-      other == header.id
-        and peer == arrival.sender
-        and (old @routes).row(other)?.trial is some(trial)
-        and trial.address == peer
-        and arrival.request.message == :answer(trial.token)
-        and arrival.at - trial.began_at < 10s
+      other == header.id and peer == arrival.sender and (old self).is_answered_by(arrival)
     }
   }
 
