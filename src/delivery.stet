@@ -5,7 +5,7 @@ import io
 import sha256
 import server/jobs { Queue }
 import server/store
-import ./state { Assembled, database, Deliveries, Ending }
+import ./state { Assembled, database, Deliveries }
 import ./transfer { TransferId }
 
 const options = jobs.Options { waits: [1s, 5s, 30s], give_up: :not_ever }
@@ -17,31 +17,32 @@ pub fn run(photos: Path) {
     database,
     :exact,
     job => deliver(photos, job.value),
-    (edit state, _, id, ending) => state.end(id, ending),
+    (edit state, _, id, is_saved) => state.settle(id, is_saved),
     options,
   )
 }
 
 // A second try writes the same photo under the same name, so it's safe to repeat.
-fn deliver(photos: Path, id: TransferId) -> Ending fails error.Error {
+fn deliver(photos: Path, id: TransferId) -> Bool fails error.Error {
   upload = store.read_state(database.state(), state => state.assemble(id))
   save_if_whole(photos, id, upload) catch e { fail error.other("can't save a photo: {e}") }
 }
 
-// The history goes first, so whoever finds a photo finds its history too.
-fn save_if_whole(photos: Path, id: TransferId, upload: Assembled) -> Ending {
-  claim if succeeds and result is :finished {
+// Returns false if the photo is damaged. The history goes first, so whoever finds a photo finds its
+// history too.
+fn save_if_whole(photos: Path, id: TransferId, upload: Assembled) -> Bool {
+  claim if succeeds and result {
     io.save(_, upload.bytes) returned _ and io.save.calls.size == 2
   }
 
   claim if succeeds {
-    (result is :finished) == (sha256.sha256(upload.bytes) == upload.promised.digest)
+    result == (sha256.sha256(upload.bytes) == upload.promised.digest)
   }
 
-  if sha256.sha256(upload.bytes) != upload.promised.digest { return :damaged }
+  if sha256.sha256(upload.bytes) != upload.promised.digest { return false }
 
   io.make_folders("{photos}/{id.courier}")
   io.save("{photos}/{id.courier}/{id.number}.json", upload.history.to_json())
   io.save("{photos}/{id.courier}/{id.number}.photo", upload.bytes)
-  :finished
+  true
 }

@@ -25,7 +25,11 @@ pub data Upload {
   event_count: Int = 0,
 }
 
-fn Upload.is_complete(self) -> Bool { @received.first_missing == @photo.piece_count() }
+fn Upload.is_complete(self) -> Bool { @received.first_missing >= @photo.piece_count() }
+
+fn Upload.expires_at(self) -> Moment? {
+  if @is_complete() { none } else { @heard_at + max_silence }
+}
 
 data Piece { bytes: List<u8>, source: Endpoint }
 
@@ -51,7 +55,7 @@ pub data UploadIndexes { courier: store.Index<CourierId>, expires: store.Due }
 pub UploadIndexes is store.Indexes<TransferId, Upload> {
   fn add_keys(edit self, id: TransferId, upload: Upload) {
     @courier.add(id.courier)
-    if not upload.is_complete() { @expires.add(upload.heard_at + max_silence) }
+    @expires.add(upload.expires_at())
   }
 }
 
@@ -73,21 +77,64 @@ pub const database = saved_state.Database<State>.new()
 pub State is saved_state.Stored {
   keeps_jobs = true
 
-  // This runs after every change, and nothing is saved if a rule is broken.
+  // Every change is proved to keep these. They're also tested after each one, and nothing is saved
+  // if one is broken.
   fn rules(before: State, after: State, edit tx: Tx) {
     pieces_are_kept = after.pieces.all_changes(before.pieces, (key, was, now) => {
       was is none or (now is none and after.receipts.has(key.0))
     })
 
-    tx.guard_rule("a piece is kept unchanged until its transfer has ended", pieces_are_kept)
+    kept_pieces =
+      tx.keeps_rule("a piece is kept unchanged until its transfer has ended", pieces_are_kept)
+    proved require kept_pieces
 
     endings_are_final = after.receipts.all_old_rows(before.receipts, _ => false)
-    tx.guard_rule("how a transfer ended never changes", endings_are_final)
+    kept_endings = tx.keeps_rule("how a transfer ended never changes", endings_are_final)
+    proved require kept_endings
+
+    endings_are_earned = after.receipts.all_changes(before.receipts, (id, _, receipt) => {
+      before.uploads.get(id) is some(upload)
+        and receipt is some(given)
+        and given.photo == upload.photo
+        and may_end(upload, given.ending, tx.now)
+        and not after.uploads.has(id)
+    })
+
+    kept_earned =
+      tx.keeps_rule("a transfer ends only once it's complete or abandoned", endings_are_earned)
+    proved require kept_earned
+
+    uploads_move_on = after.uploads.all_changes(before.uploads, (id, was, now) => match (was, now) {
+      (_, none) => after.receipts.has(id)
+      (none, some(upload)) => upload.heard_at == tx.now
+      (some(earlier), some(later)) => may_follow(earlier, later, tx.now)
+    })
+
+    kept_uploads =
+      tx.keeps_rule("an upload's silence is counted from its newest packet", uploads_move_on)
+    proved require kept_uploads
 
     if not tx.skips_proof {
       proved require if before.is_valid() { after.is_valid() }
     }
   }
+}
+
+// The rules don't share the code's helpers or constants, so one slip can't change both.
+fn may_end(upload: Upload, ending: Ending, now: Moment) -> Bool {
+  has_every_piece = upload.received.first_missing * 1024 >= upload.photo.size
+  if ending is :expired {
+    not has_every_piece and now - upload.heard_at >= 72h
+  } else {
+    has_every_piece
+  }
+}
+
+fn may_follow(earlier: Upload, later: Upload, now: Moment) -> Bool {
+  later.photo == earlier.photo
+    and later.newest_packet >= earlier.newest_packet
+    and later.heard_at
+      == if later.newest_packet > earlier.newest_packet { now } else { earlier.heard_at }
 }
 
 // ## What's true of the tables
@@ -341,8 +388,11 @@ fn State.follow(edit self, arrival: Arrival, new_token: Token, now: Moment) -> T
     upload.event_count += 1
   }
 
-  if number > upload.newest_packet { upload.heard_at = now }
-  upload.newest_packet = way.newest
+  if number > upload.newest_packet {
+    upload.newest_packet = number
+    upload.heard_at = now
+  }
+
   @uploads.put(id, upload)
   @routes.put(id, way)
   decision.challenge
@@ -371,7 +421,25 @@ pub fn State.assemble(self, id: TransferId) -> Assembled {
   Assembled { promised: upload.photo, bytes, history: History(events, left_out, sources) }
 }
 
-pub fn State.end(edit self, id: TransferId, ending: Ending) {
+// Ends a transfer whose delivery has saved its photo, or has found it damaged.
+pub fn State.settle(edit self, id: TransferId, is_saved: Bool) {
+  claim @receipts.row(id)?.ending == if is_saved { Ending.finished } else { Ending.damaged }
+
+  upload = @uploads.get(id) else panic("only its delivery ends a complete upload")
+  if not upload.is_complete() { panic("only a complete upload is delivered") }
+  @end(id, if is_saved { :finished } else { :damaged })
+}
+
+// The index only says when to look. It's this that decides, so a mistake there can't drop a piece.
+fn State.expire(edit self, id: TransferId, now: Moment) {
+  claim if (old @uploads).row(id) is some(upload) and may_end(upload, :expired, now) {
+    @receipts.row(id)?.ending == :expired
+  }
+
+  if @uploads.get(id)?.expires_at() is some(time) and time <= now { @end(id, :expired) }
+}
+
+fn State.end(edit self, id: TransferId, ending: Ending) {
   claim if (old self).is_valid() { @is_valid() }
 
   upload = @uploads.get(id) else panic("a transfer ends only once")
@@ -407,6 +475,6 @@ pub fn expire_uploads() {
   jobs.when_due(
     database,
     state => state.uploads.times(it => it.expires),
-    (edit state, _, id) => state.end(id, :expired),
+    (edit state, tx, id) => state.expire(id, tx.now),
   )
 }

@@ -1,0 +1,83 @@
+// These tests break each rule on purpose. The server never does, so nothing else would notice if
+// one were weakened.
+import server/saved_state
+
+const id = TransferId { courier: 7, number: 42 }
+const sample_photo = Photo { size: 1025, digest: [0; 32] }
+const began_at = Moment.epoch()
+
+fn piece_of(size: Size) -> Piece {
+  Piece { bytes: List.filled(size, u8(0)), source: Endpoint { address: :v4(1), port: 5000 } }
+}
+
+// Has an upload with the first of its two pieces, or with both.
+fn sample(is_complete: Bool = false) -> State {
+  var state = State {}
+  state.uploads.insert(id, Upload { photo: sample_photo, heard_at: began_at, newest_packet: 5 })
+  _ = state.add_piece(id, 0, piece_of(1024)) catch _ { panic("it fits") }
+  if is_complete {
+    _ = state.add_piece(id, 1, piece_of(1)) catch _ { panic("it fits") }
+  }
+
+  state
+}
+
+fn is_allowed(before: State, make_edit: fn(edit State), silence: Duration = 1s) -> Bool {
+  var after = copy before, tx = saved_state.fake_tx("", began_at + silence)
+  make_edit(edit after)
+  saved_state.run_rules(before, after, edit tx)
+  tx.broken_rule is none
+}
+
+fn may_edit_upload(make_edit: fn(edit Upload)) -> Bool {
+  is_allowed(sample(), state => { _ = state.uploads.update(id, make_edit) })
+}
+
+test "a piece is kept unchanged until its transfer has ended" {
+  expect is_allowed(sample(), state => state.pieces.put((id, 1), piece_of(1)))
+  expect not is_allowed(sample(), state => state.pieces.put((id, 0), piece_of(1)))
+  expect not is_allowed(sample(), state => state.pieces.remove((id, 0)))
+}
+
+test "how a transfer ended never changes" {
+  var ended = sample(is_complete: true)
+  ended.settle(id, is_saved: false)
+  expect not is_allowed(ended, state => state.receipts.remove(id))
+  expect not is_allowed(ended, state => {
+    state.receipts.put(id, Receipt { photo: sample_photo, ending: :finished })
+  })
+}
+
+test "only an incomplete upload expires, and only after three days of silence" {
+  expect is_allowed(sample(), state => state.end(id, :expired), silence: 72h)
+  expect not is_allowed(sample(), state => state.end(id, :expired), each(-100h, 0s, 72h - 1ms))
+  expect not is_allowed(sample(is_complete: true), state => state.end(id, :expired), 1000h)
+}
+
+test "only a complete upload is finished or damaged" {
+  ending = each(Ending.finished, :damaged)
+  expect is_allowed(sample(is_complete: true), state => state.end(id, ending))
+  expect not is_allowed(sample(), state => state.end(id, ending), 1000h)
+}
+
+test "an upload and its receipt take each other's place, and are for the same photo" {
+  complete = sample(is_complete: true)
+  receipt = Receipt { photo: sample_photo, ending: :finished }
+  expect not is_allowed(complete, state => state.uploads.remove(id))
+  expect not is_allowed(complete, state => state.receipts.put(id, receipt))
+  expect not is_allowed(State {}, state => state.receipts.put(id, receipt))
+  expect not is_allowed(complete, state => {
+    state.uploads.remove(id)
+    state.receipts.put(id, Receipt { ..receipt, photo: Photo { size: 1025, digest: [1; 32] } })
+  })
+}
+
+test "an upload's silence is counted from its newest packet" {
+  expect may_edit_upload(upload => { (upload.newest_packet, upload.heard_at) = (6, began_at + 1s) })
+  expect not may_edit_upload(upload => { upload.newest_packet = each(4, 6) })
+  expect not may_edit_upload(upload => { upload.heard_at += each(-1s, 1s) })
+  expect not may_edit_upload(upload => { upload.photo.size = 1024 })
+  expect not is_allowed(State {}, state => {
+    state.uploads.insert(id, Upload { photo: sample_photo, heard_at: began_at })
+  })
+}
