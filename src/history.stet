@@ -6,20 +6,67 @@ import ./route { Turn }
 pub data Event is Json { at: Moment, turn: Turn, address: Endpoint }
 
 // `pieces` counts those that came this way first.
-data PathUsed is Json { address: Endpoint, pieces: Int = 0, confirmed: Bool = false }
+pub data PathUsed is Json { address: Endpoint, pieces: Int = 0, confirmed: Bool = false }
 
-pub type History { paths: List<PathUsed>, events: List<Event>, events_left_out: Int }
+pub type History {
+  pub readonly paths: List<PathUsed>,
+  pub readonly events: List<Event>,
+  pub readonly events_left_out: Int,
+}
+
 pub History is Json
+
+spec fn was_used(address: Endpoint, events: [Event], sources: [Endpoint]) -> Bool {
+  sources.has(address) or any event in events { event.address == address }
+}
+
+spec fn is_right(path: PathUsed, events: [Event], sources: [Endpoint]) -> Bool {
+  was_used(path.address, events, sources)
+    and path.pieces == sources.count_of(path.address)
+    and path.confirmed
+      == any event in events { event.address == path.address and event.turn is :confirmed }
+}
+
+// Whether it lists each address that had an event or a piece, once, with what came that way.
+pub spec fn History.describes(self, sources: [Endpoint]) -> Bool {
+  @paths.all_distinct(path => path.address)
+    and every path in @paths { is_right(path, @events, sources) }
+    and every address: Endpoint {
+      if was_used(address, @events, sources) {
+        any path in @paths { path.address == address }
+      }
+    }
+}
+
+spec fn tallies(paths: Map<Endpoint, PathUsed>, events: [Event], sources: [Endpoint]) -> Bool {
+  every address: Endpoint {
+    if paths.get(address) is some(path) {
+      path.address == address and is_right(path, events, sources)
+    } else {
+      not was_used(address, events, sources)
+    }
+  }
+}
 
 // `piece_sources` has the address that each piece came from.
 pub fn History.new(take events: List<Event>, left_out: Int, piece_sources: [Endpoint]) -> History {
+  claim result.events == old events and result.events_left_out == left_out
+  claim result.describes(piece_sources)
+  claim result.paths.sum(path => path.pieces) == piece_sources.size
+
   var paths = Map<Endpoint, PathUsed>()
-  for event in events {
+  for at, event in events {
+    invariant tallies(paths, events[..at], [])
+    invariant paths.values().sum(path => path.pieces) == 0
+
     edit path = paths.get_or_insert(event.address, PathUsed { address: event.address })
     if event.turn is :confirmed { path.confirmed = true }
   }
 
-  for address in piece_sources {
+  for at, address in piece_sources {
+    invariant tallies(paths, events, piece_sources[..at])
+    invariant paths.values().sum(path => path.pieces) == at
+
     paths.get_or_insert(address, PathUsed { address }).pieces += 1
   }
 

@@ -407,18 +407,86 @@ fn endpoint_of(peer: net.Peer) -> Endpoint {
 // `promised` is what the phone said that it would send, and `bytes` is what it did send.
 pub data Assembled { promised: Photo, bytes: List<u8>, history: History }
 
+// Whether the transfer's stored pieces are just those of a photo of this size.
+spec fn State.has_whole(self, id: TransferId, size: Int) -> Bool {
+  every index: Int {
+    if @pieces.row((id, index)) is some(piece) {
+      0 <= index and 0 < piece.bytes.size == min(1024, size - index * 1024)
+    } else {
+      not 0 <= index * 1024 < size
+    }
+  }
+}
+
+// Whether each piece from the first is in its place in `bytes`, and has its address in `sources`.
+spec fn State.has_joined(self, id: TransferId, bytes: [u8], sources: [Endpoint]) -> Bool {
+  every index, source in sources {
+    @pieces.row((id, index)) is some(piece)
+      and piece.source == source
+      and appears_at(bytes, piece.bytes, index * 1024)
+  }
+}
+
 pub fn State.assemble(self, id: TransferId) -> Assembled {
+  claim @uploads.row(id)?.photo == result.promised
+
+  // A complete upload gives its pieces in order, and its history counts each for its own path.
+  claim if @is_valid() and @uploads.row(id) is some(upload) and upload.is_complete() {
+    result.bytes.size == upload.photo.size
+      and result.history.paths.sum(path => path.pieces) == upload.photo.size.ceil_div(1024)
+      and any sources: List<Endpoint> {
+        sources.size == upload.photo.size.ceil_div(1024)
+          and @has_joined(id, result.bytes, sources)
+          and result.history.describes(sources)
+      }
+  }
+
   upload = @uploads.get(id) else panic("only its delivery ends a complete upload")
+  prove if @is_valid() and upload.is_complete() { @has_whole(id, upload.photo.size) }
+  (bytes, sources) = @join_pieces(id, proof_only(upload.photo.size))
+  events = @events.all().under(id).values()
+  left_out = upload.event_count - events.size
+  Assembled { promised: upload.photo, bytes, history: History(events, left_out, sources) }
+}
+
+fn State.join_pieces(
+  self,
+  id: TransferId,
+  size: ProofOnly<PhotoSize>,
+) -> (List<u8>, List<Endpoint>) {
+  claim if @has_whole(id, size) {
+    result.0.size == size
+      and result.1.size == size.ceil_div(1024)
+      and @has_joined(id, result.0, result.1)
+  }
+
   var bytes = List<u8>(), sources = List<Endpoint>()
   for row in @pieces.all().under(id) {
+    invariant if @has_whole(id, size) {
+      every other: TransferId, index: Int {
+        _rest.rows_left().has((other, index))
+          == (other == id and sources.size <= index < size.ceil_div(1024))
+      }
+    }
+
+    invariant if @has_whole(id, size) {
+      bytes.size == min(1024 * sources.size, size) and sources.size <= size.ceil_div(1024)
+    }
+
+    invariant if @has_whole(id, size) { @has_joined(id, bytes, sources) }
+
+    prove if @has_whole(id, size) { row.key() == (id, sources.size) }
     piece = row.value()
+    prove if @has_whole(id, size) { @pieces.row((id, sources.size)) == piece }
+    prove if @has_whole(id, size) {
+      0 < piece.bytes.size == min(1024, size - sources.size * 1024)
+    }
+
     bytes.extend(piece.bytes)
     sources.push(piece.source)
   }
 
-  events = @events.all().under(id).values()
-  left_out = upload.event_count - events.size
-  Assembled { promised: upload.photo, bytes, history: History(events, left_out, sources) }
+  (bytes, sources)
 }
 
 // Ends a transfer whose delivery has saved its photo, or has found it damaged.
