@@ -15,7 +15,7 @@ A UDP server that keeps couriers' photo uploads alive as their phones change net
 
 The file of couriers has a number and a key on each line, and is read at startup. Unfinished uploads are kept in `--data`, and carry on after a restart.
 
-A history lists the `paths`, each with its `address`, how many `pieces` came that way first, and whether it was ever `confirmed`. Then come the `events`, each with a time, an address and one of the turns below. After 10,000 events, the rest are only counted, in `events_left_out`.
+A history lists the `paths`, each with its `address`, how many `pieces` came that way first, and whether it was ever `confirmed`. Then come the `events`, each with a time, an address and one of the turns below. After 10,000 events, the rest are only counted, in `events_left_out`, though the next 10,000 confirmations still show in `paths`.
 
 ## How the path changes
 Each packet has a number. It's *new* if that's higher than any before it in its transfer, and otherwise it's *late*. Pieces are kept either way, but only a new packet says where the phone is.

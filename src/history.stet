@@ -3,6 +3,8 @@ import addr { Endpoint }
 import json { Json }
 import ./route { Turn }
 
+pub const max_events = 10_000  // Later ones are only counted.
+
 pub data Event is Json { at: Moment, turn: Turn, address: Endpoint }
 
 // `pieces` counts those that came this way first.
@@ -28,11 +30,11 @@ spec fn is_right(path: PathUsed, events: [Event], sources: [Endpoint]) -> Bool {
 }
 
 // Whether it lists each address that had an event or a piece, once, with what came that way.
-pub spec fn History.describes(self, sources: [Endpoint]) -> Bool {
+pub spec fn History.describes(self, events: [Event], sources: [Endpoint]) -> Bool {
   @paths.all_distinct(path => path.address)
-    and every path in @paths { is_right(path, @events, sources) }
+    and every path in @paths { is_right(path, events, sources) }
     and every address: Endpoint {
-      if was_used(address, @events, sources) {
+      if was_used(address, events, sources) {
         any path in @paths { path.address == address }
       }
     }
@@ -48,10 +50,12 @@ spec fn tallies(paths: Map<Endpoint, PathUsed>, events: [Event], sources: [Endpo
   }
 }
 
-// `piece_sources` has the address that each piece came from.
-pub fn History.new(take events: List<Event>, left_out: Int, piece_sources: [Endpoint]) -> History {
-  claim result.events == old events and result.events_left_out == left_out
-  claim result.describes(piece_sources)
+// `events` has those that were kept, of `event_count` in all. `piece_sources` has the address that
+// each piece came from.
+pub fn History.new(events: [Event], event_count: Int, piece_sources: [Endpoint]) -> History {
+  claim result.events == events[..min(events.size, 10_000)]
+  claim result.events.size + result.events_left_out == event_count
+  claim result.describes(events, piece_sources)
   claim result.paths.sum(path => path.pieces) == piece_sources.size
 
   var paths = Map<Endpoint, PathUsed>()
@@ -70,7 +74,8 @@ pub fn History.new(take events: List<Event>, left_out: Int, piece_sources: [Endp
     paths.get_or_insert(address, PathUsed { address }).pieces += 1
   }
 
-  History { paths: paths.values(), events, events_left_out: left_out }
+  listed = events.first_items(max_events)
+  History { paths: paths.values(), events: listed, events_left_out: event_count - listed.size }
 }
 
 pub fn History.to_json(self) -> Text { "{json.pretty(json.encode(self))}\n" }

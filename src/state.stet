@@ -6,12 +6,12 @@ import server/saved_state { Tx }
 import server/store
 import ./history { Event, History }
 import ./progress { Progress }
-import ./route { Packet, Route, Token }
+import ./route { Packet, Route, Token, Turn }
 import ./transfer { CourierId, Digest, PacketNumber, Photo, PhotoSize, PieceIndex, TransferId }
 import ./wire { Header, Message, Refusal, Reply, Request }
 
 const max_uploads_per_courier = 100
-const max_events_per_upload = 10_000  // Later ones are only counted.
+const max_late_confirmations = 10_000
 const max_silence = 72h
 
 pub data Arrival { sender: net.Peer, request: Request, at: MonotonicTime }
@@ -381,7 +381,7 @@ fn State.follow(edit self, arrival: Arrival, new_token: Token, now: Moment) -> T
   answer = if arrival.request.message is :answer(token) { some(token) } else { none }
   decision = way.hear(Packet { sender: arrival.sender, number, answer, at: arrival.at }, new_token)
   for (turn, peer) in decision.turns {
-    if upload.event_count < max_events_per_upload {
+    if @should_keep_event(id, upload.event_count, turn) {
       @events.insert((id, upload.event_count), Event { at: now, turn, address: endpoint_of(peer) })
     }
 
@@ -396,6 +396,13 @@ fn State.follow(edit self, arrival: Arrival, new_token: Token, now: Moment) -> T
   @uploads.put(id, upload)
   @routes.put(id, way)
   decision.challenge
+}
+
+// Once a history's list of events is full, it still needs to know which paths were confirmed.
+fn State.should_keep_event(self, id: TransferId, number: Int, turn: Turn) -> Bool {
+  number < history.max_events
+    or (turn is :confirmed
+      and @events.count_under(id) < history.max_events + max_late_confirmations)
 }
 
 fn endpoint_of(peer: net.Peer) -> Endpoint {
@@ -434,10 +441,10 @@ pub fn State.assemble(self, id: TransferId) -> Assembled {
   claim if @is_valid() and @uploads.row(id) is some(upload) and upload.is_complete() {
     result.bytes.size == upload.photo.size
       and result.history.paths.sum(path => path.pieces) == upload.photo.size.ceil_div(1024)
-      and any sources: List<Endpoint> {
+      and any events: List<Event>, sources: List<Endpoint> {
         sources.size == upload.photo.size.ceil_div(1024)
           and @has_joined(id, result.bytes, sources)
-          and result.history.describes(sources)
+          and result.history.describes(events, sources)
       }
   }
 
@@ -445,8 +452,7 @@ pub fn State.assemble(self, id: TransferId) -> Assembled {
   prove if @is_valid() and upload.is_complete() { @has_whole(id, upload.photo.size) }
   (bytes, sources) = @join_pieces(id, proof_only(upload.photo.size))
   events = @events.all().under(id).values()
-  left_out = upload.event_count - events.size
-  Assembled { promised: upload.photo, bytes, history: History(events, left_out, sources) }
+  Assembled { promised: upload.photo, bytes, history: History(events, upload.event_count, sources) }
 }
 
 fn State.join_pieces(

@@ -81,3 +81,16 @@ test "an upload's silence is counted from its newest packet" {
     state.uploads.insert(id, Upload { photo: sample_photo, heard_at: began_at })
   })
 }
+
+test "once a history is full, only confirmations are kept, and only 10,000 of those" {
+  var state = sample()
+  event = Event { at: began_at, turn: :confirmed, address: piece_of(1).source }
+  for number in 0..19_999 { state.events.insert((id, number), event) }
+  for turn in Turn.all {
+    expect state.should_keep_event(id, 9999, turn)
+    expect state.should_keep_event(id, 50_000, turn) == (turn is :confirmed)
+  }
+
+  state.events.insert((id, 50_000), event)
+  expect not state.should_keep_event(id, 50_001, :confirmed)
+}

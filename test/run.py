@@ -98,6 +98,9 @@ def a_long_history_counts_the_events_that_it_leaves_out():
     phone.upload()
     history = check_saved(phone)
     assert len(history["events"]) == 10_000 and history["events_left_out"] == 200
+    # The second address was confirmed only after the events had run out.
+    paths = [(path["pieces"], path["confirmed"]) for path in history["paths"]]
+    assert paths == [(0, False), (1, True)]
 
 
 with open("couriers", "w") as couriers:
