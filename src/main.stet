@@ -16,9 +16,21 @@ import ./couriers { Couriers }
 import ./delivery
 import ./state { database }
 import ./talk
+import ./wire
 
 // There's no way to send but these two, and each has its own claims.
-claim never uses Udp.reply except [talk.reply_to_sender, talk.acknowledge]
+claim never uses Udp except [
+  net.listen_udp,
+  Udp.receive,
+  Udp.close,
+  talk.answer_senders,
+  talk.acknowledge,
+]
+
+// Nor is there a way round the claims of these.
+claim never uses wire.parse except [talk.receive_requests]
+claim never uses state.State.receive except [talk.apply_request]
+claim never uses talk.acknowledge except [talk.handle_batch]
 
 data Options is cli.Cli {
   listen: net.Address,  // where phones send their datagrams

@@ -4,7 +4,7 @@ import server/scenarios {
   set_disk_fault, start, wait, write_file,
 }
 import json
-import ./phone { Heard, listen, Phone, photo_of, send }
+import ./phone { Heard, listen, listen_to_all, Phone, photo_of, send }
 
 with scenarios
 
@@ -190,6 +190,35 @@ test "each trial has a token of its own" {
     first = send("wifi", rider.open())
     second = send("victim", rider.answer(first))
     expect second is :challenge(_) and second != first
+  })
+}
+
+test "requests that share a batch each get their own reply, and their transfer gets one acknowledgment" {
+  with_server(() => {
+    var rider = Phone { photo: photo_of(9000) }, other = Phone { courier: 8, photo: photo_of(10) }
+    _ = rider.join("wifi")
+
+    // These wait for the first one's sync, and are then handled together.
+    set_disk_fault(:slow(3s))
+    _ = send("cafe", other.open())
+    stolen = rider.piece(0)
+    for (address, datagram) in [
+      ("victim", stolen),
+      ("victim", stolen),
+      ("thief", rider.piece(1)),
+      ("stray", rider.packet(0x02, [0, 2])),
+      ("thief", stolen),
+    ] {
+      expect send(address, datagram) == :nothing
+    }
+
+    set_disk_fault(:ok)
+    wait(10s)
+    [:challenge(victims)] = listen_to_all("victim")[..] else panic("it should get one challenge")
+    [:challenge(thiefs)] = listen_to_all("thief")[..] else panic("it should get one challenge")
+    expect victims != thiefs
+    expect listen_to_all("stray") == [:refused(5)]
+    expect listen_to_all("wifi") == [:has([0, 1])]
   })
 }
 

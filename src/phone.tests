@@ -64,6 +64,16 @@ pub fn send(address: Str, datagram: [u8]) -> Heard {
   if reply.is_empty() { :nothing } else { read_reply(reply) }
 }
 
+// Returns all that's waiting at the address, or arrives within a moment.
+pub fn listen_to_all(address: Str) -> List<Heard> {
+  var all = List<Heard>()
+  loop {
+    heard = listen(address)
+    if heard is :nothing { return all }
+    all.push(heard)
+  }
+}
+
 fn read_reply(reply: [u8]) -> Heard {
   signed = reply[..reply.size - 16]
   courier = reply.be32(2) else panic("a reply has a header")

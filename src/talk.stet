@@ -4,8 +4,8 @@ import net
 import queue
 import tasks
 import server/rules
+import server/saved_state
 import ./couriers { Couriers }
-import ./route { Token }
 import ./state { Arrival, database, State }
 import ./transfer { TransferId }
 import ./wire { Header, Reply }
@@ -35,6 +35,9 @@ fn receive_requests(socket: net.Socket, fleet: Couriers) {
       and arrival.request.is_authentic(datagram, fleet)
   }
 
+  // Each datagram is parsed once, so it makes one request at most.
+  claim before wire.parse { wire.parse.calls.size + 1 == Udp.receive.calls.size }
+
   var datagram = List<u8>()
   while Udp.receive(socket, edit datagram, wire.max_datagram_size) is :ok(_, sender) {
     if arrival_of(sender, datagram, fleet) is some(arrival) {
@@ -59,29 +62,77 @@ fn arrival_of(sender: net.Peer, datagram: [u8], fleet: Couriers) -> Arrival? {
   Arrival { sender, request: try wire.parse(datagram, fleet), at: Clock.monotonic() }
 }
 
-fn handle_batch(socket: net.Socket, fleet: Couriers, batch: [Arrival]) {
+fn handle_batch(socket: net.Socket, fleet: Couriers, take batch: List<Arrival>) {
+  // Nothing is sent until the change is on disk.
+  claim before Udp.reply { saved_state.Database.change returned _ }
+  claim before acknowledge(_, _, saved, _) {
+    last saved_state.Database<State>.state returned synced and identical(synced.value, saved)
+  }
+
   replies = database.change(
     rules.no_caller(),
-    (state, tx) => batch.map(arrival => state.receive(edit tx, arrival, new_token())),
+    (state, tx) => batch.map(arrival => apply_request(edit state, edit tx, arrival)),
   )
   var accepted = Set<TransferId>()
   for at, arrival in batch {
-    if replies[at] is some(reply) { reply_to_sender(socket, fleet, arrival, reply) }
     if replies[at] is none | some(:challenge(_)) { accepted.add(arrival.request.header.id) }
   }
+
+  answer_senders(socket, fleet, batch, replies)
 
   // Each transfer gets one acknowledgment for the whole batch. It's read from the saved state, so
   // it never names a piece that a crash could lose.
   for id in accepted { acknowledge(socket, fleet, database.state(), id) }
 }
 
-fn new_token() -> Token {
-  Random.bytes(8).be64(0) else panic("a token has eight bytes")
+fn apply_request(edit state: State, edit tx: saved_state.Tx, arrival: Arrival) -> Reply? {
+  // Each request has a random token of its own. If a batch shared one, a forger could learn
+  // another address's by sending from their own at the same time.
+  claim before State.receive(_, _, _, token) {
+    last Random.bytes returned bytes and bytes.be64(0) == token and not State.receive called
+  }
+
+  state.receive(edit tx, arrival, Random.bytes(8).be64(0) else panic("a token has eight bytes"))
 }
 
-// The sender's address may be forged, so call this at most once for a datagram. A reply that can't
-// be sent is like one that's lost on the way, here and below.
-pub fn reply_to_sender(socket: net.Socket, fleet: Couriers, arrival: Arrival, reply: Reply) {
+spec fn bytes_from(peer: net.Peer, arrivals: [Arrival]) -> Int {
+  arrivals.sum(arrival => if arrival.sender == peer { arrival.request.datagram_size } else { 0 })
+}
+
+spec fn bytes_to(peer: net.Peer, sent: [CallOf<Udp.reply>]) -> Int {
+  sent.sum(call => if call.args.to == peer { call.args.bytes.size } else { 0 })
+}
+
+// These addresses may be forged. This takes the batch, so that nothing can answer it again.
+pub fn answer_senders(
+  socket: net.Socket,
+  fleet: Couriers,
+  take batch: List<Arrival>,
+  replies: [Reply?],
+) {
+  require replies.size == batch.size
+
+  // All that an address is sent comes to at most three times what it sent itself.
+  claim before Udp.reply(_, to, bytes) {
+    bytes_to(to, Udp.reply.calls) + bytes.size <= 3 * bytes_from(to, old batch)
+  }
+
+  // Each reply is sent once.
+  claim Udp.reply.calls.size == replies.count(reply => reply is not none)
+
+  for at, arrival in batch {
+    invariant every peer: net.Peer {
+      bytes_to(peer, Udp.reply.calls) <= 3 * bytes_from(peer, batch[..at])
+    }
+
+    invariant Udp.reply.calls.size == replies[..at].count(reply => reply is not none)
+
+    if replies[at] is some(reply) { reply_to_sender(socket, fleet, arrival, reply) }
+  }
+}
+
+// A reply that can't be sent is like one that's lost on the way, here and below.
+fn reply_to_sender(socket: net.Socket, fleet: Couriers, arrival: Arrival, reply: Reply) {
   claim Udp.reply.calls.size <= 1
   claim before Udp.reply(_, to, bytes) {
     to == arrival.sender and bytes.size <= 3 * arrival.request.datagram_size
@@ -95,6 +146,12 @@ pub fn reply_to_sender(socket: net.Socket, fleet: Couriers, arrival: Arrival, re
 pub fn acknowledge(socket: net.Socket, fleet: Couriers, saved: State, id: TransferId) {
   claim before Udp.reply(_, to, _) {
     saved.routes.row(id) is some(way) and way.current?.address == to and way.answered.has(to)
+  }
+
+  claim before Udp.reply {
+    saved.routes.row(id)?.current is some(path)
+      and last Clock.monotonic returned now
+      and now - path.heard_at < 30s
   }
 
   claim before Udp.reply(_, _, bytes) {

@@ -16,7 +16,8 @@ pub type Message =
   | piece(index: u16, bytes: List<u8>)
   | answer(Token)
 
-pub type Request {
+// It can't be copied, and answering it uses it up, so no datagram is answered twice.
+pub unique type Request {
   pub readonly header: Header,
   pub readonly message: Message,
   pub readonly datagram_size: Size,
