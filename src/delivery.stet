@@ -24,7 +24,16 @@ pub fn run(photos: Path) {
 
 // A second try writes the same photo under the same name, so it's safe to repeat.
 fn deliver(photos: Path, id: TransferId) -> Bool fails error.Error {
-  upload = store.read_state(database.state(), state => state.assemble(id))
+  // It saves what was assembled for this transfer, and reports how that went.
+  claim before save_if_whole(folder, named, upload) {
+    folder == photos and named == id and any state.State.assemble(_, asked) returned assembled {
+      asked == id and identical(assembled, upload)
+    }
+  }
+
+  claim if succeeds { last save_if_whole returned is_saved and is_saved == result }
+
+  upload = store.read_state(database.state(), saved => saved.assemble(id))
   save_if_whole(photos, id, upload) catch e { fail error.other("can't save a photo: {e}") }
 }
 
@@ -35,6 +44,17 @@ fn save_if_whole(photos: Path, id: TransferId, upload: Assembled) -> Bool {
     io.save(_, upload.bytes) returned _ and io.save.calls.size == 2
   }
 
+  // Each file is synced, under its transfer's name, and nothing is written for a damaged photo.
+  claim before io.save(path, bytes, is_durable) {
+    is_durable
+      and sha256.sha256(upload.bytes) == upload.promised.digest
+      and if io.save returned _ {
+        path == file_of(photos, id, "photo") and bytes == upload.bytes
+      } else {
+        path == file_of(photos, id, "json") and bytes == upload.history.to_json().bytes
+      }
+  }
+
   claim if succeeds {
     result == (sha256.sha256(upload.bytes) == upload.promised.digest)
   }
@@ -42,7 +62,11 @@ fn save_if_whole(photos: Path, id: TransferId, upload: Assembled) -> Bool {
   if sha256.sha256(upload.bytes) != upload.promised.digest { return false }
 
   io.make_folders("{photos}/{id.courier}")
-  io.save("{photos}/{id.courier}/{id.number}.json", upload.history.to_json())
-  io.save("{photos}/{id.courier}/{id.number}.photo", upload.bytes)
+  io.save(file_of(photos, id, "json"), upload.history.to_json())
+  io.save(file_of(photos, id, "photo"), upload.bytes)
   true
+}
+
+fn file_of(photos: Path, id: TransferId, kind: Str) -> Path {
+  "{photos}/{id.courier}/{id.number}.{kind}"
 }

@@ -31,6 +31,8 @@ claim never uses Udp except [
 claim never uses wire.parse except [talk.receive_requests]
 claim never uses state.State.receive except [talk.apply_request]
 claim never uses talk.acknowledge except [talk.handle_batch]
+claim never uses state.State.settle except [delivery.run]
+claim never uses state.State.end except [state.State.settle, state.State.expire]
 
 data Options is cli.Cli {
   listen: net.Address,  // where phones send their datagrams

@@ -311,6 +311,24 @@ pub fn State.receive(edit self, edit tx: Tx, arrival: Arrival, new_token: Token)
     @path_of(header.id) == arrival.sender
   }
 
+  // The phone is told that its photo is finished only if its receipt says so, and of that photo.
+  claim if result is some(:finished(digest)) {
+    @receipts.row(header.id) is some(receipt)
+      and receipt.ending is :finished
+      and receipt.photo.digest == digest
+      and if arrival.request.message is :open(size, promised) {
+        size == receipt.photo.size and promised == digest
+      }
+  }
+
+  // No request ends a transfer, or begins one again that has ended.
+  claim every other: TransferId {
+    @receipts.row(other) == (old @receipts).row(other)
+      and if @receipts.row(other) is not none and (old @uploads).row(other) is none {
+        @uploads.row(other) is none
+      }
+  }
+
   // A token is shown only to the address that it tests.
   claim if result is some(:challenge(token)) {
     @routes.row(header.id)?.trial is some(trial)
