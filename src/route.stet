@@ -5,6 +5,7 @@
 // the address is put on trial, and replies stay on the old path until it echoes a random token.
 // Nothing here runs on a timer, so whatever an address is sent, a packet has just asked for.
 import json { Json }
+import net
 import ./transfer { PacketNumber }
 
 // A crowded mobile network can take seconds to carry a packet.
@@ -150,4 +151,20 @@ pub fn Route.hear(edit self, packet: Packet<A>, new_token: Token) -> Decision<A>
   }
 
   decision
+}
+
+// Nothing calls this. It's here for its claim, that a trial's token makes no difference to what any
+// other address is told, or to where the replies go.
+pub fn keeps_token_secret(
+  edit route: Route<net.Peer>,
+  packet: Packet<net.Peer>,
+  new_token: Token,
+  other_token: Token,
+) -> Bool fails nothing {
+  claim result
+
+  trial = route.trial else return true
+  if trial.address == packet.sender { return true }
+  var other = Route { ..route, trial: Trial { ..trial, token: other_token } }
+  route.hear(packet, new_token) == other.hear(packet, new_token) and route.current == other.current
 }

@@ -208,6 +208,26 @@ spec fn State.is_answered_by(self, arrival: Arrival) -> Bool {
 
 spec fn is_accepted(reply: Reply?) -> Bool { reply is none | some(:challenge(_)) }
 
+// What a request is told if it isn't accepted. Neither its address nor any route comes into it.
+spec fn State.rejection_of(self, id: TransferId, message: Message) -> Reply? {
+  if @uploads.row(id) is none and @receipts.row(id) is some(receipt) {
+    return receipt.reply_to(message)
+  }
+
+  match (message, @uploads.row(id)) {
+    (:open(size, _), _) if not 1 <= size <= 16 << 20 => :refused(:bad_size)
+    (:open(size, digest), some(upload))
+      if size != upload.photo.size or digest != upload.photo.digest => :refused(:conflict)
+    (:open(_, _), none) if @uploads.rows_with(it => it.courier, id.courier).size() >= 100 =>
+      :refused(:too_many)
+    (:piece(_, _) | :answer(_), none) => :refused(:unknown)
+    (:piece(index, bytes), some(upload))
+      if not (0 < bytes.size == min(1024, upload.photo.size - index * 1024)
+        and index < upload.received.first_missing + 256) => :refused(:bad_piece)
+    else => none
+  }
+}
+
 // Whether the two states agree on all that they hold for this transfer.
 spec fn State.agrees_with(self, other: State, id: TransferId) -> Bool {
   identical(@uploads.row(id), other.uploads.row(id))
@@ -225,6 +245,13 @@ pub fn State.receive(edit self, edit tx: Tx, arrival: Arrival, new_token: Token)
   spec header = arrival.request.header
 
   claim if (old self).is_valid() { @is_valid() }
+
+  // A request is accepted unless there's a reason not to.
+  claim if (old self).rejection_of(header.id, arrival.request.message) is some(rejection) {
+    result == rejection
+  } else {
+    is_accepted(result) and @uploads.row(header.id) is not none
+  }
 
   // A request touches only the transfer that it names, which is its own courier's. One that's
   // refused, or whose transfer has ended, doesn't touch even that.
@@ -334,6 +361,7 @@ pub fn State.receive(edit self, edit tx: Tx, arrival: Arrival, new_token: Token)
     @routes.row(header.id)?.trial is some(trial)
       and trial.address == arrival.sender
       and trial.token == token
+      and (token == new_token or (old @routes).row(header.id)?.trial == trial)
   }
 
   // An address is confirmed only by a datagram of its own, with the token that it was sent.
