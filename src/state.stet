@@ -270,7 +270,7 @@ pub fn State.receive(edit self, edit tx: Tx, arrival: Arrival, new_token: Token)
     if (old self).acknowledges(other, index) { @acknowledges(other, index) }
   }
 
-  // A piece is acknowledged only when its bytes are stored.
+  // A piece is acknowledged only when its bytes are stored, with the address that they came from.
   claim every other: TransferId, index: Int {
     if @acknowledges(other, index) and not (old self).acknowledges(other, index) {
       other == header.id
@@ -278,6 +278,7 @@ pub fn State.receive(edit self, edit tx: Tx, arrival: Arrival, new_token: Token)
         and sent_index == index
         and @pieces.row((other, index)) is some(piece)
         and piece.bytes == bytes
+        and piece.source == arrival.sender.endpoint()
     }
   }
 
@@ -329,9 +330,10 @@ pub fn State.receive(edit self, edit tx: Tx, arrival: Arrival, new_token: Token)
   // The phone is followed. A new packet is challenged unless the replies now go to its sender, and
   // they go there once it has answered.
   claim if (old self).is_valid()
-      and result is none
+      and is_accepted(result)
       and header.packet > ((old @uploads).row(header.id)?.newest_packet else 0) {
-    @path_of(header.id) == arrival.sender
+    @routes.row(header.id)?.newest_sender == arrival.sender
+      and (result is not none or @path_of(header.id) == arrival.sender)
   }
 
   claim if (old self).is_valid() and (old self).is_answered_by(arrival) {
