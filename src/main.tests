@@ -4,6 +4,7 @@ import server/scenarios {
   set_disk_fault, start, wait, write_file,
 }
 import json
+import ./model { Model, Place }
 import ./phone { Heard, listen, listen_to_all, Phone, photo_of, send }
 
 with scenarios
@@ -171,6 +172,23 @@ test "a packet that was late before a restart is late after it" {
   })
 }
 
+test "a packet that can't be saved doesn't move the path, and is still new afterward" {
+  with_server(() => {
+    var rider = Phone { photo: photo_of(9000) }
+    _ = rider.join("wifi")
+    answer = rider.answer(send("mobile", rider.open()))
+    _ = listen("wifi")
+    set_disk_fault(:full)
+    expect send("mobile", answer) == :nothing
+
+    set_disk_fault(:ok)
+    wait(3s)
+    expect send("cafe", answer) is :challenge(_)
+    expect listen("wifi") == :has([])
+    expect listen("mobile") == :nothing
+  })
+}
+
 test "a forged address gets one challenge for each new packet, and nothing more" {
   with_server(() => {
     var rider = Phone { photo: photo_of(9000) }
@@ -250,8 +268,8 @@ test "a photo that came by two paths is saved whole, and its transfer stays fini
 }
 
 // Returns a line for each path and then each event. A path is named by its place in the list.
-fn saved_history() -> List<Text> {
-  saved = json.parse(read_file("photos/7/42.json") else panic("there's no history"))
+fn saved_history(courier: u32 = 7) -> List<Text> {
+  saved = json.parse(read_file("photos/{courier}/42.json") else panic("there's no history"))
   var addresses = List<Text>(), lines = List<Text>()
   for path in saved.at("paths").items() {
     addresses.push(path.at("address").text())
@@ -388,6 +406,117 @@ test "couriers who upload at once, under the same number, each get their own pho
     wait(1s)
     expect read_file_bytes("photos/7/42.photo") == photos[0]
     expect read_file_bytes("photos/8/42.photo") == photos[1]
+  })
+}
+
+// ## Against a model
+
+// A phone, what the server should make of it, and each datagram that it has built.
+data Ride { phone: Phone, model: Model = Model(), built: List<(model.Request, List<u8>)> = [] }
+
+// Builds a packet, and returns its number.
+fn Ride.build(edit self, request: model.Request) -> Int {
+  datagram = match request {
+    :open => @phone.open()
+    :piece(index) => @phone.piece(u16(index))
+    :answer(token) => @phone.answer(:challenge(token))
+  }
+
+  @built.push((request, datagram))
+  @built.size
+}
+
+// Sends a packet, and compares all that each address then hears with the model.
+fn Ride.deliver(edit self, place: Place, number: Int, edit now: Int) {
+  began_at = checkpoint().at
+  (request, datagram) = @built[number - 1]
+  is_challenged = @model.receive(place, u64(number), request, now)
+  var reply = send(place.name, datagram)
+  if is_challenged {
+    :challenge(token) = reply else panic("there should have been a challenge")
+    @model.token = token
+    reply = listen(place.name)
+  }
+
+  expect reply == (@model.acknowledgment_at(place, now) else :nothing)
+  for other in Place.all {
+    if other != place {
+      expect listen(other.name) == (@model.acknowledgment_at(other, now) else :nothing)
+    }
+  }
+
+  // Everything takes a multiple of 4 s, so nothing falls on the edge of 10 s or 30 s.
+  wait(4s - Duration.from_ms(checkpoint().at - began_at))
+  now += 4
+}
+
+fn Ride.send(edit self, place: Place, request: model.Request, edit now: Int) {
+  @deliver(place, @build(request), edit now)
+}
+
+type Choice = Int where 0 <= it < 4
+
+type Action =
+  | piece(Choice)
+  | answer              // with the latest token, whichever address that was sent to
+  | move                // a packet and then its answer
+  | hold_piece(Choice)  // built, and held up on the way
+  | hold_answer
+  | replay(back: Choice)
+  | pause(Choice)
+  | power_cut
+
+data Step { is_other_courier: Bool, place: Place, action: Action }
+type Steps = List<Step> where it.size <= 24
+
+test "two couriers who share addresses each get the replies and history of a model" (steps: Steps) {
+  with_server(() => {
+    var now = 0
+    var rides = [7, 8].map(courier => {
+      Ride { phone: Phone { courier: u32(courier), photo: photo_of(4100 + courier) } }
+    })
+
+    for edit ride in rides { ride.send(:wifi, :open, edit now) }
+    for Step { is_other_courier, place, action } in steps {
+      if action is :power_cut {
+        power_loss()
+        start([])
+        for edit ride in rides { ride.model.restart() }
+      }
+
+      edit ride = rides[if is_other_courier { 1 } else { 0 }]
+      match action {
+        :piece(index) => ride.send(place, :piece(index), edit now)
+        :answer => ride.send(place, :answer(ride.model.token), edit now)
+        :move => {
+          ride.send(place, :open, edit now)
+          ride.send(place, :answer(ride.model.token), edit now)
+        }
+        :hold_piece(index) => _ = ride.build(:piece(index))
+        :hold_answer => _ = ride.build(:answer(ride.model.token))
+        :replay(back) => ride.deliver(place, max(1, ride.built.size - back), edit now)
+        :pause(length) => {
+          wait(8s * length)
+          now += 8 * length
+        }
+        :power_cut => {}
+      }
+    }
+
+    // The last piece has been kept back. It goes as a late packet, so the path stays as it
+    // is.
+    for edit ride in rides {
+      last = ride.build(:piece(4))
+      for index in 0..4 { ride.send(:cafe, :piece(index), edit now) }
+      _ = ride.model.receive(:mobile, u64(last), :piece(4), now)
+      _ = send("mobile", ride.built[last - 1].1)
+      wait(1m)
+      now += 60
+      for place in Place.all { _ = listen_to_all(place.name) }
+      expect send("home", ride.phone.open()) == ride.phone.finished()
+      expect read_file_bytes("photos/{ride.phone.courier}/42.photo") == ride.phone.photo
+      expect saved_history(ride.phone.courier) == ride.model.history()
+    }
   })
 }
 
