@@ -71,6 +71,13 @@ test "a new packet on the current path ends a trial" {
   expect route.send(:wifi, 5) == Decision {}
 }
 
+test "a new packet on the previous path ends a trial too, and the two paths change places" {
+  var route = moved_to_mobile()
+  _ = route.send(:cafe, 12)
+  expect route.send(:wifi, 13) == Decision { turns: [(:abandoned, :cafe), (:returned, :wifi)] }
+  expect route.send(:mobile, 14) == Decision { turns: [(:returned, :mobile)] }
+}
+
 test "the phone can return to its old path without a challenge for thirty seconds" {
   delay = each(29s, 30s)
   var route = moved_to_mobile()
