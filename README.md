@@ -71,6 +71,6 @@ The rest is only tested: tags, parsing, histories, quotas, expiry, and surviving
 
 ## The code
 - **route.stet** decides where replies go, and **progress.stet** tracks which pieces have arrived.
-- **state.stet** has the stored tables, and what each request does to them.
+- **state.stet** has the stored tables and their rules. **requests.stet** has what each request does to them, and **ending.stet** how a transfer ends.
 - **talk.stet** receives and sends. **wire.stet** has the packets, **couriers.stet** their tags, and **transfer.stet** the types that they carry.
 - **delivery.stet** writes finished photos, and **history.stet** their histories.

@@ -1,0 +1,144 @@
+// How a transfer ends: its photo is put together and delivered, or it expires.
+part of state
+
+// `promised` is what the phone said that it would send, and `bytes` is what it did send.
+pub data Assembled { promised: Photo, bytes: List<u8>, history: History }
+
+// Whether the transfer's stored pieces are just those of a photo of this size.
+spec fn State.has_whole(self, id: TransferId, size: Int) -> Bool {
+  every index: Int {
+    if @pieces.row((id, index)) is some(piece) {
+      0 <= index and 0 < piece.bytes.size == min(1024, size - index * 1024)
+    } else {
+      not 0 <= index * 1024 < size
+    }
+  }
+}
+
+// Whether each piece from the first is in its place in `bytes`, and has its address in `sources`.
+spec fn State.has_joined(self, id: TransferId, bytes: [u8], sources: [Endpoint]) -> Bool {
+  every index, source in sources {
+    @pieces.row((id, index)) is some(piece)
+      and piece.source == source
+      and appears_at(bytes, piece.bytes, index * 1024)
+  }
+}
+
+pub fn State.assemble(self, id: TransferId) -> Assembled {
+  claim @uploads.row(id)?.photo == result.promised
+
+  // A complete upload gives its pieces in order, and its history counts each for its own path.
+  claim if @is_valid() and @uploads.row(id) is some(upload) and upload.is_complete() {
+    result.bytes.size == upload.photo.size
+      and result.history.paths.sum(path => path.pieces) == upload.photo.size.ceil_div(1024)
+      and any events: List<Event>, sources: List<Endpoint> {
+        sources.size == upload.photo.size.ceil_div(1024)
+          and @has_joined(id, result.bytes, sources)
+          and result.history.describes(events, sources)
+      }
+  }
+
+  upload = @uploads.get(id) else panic("only its delivery ends a complete upload")
+  prove if @is_valid() and upload.is_complete() { @has_whole(id, upload.photo.size) }
+  (bytes, sources) = @join_pieces(id, proof_only(upload.photo.size))
+  events = @events.all().under(id).values()
+  Assembled { promised: upload.photo, bytes, history: History(events, upload.event_count, sources) }
+}
+
+fn State.join_pieces(
+  self,
+  id: TransferId,
+  size: ProofOnly<PhotoSize>,
+) -> (List<u8>, List<Endpoint>) {
+  claim if @has_whole(id, size) {
+    result.0.size == size
+      and result.1.size == size.ceil_div(1024)
+      and @has_joined(id, result.0, result.1)
+  }
+
+  var bytes = List<u8>(), sources = List<Endpoint>()
+  for row in @pieces.all().under(id) {
+    invariant if @has_whole(id, size) {
+      every other: TransferId, index: Int {
+        _rest.rows_left().has((other, index))
+          == (other == id and sources.size <= index < size.ceil_div(1024))
+      }
+    }
+
+    invariant if @has_whole(id, size) {
+      bytes.size == min(1024 * sources.size, size) and sources.size <= size.ceil_div(1024)
+    }
+
+    invariant if @has_whole(id, size) { @has_joined(id, bytes, sources) }
+
+    prove if @has_whole(id, size) { row.key() == (id, sources.size) }
+    piece = row.value()
+    prove if @has_whole(id, size) { @pieces.row((id, sources.size)) == piece }
+    prove if @has_whole(id, size) {
+      0 < piece.bytes.size == min(1024, size - sources.size * 1024)
+    }
+
+    bytes.extend(piece.bytes)
+    sources.push(piece.source)
+  }
+
+  (bytes, sources)
+}
+
+// Ends a transfer whose delivery has saved its photo, or has found it damaged.
+pub fn State.settle(edit self, id: TransferId, is_saved: Bool) {
+  claim @receipts.row(id)?.ending == if is_saved { Ending.finished } else { Ending.damaged }
+
+  upload = @uploads.get(id) else panic("only its delivery ends a complete upload")
+  if not upload.is_complete() { panic("only a complete upload is delivered") }
+  @end(id, if is_saved { :finished } else { :damaged })
+}
+
+// The index only says when to look. It's this that decides, so a mistake there can't drop a piece.
+fn State.expire(edit self, id: TransferId, now: Moment) {
+  claim if (old @uploads).row(id) is some(upload) and may_end(upload, :expired, now) {
+    @receipts.row(id)?.ending == :expired
+  }
+
+  if @uploads.get(id)?.expires_at() is some(time) and time <= now { @end(id, :expired) }
+}
+
+fn State.end(edit self, id: TransferId, ending: Ending) {
+  claim if (old self).is_valid() { @is_valid() }
+
+  upload = @uploads.get(id) else panic("a transfer ends only once")
+  @receipts.insert(id, Receipt { photo: upload.photo, ending })
+  @uploads.remove(id)
+  @routes.remove(id)
+  remove_rows(edit @pieces, id)
+  remove_rows(edit @events, id)
+}
+
+fn remove_rows<V: Copy + Owned + store.DiskRow>(
+  edit rows: store.Table<(TransferId, Int), V, store.OnDisk>,
+  id: TransferId,
+) {
+  claim every key: (TransferId, Int) {
+    if key.0 == id { rows.row(key) is none } else { identical(rows.row(key), (old rows).row(key)) }
+  }
+
+  keys = rows.keys_in(:under(id))
+  for done, key in keys {
+    invariant every at in 0..done { rows.row(keys[at]) is none }
+    invariant every other: (TransferId, Int) {
+      identical(rows.row(other), (old rows).row(other))
+        or (other.0 == id and rows.row(other) is none)
+    }
+
+    rows.remove(key)
+  }
+}
+
+// Drops the uploads that their phones have abandoned. Returns once it's canceled.
+pub fn expire_uploads() {
+  jobs.when_due(
+    database,
+    state => state.uploads.times(it => it.expires),
+    (edit state, tx, id) => state.expire(id, tx.now),
+  )
+}
