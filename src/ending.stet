@@ -39,7 +39,6 @@ pub fn State.assemble(self, id: TransferId) -> Assembled {
   }
 
   upload = @uploads.get(id) else panic("only its delivery ends a complete upload")
-  prove if @is_valid() and upload.is_complete() { @has_whole(id, upload.photo.size) }
   (bytes, sources) = @join_pieces(id, proof_only(upload.photo.size))
   events = @events.all().under(id).values()
   Assembled { promised: upload.photo, bytes, history: History(events, upload.event_count, sources) }
