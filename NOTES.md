@@ -5,6 +5,7 @@ SPEC.md is a short brief, so these are decisions that the owner may want to chan
 - **Who may upload?** Only couriers in the operator's file of keys. A transfer number can be read off restaurant wireless, so it can't be enough by itself. Packets are signed, but not encrypted.
 - **What's the "small fixed multiple"?** Three, as in QUIC. It counts UDP payloads, and holds for each datagram by itself, so an address can't save up.
 - **May an abandoned upload be dropped?** Yes, three days after its last new packet, and the phone is told so if it comes back. Otherwise lost phones would fill the disk.
+- **Should time when the server is down count toward those three days?** It does, since they go by the machine's date. So a long outage, or a clock that jumps ahead, expires unfinished uploads, and their phones have to send them again.
 
 ## Rules that must always hold
 1. An unconfirmed address never receives more than three times the bytes that it sent.
@@ -13,6 +14,9 @@ SPEC.md is a short brief, so these are decisions that the owner may want to chan
 4. Replies move only to an address that has answered its own challenge.
 5. Nobody without my key can add to my photo or change it.
 6. When I'm told that my photo is finished, it's on disk, byte for byte, with the history of its paths.
+7. An acknowledgment names exactly the pieces that are stored.
+8. My upload is dropped only if it's incomplete and has been silent for three days.
+9. A history's counts of pieces add up to its photo's.
 
 ## Other rules
 - A photo's file appears whole, and after its history. After a crash, both may be written a second time.

@@ -55,14 +55,20 @@ Progress goes by the confirmed path, with the newest packet's number. The other 
 5. Give every datagram, even a repeat, a higher packet number than the last, starting above 0. That includes after the app restarts.
 
 ## What's proved
-- **No flooding.** The server sends in only two ways. A reply to a packet's sender is one datagram, of at most three times that packet's size. An acknowledgment goes only to an address that echoed its own token, within 10 s, for that transfer. That each packet gets at most one such reply, and that tokens are random, is only tested.
-- **No dragging back.** A late packet from any address but the newest packet's leaves the transfer's path as it was, and replies only ever move to the sender of the newest packet. That a late packet is still late after a restart is only tested.
-- **Following the phone.** The rule for paths challenges every new packet that isn't on a confirmed path, and moves the replies for a right answer in time. That the server asks it about each packet, and sends what it says, is only tested.
-- **No lost pieces.** No packet discards or changes a stored piece, or takes back its acknowledgment. A piece counts as acknowledged only once its bytes are stored, and a good one is accepted from any address. This takes the store's word for its tables. Writing the acknowledgment's bits, and waiting for the disk before sending it, are only tested.
+- **No flooding.** The server sends in only two ways. Its replies to senders come to at most three times what each address sent in the same batch, and no datagram is answered twice. An acknowledgment goes only to an address that echoed its own token, within 10 s, for that transfer, and is still confirmed. Each token is drawn from the system's random bytes, and makes no difference to what another address is told.
+- **No dragging back.** A late packet from any address but the newest packet's leaves the transfer's path as it was, and replies only ever move to the sender of the newest packet. The highest number is saved, so after a restart a late packet is neither challenged nor followed.
+- **Following the phone.** Every accepted new packet is challenged, unless the replies then go to its sender, and a right answer in time moves them there. That each request is put to these rules and its own reply is sent, and that an acknowledgment follows an accepted one, are only tested.
+- **No lost pieces.** A good piece is accepted from any address. An acknowledgment's bytes name every stored piece of its transfer and no other, and nothing is sent until the store has synced the batch. No change to the data alters a piece, or removes one before its transfer has ended.
+- **No early ending.** An upload expires only if it's incomplete, and has had no new packet accepted for three days by the machine's clock. How a transfer ended never changes. That an abandoned upload does get dropped, and a complete one delivered, is only tested.
+- **Only the courier's key.** A request is acted on only if it's just what a datagram said, with the right tag for the courier that it names, and it changes only that transfer. The parser accepts every such datagram that's well formed, and until its transfer has ended, a request is refused only for reasons 1 to 5 above. Reading the file of keys is only tested, and nothing proves that HMAC can't be forged.
+- **The right photo.** A delivery joins the stored pieces in order. It writes nothing unless they match the SHA-256, and reports success only once it has written and synced the history and then the photo. The phone hears `finished` only for a transfer that's recorded so. The files' names, and that the job queue records what the delivery reported, are only tested.
+- **The history's pieces.** A history's counts add up to the photo's pieces, and each piece is counted for the address that it first came from. No address is listed twice. Which events it has, and so which paths it calls confirmed, and its JSON, are only tested.
 
-These are checked as it runs. Nothing is saved that would change a piece, remove one before its transfer has ended, or change how a transfer ended. A photo is finished only if it matches its SHA-256, and it's proved that such a photo is saved before it counts as finished.
+The proofs take the store's word for its tables, its syncs and what a restart finds, and the queue's for handing on what it was given. Some rest on the tables' agreeing with each other. That's proved of a new store, of every change and of a restart, and isn't checked of the files that the server starts on.
 
-The rest is only tested: tags, parsing, histories, quotas, expiry, and surviving crashes, power cuts and bad disks. test/run.py tries the built server with the largest photo, a kill, and 40 couriers at once.
+These are checked as it runs: that a transfer has all its pieces before it counts as finished or damaged, and, as well as being proved, the rules on changes in state.stet.
+
+The rest is only tested, including surviving crashes, power cuts and bad disks. src/main.tests also compares two couriers' replies and histories with a plain model, over generated moves, replays and restarts. test/run.py tries the built server with the largest photo, a kill, and 40 couriers at once.
 
 ## What it leaves out
 - Photos are signed but not encrypted, and the SHA-256 library hasn't had a cryptographer's review.
