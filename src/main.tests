@@ -20,6 +20,9 @@ fn with_server(scene: fn()) {
   )
 }
 
+// Counts the server's writes and syncs so far.
+fn disk_changes() -> Int { scenarios.main_host().edit_disk(disk => disk.changes_tried) }
+
 // ## Opening
 
 test "a transfer number stands for one photo, even after a power cut" {
@@ -199,6 +202,20 @@ test "a forged address gets one challenge for each new packet, and nothing more"
     expect send("victim", rider.answer(:challenge([0; 8]))) is :challenge(_)
     wait(1m)
     expect listen("victim") == :nothing
+  })
+}
+
+test "a copy of a packet, which anyone can send, is acknowledged without a write to the disk" {
+  with_server(() => {
+    var rider = Phone { photo: photo_of(9000) }
+    _ = rider.join("wifi")
+    stolen = rider.piece(0)
+    _ = send("wifi", stolen)
+
+    before = disk_changes()
+    expect send("thief", stolen) == :nothing
+    expect listen("wifi") == :has([0])
+    expect disk_changes() == before
   })
 }
 
