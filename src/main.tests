@@ -443,10 +443,11 @@ fn Ride.build(edit self, request: model.Request) -> Int {
   @built.size
 }
 
-// Sends a packet, and compares all that each address then hears with the model.
+// Sends a packet, and compares with the model what each address hears, and whether it's saved.
 fn Ride.deliver(edit self, place: Place, number: Int, edit now: Int) {
   began_at = checkpoint().at
   (request, datagram) = @built[number - 1]
+  (kept, changes) = (@model.kept(), disk_changes())
   is_challenged = @model.receive(place, u64(number), request, now)
   var reply = send(place.name, datagram)
   if is_challenged {
@@ -461,6 +462,8 @@ fn Ride.deliver(edit self, place: Place, number: Int, edit now: Int) {
       expect listen(other.name) == (@model.acknowledgment_at(other, now) else :nothing)
     }
   }
+
+  expect (disk_changes() > changes) == (@model.kept() != kept)
 
   // Everything takes a multiple of 4 s, so nothing falls on the edge of 10 s or 30 s.
   wait(4s - Duration.from_ms(checkpoint().at - began_at))

@@ -56,6 +56,9 @@ pub fn Model.receive(edit self, place: Place, number: u64, request: Request, now
   @trial is not none
 }
 
+// This changes whenever there's something new that has to survive a restart.
+pub fn Model.kept(self) -> (u64, Int, Int) { (@newest, @sources.size, @events.size) }
+
 pub fn Model.restart(edit self) { (@current, @previous, @trial) = (none, none, none) }
 
 pub fn Model.acknowledgment_at(self, place: Place, now: Int) -> Heard? {
