@@ -251,12 +251,14 @@ fn State.follow(edit self, arrival: Arrival, new_token: Token, now: Moment) -> T
     upload.event_count += 1
   }
 
-  if number > upload.newest_packet {
+  is_new = number > upload.newest_packet
+  if is_new {
     upload.newest_packet = number
     upload.heard_at = now
   }
 
-  @uploads.put(id, upload)
+  // Even an unchanged row would be written and synced, and anyone can send a copy of a packet.
+  if is_new or not decision.turns.is_empty() { @uploads.put(id, upload) }
   @routes.put(id, way)
   decision.challenge
 }
