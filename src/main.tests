@@ -374,6 +374,34 @@ test "a photo that can't be written isn't finished until it is, and holds up no 
   })
 }
 
+test "a folder of photos that hangs holds up no acknowledgment, and no shutdown" {
+  with_server(() => {
+    var rider = Phone { photo: photo_of(1) }, other = Phone { courier: 8, photo: photo_of(5000) }
+    _ = rider.join("wifi")
+    set_disk_fault(:stalled("photos"))
+    _ = send("wifi", rider.piece(0))
+    for pause in [1s, 5m] {
+      wait(pause)
+      expect rider.join("wifi") == :has([0])
+      expect other.join("cafe") is :has(_)
+      expect send("cafe", other.piece(0)) == :has([0])
+    }
+
+    if each(false, true) {
+      since = checkpoint()
+      send_sigterm()
+      expect since.exit_codes() == [0] and checkpoint().at - since.at < 1000
+      set_disk_fault(:ok)
+      start([])
+    }
+
+    set_disk_fault(:ok)
+    wait(1m)
+    expect send("wifi", rider.open()) == rider.finished()
+    expect read_file_bytes("photos/7/42.photo") == rider.photo
+  })
+}
+
 // This runs many times, with a crash, a power cut or a bad disk at each write and sync in turn.
 test "whatever fails while the phone moves, what it was told stays true" {
   with_server(() => {
