@@ -1,5 +1,6 @@
 // Writes each complete upload to the folder of photos. That's a job, so a crash or a full disk only
 // delays it, and the phone isn't told that its photo is finished until it's done.
+import cores
 import error
 import io
 import sha256
@@ -8,7 +9,12 @@ import server/store
 import ./state { Assembled, database, Deliveries }
 import ./transfer { TransferId }
 
-const options = jobs.Options { waits: [1s, 5s, 30s], give_up: :not_ever }
+const options = jobs.Options {
+  waits: [1s, 5s, 30s],
+  give_up: :not_ever,
+  // On a disk that hangs, each try that timed out would leave a thread stuck.
+  try_timeout: forever,
+}
 
 // Returns once it's canceled.
 pub fn run(photos: Path) {
@@ -34,7 +40,11 @@ fn deliver(photos: Path, id: TransferId) -> Bool fails error.Error {
   claim if succeeds { last save_if_whole returned is_saved and is_saved == result }
 
   upload = store.read_state(database.state(), saved => saved.assemble(id))
-  save_if_whole(photos, id, upload) catch e { fail error.other("can't save a photo: {e}") }
+
+  // Otherwise a folder that has stopped answering would hold up every reply.
+  cores.without_blocking(() => save_if_whole(photos, id, upload)) catch e {
+    fail error.other("can't save a photo: {e}")
+  }
 }
 
 // Returns false if the photo is damaged. The history goes first, so whoever finds a photo finds its
