@@ -402,6 +402,49 @@ test "a folder of photos that hangs holds up no acknowledgment, and no shutdown"
   })
 }
 
+type Backlog = completed_together | found_at_start
+
+// Each photo that's being saved takes memory, and the replies wait behind its last change. That
+// takes no time in a scene, so slow/backlog.py times it.
+test "however many photos are waiting, and whoever's they are, they're saved a few at a time" {
+  (count, couriers, backlog) = (each(5, 24), each(1, 2), each(Backlog.all))
+  sync_time = 200ms
+  with_server(() => {
+    var riders = List.filled_by(count, at => {
+      Phone { courier: u32(7 + at % couriers), transfer: u64(at), photo: photo_of(1) }
+    })
+
+    for edit rider in riders { _ = send("wifi", rider.open()) }
+    if backlog is :found_at_start {
+      set_disk_fault(:stalled("photos"))
+    } else {
+      set_disk_fault(:slow(sync_time))
+    }
+
+    for edit rider in riders { _ = scenarios.write_bytes("wifi", rider.piece(0), 1ms) }
+    if backlog is :found_at_start {
+      wait(1s)
+      send_sigterm()
+      set_disk_fault(:slow(sync_time))
+      start([])
+    }
+
+    // A photo takes several syncs, so those that appear within one were being saved together.
+    var saved = 0
+    for _ in 0..200 {
+      before = saved
+      saved = riders.count(rider => {
+        read_file_bytes("photos/{rider.courier}/{rider.transfer}.photo") is not none
+      })
+
+      expect saved - before <= 4
+      wait(sync_time)
+    }
+
+    expect saved == count
+  })
+}
+
 // This runs many times, with a crash, a power cut or a bad disk at each write and sync in turn.
 test "whatever fails while the phone moves, what it was told stays true" {
   with_server(() => {
