@@ -12,6 +12,8 @@ import ./transfer { TransferId }
 const options = jobs.Options {
   waits: [1s, 5s, 30s],
   give_up: :not_ever,
+  // Each holds its photo in memory, and the replies wait while its pieces are removed.
+  max_concurrent: 4,
   // On a disk that hangs, each try that timed out would leave a thread stuck.
   try_timeout: forever,
 }
