@@ -117,6 +117,9 @@ pub fn answer_senders(
     bytes_to(to, Udp.reply.calls) + bytes.size <= 3 * bytes_from(to, old batch)
   }
 
+  // Nothing is sent but by the call that's counted above.
+  claim never uses Udp except [Udp.reply]
+
   // Each reply is sent once.
   claim Udp.reply.calls.size == replies.count(reply => reply is not none)
 
@@ -144,6 +147,9 @@ fn reply_to_sender(socket: net.Socket, fleet: Couriers, arrival: Arrival, reply:
 }
 
 pub fn acknowledge(socket: net.Socket, fleet: Couriers, saved: State, id: TransferId) {
+  // Nothing is sent but by the call that the other claims are about.
+  claim never uses Udp except [Udp.reply]
+
   claim before Udp.reply(_, to, _) {
     saved.routes.row(id) is some(way) and way.current?.address == to and way.answered.has(to)
   }
