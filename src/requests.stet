@@ -10,6 +10,10 @@ spec fn State.has_confirmed(self, id: TransferId, peer: net.Peer) -> Bool {
   @routes.row(id) is some(way) and way.answered.has(peer)
 }
 
+spec fn State.trusts(self, id: TransferId, peer: net.Peer, at: MonotonicTime) -> Bool {
+  @routes.row(id) is some(way) and way.trusts(peer, at)
+}
+
 // Where the transfer's acknowledgments go.
 spec fn State.path_of(self, id: TransferId) -> net.Peer? { @routes.row(id)?.current?.address }
 
@@ -186,6 +190,23 @@ pub fn State.receive(edit self, edit tx: Tx, arrival: Arrival, new_token: Token)
     if @has_confirmed(other, peer) and not (old self).has_confirmed(other, peer) {
       other == header.id and peer == arrival.sender and (old self).is_answered_by(arrival)
     }
+  }
+
+  // It stays confirmed for 30 s after that, or after a new packet that it sends in that time.
+  claim every peer: net.Peer, later: MonotonicTime {
+    if @trusts(header.id, peer, later) and not (old self).trusts(header.id, peer, later) {
+      peer == arrival.sender
+        and later - arrival.at < 30s
+        and ((old self).is_answered_by(arrival)
+          or ((old self).trusts(header.id, peer, arrival.at)
+            and (old @routes).row(header.id) is some(was)
+            and header.packet > was.newest))
+    }
+  }
+
+  // A challenge's 10 s begin with the packet that caused it.
+  claim if @routes.row(header.id)?.trial is some(trial) {
+    (old @routes).row(header.id)?.trial == trial or trial.began_at == arrival.at
   }
 
   id = arrival.request.header.id

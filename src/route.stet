@@ -72,6 +72,12 @@ fn comes_by<A: Equal + Plain>(packet: Packet<A>, path: Confirmed<A>?) -> Bool {
   path is some(known) and known.address == packet.sender and known.is_trusted(packet.at)
 }
 
+// Whether the address would still be confirmed at this time, if nothing more were heard.
+pub spec fn Route.trusts(self, address: A, at: MonotonicTime) -> Bool {
+  (@current is some(path) and path.address == address and at - path.heard_at < 30s)
+    or (@previous is some(path) and path.address == address and at - path.heard_at < 30s)
+}
+
 // `new_token` is used if the packet starts a trial, and has to be unpredictable.
 pub fn Route.hear(edit self, packet: Packet<A>, new_token: Token) -> Decision<A> {
   spec is_late = packet.number <= old @newest
@@ -95,6 +101,15 @@ pub fn Route.hear(edit self, packet: Packet<A>, new_token: Token) -> Decision<A>
   claim @answered
     == if answers_its_challenge { old @answered + [packet.sender] } else { old @answered }
 
+  // An address gets 30 s more only by its answer, or by a new packet while it's still confirmed.
+  claim every address: A, later: MonotonicTime {
+    if @trusts(address, later) and not (old self).trusts(address, later) {
+      address == packet.sender
+        and later - packet.at < 30s
+        and (answers_its_challenge or (not is_late and (old self).trusts(address, packet.at)))
+    }
+  }
+
   // The phone is followed. An answer moves the replies, and so does a new packet on the old path.
   // Any other new packet is either on the current path or is challenged.
   claim if answers_its_challenge { @current?.address == packet.sender }
@@ -109,7 +124,9 @@ pub fn Route.hear(edit self, packet: Packet<A>, new_token: Token) -> Decision<A>
     @trial is some(trial) and trial.address == packet.sender and trial.token == token
   }
 
-  claim if @trial is some(trial) { old @trial == trial or trial.token == new_token }
+  claim if @trial is some(trial) and old @trial != trial {
+    not is_late and trial.token == new_token and trial.began_at == packet.at
+  }
 
   is_new = packet.number > @newest
   if is_new {

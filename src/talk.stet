@@ -35,6 +35,10 @@ fn receive_requests(socket: net.Socket, fleet: Couriers) {
       and arrival.request.is_authentic(datagram, fleet)
   }
 
+  claim before queue.put<Arrival>(_, arrival) {
+    last Clock.monotonic returned now and arrival.at == now
+  }
+
   // Each datagram is parsed once, so it makes one request at most.
   claim before wire.parse { wire.parse.calls.size + 1 == Udp.receive.calls.size }
 
