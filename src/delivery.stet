@@ -67,6 +67,9 @@ fn save_if_whole(photos: Path, id: TransferId, upload: Assembled) -> Bool {
       }
   }
 
+  // The claims above see every write.
+  claim never uses files except [io.make_folders, io.save]
+
   claim if succeeds {
     result == (sha256.sha256(upload.bytes) == upload.promised.digest)
   }
