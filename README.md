@@ -28,7 +28,7 @@ Each packet has a number. It's *new* if that's higher than any before it in its 
 | A new packet on the current path during a challenge, or on the previous path | Acknowledgments go there, with no challenge | `returned` |
 | A late packet from an old address | The path stays as it is | |
 
-An address stays confirmed until it has sent no new packet for 30 s, or the server restarts.
+Only the current path and the previous one are confirmed. Each stays so for 30 s after its answer or its last new packet, or until the server restarts.
 
 ## The protocol
 Numbers are big-endian. Every datagram, in either direction, is:
@@ -55,7 +55,7 @@ Progress goes by the confirmed path, with the newest packet's number. The other 
 5. Give every datagram, even a repeat, a higher packet number than the last, starting above 0. That includes after the app restarts.
 
 ## What's proved
-- **No flooding.** The server sends in only two ways. Its replies to senders come to at most three times what each address sent in the same batch, and no datagram is answered twice. An acknowledgment goes only to an address that echoed its own token, within 10 s, for that transfer, and is still confirmed. Each token is drawn from the system's random bytes, and makes no difference to what another address is told.
+- **No flooding.** The server sends in only two ways. Its replies to senders come to at most three times what each address sent in the same batch, and no datagram is answered twice. An acknowledgment goes only to an address that echoed its own token, within 10 s, for that transfer, and is still confirmed. That lasts 30 s, and only its own answer, or a new packet from it in that time, renews it. Each token is drawn from the system's random bytes, and makes no difference to what another address is told.
 - **No dragging back.** A late packet from any address but the newest packet's leaves the transfer's path as it was, and replies only ever move to the sender of the newest packet. The highest number is saved, so after a restart a late packet is neither challenged nor followed.
 - **Following the phone.** Every accepted new packet is challenged, unless the replies then go to its sender, and a right answer in time moves them there. That each request is put to these rules and its own reply is sent, and that an acknowledgment follows an accepted one, are only tested.
 - **No lost pieces.** A good piece is accepted from any address. An acknowledgment's bytes name every stored piece of its transfer and no other, and nothing is sent until the store has synced the batch. No change to the data alters a piece, or removes one before its transfer has ended.
@@ -68,12 +68,12 @@ The proofs take the store's word for its tables, its syncs and what a restart fi
 
 These are checked as it runs: that a transfer has all its pieces before it counts as finished or damaged, and, as well as being proved, the rules on changes in state.stet.
 
-The rest is only tested, including surviving crashes, power cuts and bad disks. src/main.tests also compares two couriers' replies and histories with a plain model, over generated moves, replays and restarts. test/run.py tries the built server with the largest photo, a kill, and 40 couriers at once.
+The rest is only tested, including surviving crashes, power cuts and bad disks. src/main.tests also compares two couriers' replies and histories, and which packets cause a write, with a plain model, over generated moves, replays and restarts. test/run.py tries the built server with the largest photo, a kill, and 40 couriers at once. slow/backlog.py, which is run by hand, times the replies while 100 of the largest photos are saved.
 
 ## What it leaves out
 - Photos are signed but not encrypted, and the SHA-256 library hasn't had a cryptographer's review.
-- Someone who can read a phone's packets, and get a copy of each to the server first, can hold up its acknowledgments for as long as they keep that up. They can't change or remove a piece.
-- There's no limit on a sender's pace, or on a courier's finished photos. Backing off on a crowded network is the phone's job.
+- Someone who can read a phone's packets, and get a copy of each to the server first, can hold up its acknowledgments for as long as they keep that up. Their address is then in the history, with the pieces that they copied, and is confirmed if they pass their challenge on to the phone and copy its answer. They can't change or remove a piece.
+- There's no limit on a sender's pace, or on a courier's finished photos. Backing off on a crowded network is the phone's job. A flood of copies of one packet needs no key, and slows the other uploads.
 
 ## The code
 - **route.stet** decides where replies go, and **progress.stet** tracks which pieces have arrived.
