@@ -25,7 +25,9 @@ spec fn State.has_joined(self, id: TransferId, bytes: [u8], sources: [Endpoint])
 }
 
 pub fn State.assemble(self, id: TransferId) -> Assembled {
-  claim @uploads.row(id)?.photo == result.promised
+  claim @uploads.row(id) is some(upload)
+    and upload.photo == result.promised
+    and result.history.is_labeled(upload.label)
 
   // A complete upload gives its pieces in order, and its history counts each for its own path.
   claim if @is_valid() and @uploads.row(id) is some(upload) and upload.is_complete() {
@@ -41,7 +43,11 @@ pub fn State.assemble(self, id: TransferId) -> Assembled {
   upload = @uploads.get(id) else panic("only its delivery ends a complete upload")
   (bytes, sources) = @join_pieces(id, proof_only(upload.photo.size))
   events = @events.all().under(id).values()
-  Assembled { promised: upload.photo, bytes, history: History(events, upload.event_count, sources) }
+  Assembled {
+    promised: upload.photo,
+    bytes,
+    history: History(events, upload.event_count, sources, upload.label),
+  }
 }
 
 fn State.join_pieces(
@@ -106,7 +112,7 @@ fn State.end(edit self, id: TransferId, ending: Ending) {
   claim if (old self).is_valid() { @is_valid() }
 
   upload = @uploads.get(id) else panic("a transfer ends only once")
-  @receipts.insert(id, Receipt { photo: upload.photo, ending })
+  @receipts.insert(id, Receipt { photo: upload.photo, ending, label: upload.label })
   @uploads.remove(id)
   @routes.remove(id)
   remove_rows(edit @pieces, id)

@@ -1,6 +1,7 @@
 // The history that's saved beside a finished photo.
 import addr { Endpoint }
 import json { Json }
+import ./order { Label, OrderCode, Stage, TakeNumber }
 import ./route { Turn }
 
 pub const max_events = 10_000  // Later ones are only counted.
@@ -11,12 +12,23 @@ pub data Event is Json { at: Moment, turn: Turn, address: Endpoint }
 pub data PathUsed is Json { address: Endpoint, pieces: Int = 0, confirmed: Bool = false }
 
 pub type History {
+  // These three are left out after a plain open.
+  order: OrderCode?,
+  stage: Stage?,
+  take_number: TakeNumber?,
+
   pub readonly paths: List<PathUsed>,
   pub readonly events: List<Event>,
   pub readonly events_left_out: Int,
 }
 
-pub History is Json
+pub History is Json { take_number as "take" }
+
+pub spec fn History.is_labeled(self, label: Label?) -> Bool {
+  @order == label?.subject.order
+    and @stage == label?.subject.stage
+    and @take_number == label?.take_number
+}
 
 spec fn was_used(address: Endpoint, events: [Event], sources: [Endpoint]) -> Bool {
   sources.has(address) or any event in events { event.address == address }
@@ -52,7 +64,13 @@ spec fn tallies(paths: Map<Endpoint, PathUsed>, events: [Event], sources: [Endpo
 
 // `events` has those that were kept, of `event_count` in all. `piece_sources` has the address that
 // each piece came from.
-pub fn History.new(events: [Event], event_count: Int, piece_sources: [Endpoint]) -> History {
+pub fn History.new(
+  events: [Event],
+  event_count: Int,
+  piece_sources: [Endpoint],
+  label: Label? = none,
+) -> History {
+  claim result.is_labeled(label)
   claim result.events == events[..min(events.size, 10_000)]
   claim result.events.size + result.events_left_out == event_count
   claim result.describes(events, piece_sources)
@@ -75,7 +93,14 @@ pub fn History.new(events: [Event], event_count: Int, piece_sources: [Endpoint])
   }
 
   listed = events.first_items(max_events)
-  History { paths: paths.values(), events: listed, events_left_out: event_count - listed.size }
+  History {
+    order: label?.subject.order,
+    stage: label?.subject.stage,
+    take_number: label?.take_number,
+    paths: paths.values(),
+    events: listed,
+    events_left_out: event_count - listed.size,
+  }
 }
 
 pub fn History.to_json(self) -> Text { "{json.pretty(json.encode(self))}\n" }

@@ -11,7 +11,18 @@ pub type Heard =
   | finished(digest: List<u8>)
   | refused(code: u8)
 
-pub data Phone { courier: u32 = 7, transfer: u64 = 42, photo: List<u8>, last_packet: u64 = 0 }
+pub const pickup: u8 = 1
+pub const dropoff: u8 = 2
+
+pub data Phone {
+  courier: u32 = 7,
+  transfer: u64 = 42,
+  photo: List<u8>,
+  last_packet: u64 = 0,
+  order: List<u8>? = none,  // none for a plain open
+  stage: u8 = dropoff,
+  take_number: u8 = 1,
+}
 
 fn key_of(courier: u32) -> [u8; 32] { sha256.sha256("key {courier}") }
 
@@ -35,7 +46,9 @@ pub fn Phone.packet(edit self, kind: u8, body: [u8]) -> List<u8> {
 pub fn Phone.open(edit self) -> List<u8> { @open_with_size(u32(@photo.size)) }
 
 pub fn Phone.open_with_size(edit self, size: u32) -> List<u8> {
-  @packet(0x01, concat([size.be_bytes(), sha256.sha256(@photo)]))
+  plain = concat([size.be_bytes(), sha256.sha256(@photo)])
+  order = @order else return @packet(0x01, plain)
+  @packet(0x04, concat([plain, [@stage, @take_number], order]))
 }
 
 pub fn Phone.piece(edit self, index: u16) -> List<u8> {
@@ -51,6 +64,13 @@ pub fn Phone.answer(edit self, heard: Heard) -> List<u8> {
 pub fn Phone.join(edit self, address: Str) -> Heard {
   heard = send(address, @open())
   if heard is :challenge(_) { send(address, @answer(heard)) } else { heard }
+}
+
+// Sends every piece of an open transfer, and returns the reply to the last.
+pub fn Phone.send_pieces(edit self, address: Str) -> Heard {
+  var heard = Heard.nothing
+  for index in 0..@photo.size.ceil_div(1024) { heard = send(address, @piece(u16(index))) }
+  heard
 }
 
 pub fn Phone.finished(self) -> Heard { :finished(copy sha256.sha256(@photo)[..]) }

@@ -29,15 +29,17 @@ spec fn is_accepted(reply: Reply?) -> Bool { reply is none | some(:challenge(_))
 
 // What a request is told if it isn't accepted. Neither its address nor any route comes into it.
 spec fn State.rejection_of(self, id: TransferId, message: Message) -> Reply? {
+  if message is :bad_label { return :refused(:bad_label) }
   if @uploads.row(id) is none and @receipts.row(id) is some(receipt) {
     return receipt.reply_to(message)
   }
 
   match (message, @uploads.row(id)) {
-    (:open(size, _), _) if not 1 <= size <= 16 << 20 => :refused(:bad_size)
-    (:open(size, digest), some(upload))
-      if size != upload.photo.size or digest != upload.photo.digest => :refused(:conflict)
-    (:open(_, _), none) if @uploads.rows_with(it => it.courier, id.courier).size() >= 100 =>
+    (:open(size, _, _), _) if not 1 <= size <= 16 << 20 => :refused(:bad_size)
+    (:open(size, digest, label), some(upload))
+      if size != upload.photo.size or digest != upload.photo.digest or label != upload.label =>
+        :refused(:conflict)
+    (:open(_, _, _), none) if @uploads.rows_with(it => it.courier, id.courier).size() >= 100 =>
       :refused(:too_many)
     (:piece(_, _) | :answer(_), none) => :refused(:unknown)
     (:piece(index, bytes), some(upload))
@@ -164,8 +166,8 @@ pub fn State.receive(edit self, edit tx: Tx, arrival: Arrival, new_token: Token)
     @receipts.row(header.id) is some(receipt)
       and receipt.ending is :finished
       and receipt.photo.digest == digest
-      and if arrival.request.message is :open(size, promised) {
-        size == receipt.photo.size and promised == digest
+      and if arrival.request.message is :open(size, promised, label) {
+        size == receipt.photo.size and promised == digest and label == receipt.label
       }
   }
 
@@ -210,13 +212,15 @@ pub fn State.receive(edit self, edit tx: Tx, arrival: Arrival, new_token: Token)
   }
 
   id = arrival.request.header.id
-  if not @uploads.has(id) and @receipts.get(id) is some(receipt) {
-    return receipt.reply_to(arrival.request.message)
+  message = arrival.request.message
+  if message is not :bad_label and not @uploads.has(id) and @receipts.get(id) is some(receipt) {
+    return receipt.reply_to(message)
   }
 
   {
-    match arrival.request.message {
-      :open(size, digest) => @open(id, size, digest, tx.now)
+    match message {
+      :bad_label => fail Refusal.bad_label
+      :open(size, digest, label) => @open(id, size, digest, label, tx.now)
       :piece(index, bytes) => {
         was_last = @add_piece(id, index, Piece { bytes, source: endpoint_of(arrival.sender) })
         if was_last { Deliveries {}.add(edit tx, "{id.courier}", id) }
@@ -231,15 +235,16 @@ pub fn State.receive(edit self, edit tx: Tx, arrival: Arrival, new_token: Token)
 }
 
 // Opening a transfer again changes nothing, so a phone can repeat it.
-fn State.open(edit self, id: TransferId, size: u32, digest: Digest, now: Moment) fails Refusal {
+fn State.open(edit self, id: TransferId, size: u32, digest: Digest, label: Label?, now: Moment)
+    fails Refusal {
   photo = Photo { size: PhotoSize.of(size) else fail :bad_size, digest }
   if @uploads.get(id) is some(upload) {
-    if upload.photo != photo { fail :conflict }
+    if upload.photo != photo or upload.label != label { fail :conflict }
     return
   }
 
   if @uploads.count_by(it => it.courier, id.courier) >= max_uploads_per_courier { fail :too_many }
-  @uploads.insert(id, Upload { photo, heard_at: now })
+  @uploads.insert(id, Upload { photo, heard_at: now, label })
 }
 
 // The first copy of a piece is the one that's kept. Returns true if this was the last one missing.

@@ -7,6 +7,7 @@ import server/jobs
 import server/saved_state { Tx }
 import server/store
 import ./history { Event, History }
+import ./order { Label }
 import ./progress { Progress }
 import ./route { Packet, Route, Token, Turn }
 import ./transfer { CourierId, Digest, PacketNumber, Photo, PhotoSize, PieceIndex, TransferId }
@@ -25,6 +26,7 @@ pub data Upload {
   received: Progress = Progress(),
   newest_packet: PacketNumber = 0,  // so that a late packet is still late after a restart
   event_count: Int = 0,
+  label: Label? = none,  // none after a plain open
 }
 
 fn Upload.is_complete(self) -> Bool { @received.first_missing >= @photo.piece_count() }
@@ -38,10 +40,11 @@ data Piece { bytes: List<u8>, source: Endpoint }
 pub type Ending = finished | damaged | expired
 
 // It's kept for good, so that a late or replayed packet can't begin the transfer again.
-data Receipt { photo: Photo, ending: Ending }
+data Receipt { photo: Photo, ending: Ending, label: Label? = none }
 
 fn Receipt.reply_to(self, message: Message) -> Reply {
-  if message is :open(size, digest) and (size != @photo.size or digest != @photo.digest) {
+  if message is :open(size, digest, label)
+      and (size != @photo.size or digest != @photo.digest or label != @label) {
     return :refused(:conflict)
   }
 
@@ -98,6 +101,7 @@ pub State is saved_state.Stored {
       before.uploads.get(id) is some(upload)
         and receipt is some(given)
         and given.photo == upload.photo
+        and given.label == upload.label
         and may_end(upload, given.ending, tx.now)
         and not after.uploads.has(id)
     })
@@ -134,6 +138,7 @@ fn may_end(upload: Upload, ending: Ending, now: Moment) -> Bool {
 
 fn may_follow(earlier: Upload, later: Upload, now: Moment) -> Bool {
   later.photo == earlier.photo
+    and later.label == earlier.label
     and later.newest_packet >= earlier.newest_packet
     and later.heard_at
       == if later.newest_packet > earlier.newest_packet { now } else { earlier.heard_at }

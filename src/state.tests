@@ -4,6 +4,12 @@ import server/saved_state
 
 const id = TransferId { courier: 7, number: 42 }
 const sample_photo = Photo { size: 1025, digest: [0; 32] }
+
+const sample_label = Label {
+  subject: order.Subject { order: "GF-1", stage: :pickup },
+  take_number: 1,
+}
+
 const began_at = Moment.epoch()
 
 fn piece_of(size: Size) -> Piece {
@@ -70,6 +76,11 @@ test "an upload and its receipt take each other's place, and are for the same ph
     state.uploads.remove(id)
     state.receipts.put(id, Receipt { ..receipt, photo: Photo { size: 1025, digest: [1; 32] } })
   })
+
+  expect not is_allowed(complete, state => {
+    state.uploads.remove(id)
+    state.receipts.put(id, Receipt { ..receipt, label: sample_label })
+  })
 }
 
 test "an upload's silence is counted from its newest packet" {
@@ -77,6 +88,7 @@ test "an upload's silence is counted from its newest packet" {
   expect not may_edit_upload(upload => { upload.newest_packet = each(4, 6) })
   expect not may_edit_upload(upload => { upload.heard_at += each(-1s, 1s) })
   expect not may_edit_upload(upload => { upload.photo.size = 1024 })
+  expect not may_edit_upload(upload => { upload.label = sample_label })
   expect not is_allowed(State {}, state => {
     state.uploads.insert(id, Upload { photo: sample_photo, heard_at: began_at })
   })

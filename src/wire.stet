@@ -1,6 +1,7 @@
 // The packets, as bytes. README.md has their layout.
 import cursor
 import ./couriers { Couriers }
+import ./order { Label, Subject }
 import ./progress { Progress }
 import ./route { Token }
 import ./transfer { Digest, PacketNumber, TransferId }
@@ -12,9 +13,10 @@ pub data Header { id: TransferId, packet: PacketNumber }
 
 // From the phone.
 pub type Message =
-  | open(size: u32, digest: Digest)
+  | open(size: u32, digest: Digest, label: Label?)
   | piece(index: u16, bytes: List<u8>)
   | answer(Token)
+  | bad_label  // Its stage, take or order isn't allowed.
 
 // It can't be copied, and answering it uses it up, so no datagram is answered twice.
 pub unique type Request {
@@ -35,6 +37,7 @@ pub table Refusal | code: u8 {
   bad_piece       | 5
   damaged         | 6
   expired         | 7
+  bad_label       | 8
 }
 
 // ## Requests
@@ -54,16 +57,36 @@ spec fn is_well_formed(signed: [u8]) -> Bool {
     0x01 => signed.size == 58
     0x02 => signed.size >= 24
     0x03 => signed.size == 30
+    0x04 => signed.size >= 60
     else => false
   }
 }
 
+spec fn is_subject(stage: u8, code: [u8]) -> Bool {
+  1 <= stage <= 2
+    and 1 <= code.size <= 32
+    and every byte in code { 'A' <= byte <= 'Z' or '0' <= byte <= '9' or byte == '-' }
+}
+
+spec fn names_subject(stage: u8, code: [u8], subject: Subject) -> Bool {
+  is_subject(stage, code)
+    and (subject.stage is :pickup) == (stage == 1)
+    and subject.order.bytes == code
+}
+
 spec fn has_message(signed: [u8], message: Message) -> Bool {
   is_well_formed(signed) and match message {
-    :open(size, digest) =>
+    :open(size, digest, none) =>
       signed[1] == 0x01 and signed.be32(22) == size and signed[26..] == digest[..]
+    :open(size, digest, some(label)) => signed[1] == 0x04
+      and signed.be32(22) == size
+      and signed[26..58] == digest[..]
+      and names_subject(signed[58], signed[60..], label.subject)
+      and signed[59] == label.take_number
     :piece(index, bytes) => signed[1] == 0x02 and signed.be16(22) == index and signed[24..] == bytes
     :answer(token) => signed[1] == 0x03 and signed.be64(22) == token
+    :bad_label =>
+      signed[1] == 0x04 and not (is_subject(signed[58], signed[60..]) and signed[59] >= 1)
   }
 }
 
@@ -102,11 +125,18 @@ fn parse_signed(bytes: [u8]) -> (Header, Message)? {
   number = fields.be64()
   header = Header { id: TransferId { courier, number }, packet: fields.be64() }
   message: Message = match kind {
-    0x01 => {
+    0x01 | 0x04 => {
       size = fields.be32()
       var digest = [u8(0); 32]
       digest.copy_from(fields.bytes(digest.size))
-      :open(size, digest)
+      if kind == 0x01 {
+        :open(size, digest, none)
+      } else {
+        stage = fields.u8()
+        take_number = fields.u8()
+        label = Label.of(stage, take_number, fields.bytes(fields.remaining()))
+        if label is none { :bad_label } else { :open(size, digest, label) }
+      }
     }
     0x02 => {
       index = fields.be16()
