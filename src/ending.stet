@@ -1,4 +1,4 @@
-// How a transfer ends: its photo is put together and delivered, or it expires.
+// How a transfer ends: its photo is put together and delivered, or it's dropped.
 part of state
 
 // `promised` is what the phone said that it would send, and `bytes` is what it did send.
@@ -107,6 +107,8 @@ fn State.expire(edit self, id: TransferId, now: Moment) {
 
   if @uploads.get(id)?.expires_at() is some(time) and time <= now { @end(id, :expired) }
 }
+
+fn State.supersede(edit self, id: TransferId) { @end(id, :superseded) }
 
 fn State.end(edit self, id: TransferId, ending: Ending) {
   claim if (old self).is_valid() { @is_valid() }

@@ -32,7 +32,12 @@ claim never uses wire.parse except [talk.receive_requests]
 claim never uses state.State.receive except [talk.apply_request]
 claim never uses talk.acknowledge except [talk.handle_batch]
 claim never uses state.State.settle except [delivery.run]
-claim never uses state.State.end except [state.State.settle, state.State.expire]
+
+claim never uses state.State.end except [
+  state.State.settle,
+  state.State.expire,
+  state.State.supersede,
+]
 
 data Options is cli.Cli {
   listen: net.Address,  // where phones send their datagrams

@@ -64,7 +64,7 @@ test "a courier may have 100 unfinished uploads, whatever the others have" {
 
 test "a datagram that's forged or malformed gets no reply" {
   with_server(() => {
-    var rider = Phone { photo: photo_of(10) }, stranger = Phone { courier: 9, photo: photo_of(10) }
+    var rider = Phone { photo: photo_of(10) }, stranger = Phone { courier: 6, photo: photo_of(10) }
     var forged = rider.open()
     forged[13] += 1
     for datagram in [
@@ -586,6 +586,106 @@ test "a transfer keeps its order, stage, take and kind of open, even once it has
     start([])
     for edit other in others { expect send("wifi", other.open()) == :refused(2) }
     expect send("wifi", rider.open()) == rider.finished()
+  })
+}
+
+// ## Retakes
+
+test "a retake ends the take that's incomplete, and no lower take is accepted afterward" {
+  with_server(() => {
+    var blurred = shot(43, 2), sharp = shot(44, 4)
+    late = blurred.open()
+    _ = blurred.join("wifi")
+    expect send("wifi", blurred.piece(0)) == :has([0])
+    expect sharp.join("wifi") == :has([])
+
+    power_loss()
+    start([])
+    for datagram in [late, blurred.open(), blurred.piece(1), blurred.answer(:challenge([0; 8]))] {
+      expect send("wifi", datagram) == :refused(9)
+    }
+
+    blurred.take_number = 5
+    expect send("wifi", blurred.open()) == :refused(2)
+    for take_number in [3, 4] {
+      var lower = shot(45, u8(take_number))
+      expect send("wifi", lower.open()) == :refused(9)
+      expect send("wifi", lower.piece(0)) == :refused(1)
+    }
+
+    finish(edit sharp)
+  })
+}
+
+test "a take is remembered, however it ended" {
+  ending = each(Heard.refused(6), :refused(7), shot(42, 3).finished())
+  with_server(() => {
+    var first = shot(42, 3), again = shot(43, 3), next = shot(43, 4)
+    _ = first.join("wifi")
+    if ending is :refused(6) { _ = send("wifi", first.packet(0x02, [0; 1026])) }
+    if ending is not :refused(7) { _ = first.send_pieces("wifi") }
+    wait(73h, jumps: 5)
+    power_loss()
+    start([])
+    expect send("wifi", again.open()) == :refused(9)
+    expect next.join("wifi") == :has([])
+    expect send("wifi", first.open()) == ending
+  })
+}
+
+test "a retake frees a place only if it ends an upload, and a refused one changes nothing" {
+  with_server(() => {
+    var first = shot(1, 1, "GF-2002", courier: 9), second = shot(101, 2, "GF-2002", courier: 9)
+    _ = first.join("wifi")
+    for number in 2..=100 {
+      var plain = Phone { courier: 9, transfer: u64(number), photo: photo_of(10) }
+      _ = send("cafe", plain.open())
+    }
+
+    expect send("wifi", second.open_with_size(0)) == :refused(3)
+    expect send("wifi", first.piece(0)) == :has([0])
+    expect second.join("wifi") == :has([])
+
+    var other = shot(102, 1, "GF-2003", courier: 9), lower = shot(102, 1, "GF-2002", courier: 9)
+    expect send("wifi", other.open()) == :refused(4)
+    expect send("wifi", lower.open()) == :refused(9)
+    expect send("wifi", lower.open_with_size(0)) == :refused(3)
+
+    // This one is complete, so it keeps its place until it has been saved.
+    write_file("photos/9", "this is in the folder's way")
+    expect second.send_pieces("wifi") == :has([0, 1, 2])
+    var third = shot(103, 3, "GF-2002", courier: 9)
+    expect send("wifi", third.open()) == :refused(4)
+
+    remove_file("photos/9")
+    wait(1m)
+    expect send("wifi", second.open()) == second.finished()
+    expect third.join("wifi") == :has([])
+  })
+}
+
+test "takes that share a batch end each other, unless they're complete by then" {
+  with_server(() => {
+    var other = Phone { courier: 8, photo: photo_of(10) }
+    var takes = [1, 2, 3, 4].map(number => shot(u64(number), u8(number)))
+    _ = takes[0].join("wifi")
+
+    // These wait for the first one's sync, and are then handled together.
+    set_disk_fault(:slow(3s))
+    _ = send("cafe", other.open())
+    for at, piece_count in [3, 2, 3, 0] {
+      _ = scenarios.write_bytes("wifi", takes[at].open(), 1ms)
+      for index in 0..piece_count {
+        _ = scenarios.write_bytes("wifi", takes[at].piece(u16(index)), 1ms)
+      }
+    }
+
+    set_disk_fault(:ok)
+    wait(10s)
+    expect send("mobile", takes[0].open()) == takes[0].finished()
+    expect send("mobile", takes[1].open()) == :refused(9)
+    expect send("mobile", takes[2].open()) == takes[2].finished()
+    expect takes[3].join("mobile") == :has([])
   })
 }
 

@@ -26,7 +26,9 @@ pub data Phone {
 
 fn key_of(courier: u32) -> [u8; 32] { sha256.sha256("key {courier}") }
 
-pub fn couriers_file() -> Text { "7 {codec.hex(key_of(7))}\n8 {codec.hex(key_of(8))}\n" }
+pub fn couriers_file() -> Text {
+  [u32(7), 8, 9].map(courier => "{courier} {codec.hex(key_of(courier))}\n").join("")
+}
 
 // Each of its pieces is different.
 pub fn photo_of(size: Size) -> List<u8> { List.filled_by(size, at => u8(at % 251)) }

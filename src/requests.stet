@@ -243,7 +243,18 @@ fn State.open(edit self, id: TransferId, size: u32, digest: Digest, label: Label
     return
   }
 
-  if @uploads.count_by(it => it.courier, id.courier) >= max_uploads_per_courier { fail :too_many }
+  superseded = if label is some(wanted) { @superseded_by(id.courier, wanted) } else { none }
+  if superseded is some(earlier) {
+    @supersede(earlier)
+  } else if @uploads.count_by(it => it.courier, id.courier) >= max_uploads_per_courier {
+    fail :too_many
+  }
+
+  if label is some(accepted) {
+    highest = Take { number: accepted.take_number, transfer: id.number }
+    @highest_takes.put(takes_key(id.courier, accepted.subject), highest)
+  }
+
   @uploads.insert(id, Upload { photo, heard_at: now, label })
 }
 

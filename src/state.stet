@@ -1,5 +1,5 @@
 // The stored data, and the rules that every change to it has to keep.
-part requests, ending
+part requests, takes, ending
 
 import addr { Endpoint }
 import net
@@ -7,7 +7,7 @@ import server/jobs
 import server/saved_state { Tx }
 import server/store
 import ./history { Event, History }
-import ./order { Label }
+import ./order { Label, OrderCode, Subject, TakeNumber }
 import ./progress { Progress }
 import ./route { Packet, Route, Token, Turn }
 import ./transfer { CourierId, Digest, PacketNumber, Photo, PhotoSize, PieceIndex, TransferId }
@@ -37,7 +37,7 @@ fn Upload.expires_at(self) -> Moment? {
 
 data Piece { bytes: List<u8>, source: Endpoint }
 
-pub type Ending = finished | damaged | expired
+pub type Ending = finished | damaged | expired | superseded
 
 // It's kept for good, so that a late or replayed packet can't begin the transfer again.
 data Receipt { photo: Photo, ending: Ending, label: Label? = none }
@@ -52,6 +52,7 @@ fn Receipt.reply_to(self, message: Message) -> Reply {
     :finished => :finished(@photo.digest)
     :damaged => :refused(:damaged)
     :expired => :refused(:expired)
+    :superseded => :refused(:superseded)
   }
 }
 
@@ -70,6 +71,7 @@ pub type State {
   pieces: store.Table<(TransferId, Int), Piece, store.OnDisk> = store.Table(),
   events: store.Table<(TransferId, Int), Event, store.OnDisk> = store.Table(),
   receipts: store.Table<TransferId, Receipt, store.OnDisk> = store.Table(),
+  highest_takes: store.Table<TakesKey, Take, store.OnDisk> = store.Table(),
 
   // After a restart, every address has to be confirmed again.
   pub readonly routes: store.Table<TransferId, Route<net.Peer>, store.Unsaved> = store.Table(),
@@ -98,17 +100,29 @@ pub State is saved_state.Stored {
     proved require kept_endings
 
     endings_are_earned = after.receipts.all_changes(before.receipts, (id, _, receipt) => {
-      before.uploads.get(id) is some(upload)
-        and receipt is some(given)
-        and given.photo == upload.photo
-        and given.label == upload.label
-        and may_end(upload, given.ending, tx.now)
+      receipt is some(given)
         and not after.uploads.has(id)
+        and (given.ending is not :superseded or after.has_take_above(id.courier, given.label))
+        and match before.uploads.get(id) {
+          some(upload) => given.photo == upload.photo
+            and given.label == upload.label
+            and may_end(upload, given.ending, tx.now)
+          none => given.ending is :superseded  // One batch may open a take and its retake.
+        }
     })
 
-    kept_earned =
-      tx.keeps_rule("a transfer ends only once it's complete or abandoned", endings_are_earned)
+    kept_earned = tx.keeps_rule(
+      "a transfer ends only once it's complete, abandoned or retaken",
+      endings_are_earned,
+    )
     proved require kept_earned
+
+    takes_rise = after.highest_takes.all_changes(before.highest_takes, (_, was, now) => {
+      now is some(later) and later.number > (was?.number else 0)
+    })
+
+    kept_takes = tx.keeps_rule("a highest take only gives way to a higher one", takes_rise)
+    proved require kept_takes
 
     uploads_move_on = after.uploads.all_changes(before.uploads, (id, was, now) => match (was, now) {
       (_, none) => after.receipts.has(id)
@@ -129,11 +143,18 @@ pub State is saved_state.Stored {
 // The rules don't share the code's helpers or constants, so one slip can't change both.
 fn may_end(upload: Upload, ending: Ending, now: Moment) -> Bool {
   has_every_piece = upload.received.first_missing * 1024 >= upload.photo.size
-  if ending is :expired {
-    not has_every_piece and now - upload.heard_at >= 72h
-  } else {
-    has_every_piece
+  match ending {
+    :finished | :damaged => has_every_piece
+    :expired => not has_every_piece and now - upload.heard_at >= 72h
+    :superseded => not has_every_piece
   }
+}
+
+fn State.has_take_above(self, courier: CourierId, label: Label?) -> Bool {
+  label is some(ended)
+    and @highest_takes.get((courier, ended.subject.order, ended.subject.stage.code))
+      is some(highest)
+    and highest.number > ended.take_number
 }
 
 fn may_follow(earlier: Upload, later: Upload, now: Moment) -> Bool {

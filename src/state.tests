@@ -5,10 +5,7 @@ import server/saved_state
 const id = TransferId { courier: 7, number: 42 }
 const sample_photo = Photo { size: 1025, digest: [0; 32] }
 
-const sample_label = Label {
-  subject: order.Subject { order: "GF-1", stage: :pickup },
-  take_number: 1,
-}
+const sample_label = Label { subject: Subject { order: "GF-1", stage: :pickup }, take_number: 1 }
 
 const began_at = Moment.epoch()
 
@@ -17,9 +14,15 @@ fn piece_of(size: Size) -> Piece {
 }
 
 // Has an upload with the first of its two pieces, or with both.
-fn sample(is_complete: Bool = false) -> State {
+fn sample(is_complete: Bool = false, label: Label? = none) -> State {
   var state = State {}
-  state.uploads.insert(id, Upload { photo: sample_photo, heard_at: began_at, newest_packet: 5 })
+  state.uploads.insert(id, Upload {
+    photo: sample_photo,
+    heard_at: began_at,
+    newest_packet: 5,
+    label,
+  })
+
   _ = state.add_piece(id, 0, piece_of(1024)) catch _ { panic("it fits") }
   if is_complete {
     _ = state.add_piece(id, 1, piece_of(1)) catch _ { panic("it fits") }
@@ -64,6 +67,37 @@ test "only a complete upload is finished or damaged" {
   ending = each(Ending.finished, :damaged)
   expect is_allowed(sample(is_complete: true), state => state.end(id, ending))
   expect not is_allowed(sample(), state => state.end(id, ending), 1000h)
+}
+
+test "only an incomplete take is superseded, and only by its own courier's higher take of its subject" {
+  (courier, order, stage, number) =
+    (each(u32(7), 8), each("GF-1", "GF-2"), each(u8(1), 2), each(u8(1), 2))
+  (is_complete, label) = (each(false, true), each(some(sample_label), none))
+  may_supersede = is_allowed(sample(is_complete, label), state => {
+    state.highest_takes.put((courier, order, stage), Take { number, transfer: 43 })
+    state.end(id, :superseded)
+  })
+
+  expect may_supersede
+    == ((courier, order, stage, number) == (7, "GF-1", 1, 2)
+      and not is_complete
+      and label is not none)
+}
+
+test "a superseded take's pieces go" {
+  var state = sample(label: sample_label)
+  state.supersede(id)
+  expect state.pieces.size() == 0
+}
+
+test "a highest take only gives way to a higher one" {
+  var before = State {}
+  key = takes_key(7, sample_label.subject)
+  before.highest_takes.put(key, Take { number: 2, transfer: 42 })
+  number = each(u8(1), 2, 3)
+  expect is_allowed(before, state => state.highest_takes.put(key, Take { number, transfer: 43 }))
+    == (number == 3)
+  expect not is_allowed(before, state => state.highest_takes.remove(key))
 }
 
 test "an upload and its receipt take each other's place, and are for the same photo" {

@@ -38,6 +38,7 @@ pub table Refusal | code: u8 {
   damaged         | 6
   expired         | 7
   bad_label       | 8
+  superseded      | 9
 }
 
 // ## Requests
