@@ -9,7 +9,7 @@ import server/store
 import ./state { Assembled, database, Deliveries }
 import ./transfer { TransferId }
 
-const options = jobs.Options {
+pub const options = jobs.Options {
   waits: [1s, 5s, 30s],
   give_up: :not_ever,
   // Each holds its photo in memory, and the replies wait while its pieces are removed.
@@ -25,7 +25,7 @@ pub fn run(photos: Path) {
     database,
     :exact,
     job => deliver(photos, job.value),
-    (edit state, _, id, is_saved) => state.settle(id, is_saved),
+    (edit state, edit tx, id, is_saved) => state.settle(edit tx, id, is_saved),
     options,
   )
 }

@@ -90,13 +90,49 @@ fn State.join_pieces(
   (bytes, sources)
 }
 
-// Ends a transfer whose delivery has saved its photo, or has found it damaged.
-pub fn State.settle(edit self, id: TransferId, is_saved: Bool) {
-  claim @receipts.row(id)?.ending == if is_saved { Ending.finished } else { Ending.damaged }
+// Ends a transfer whose delivery has saved its photo, or has found it damaged. But a saved photo
+// that has a label is filed instead, and isn't finished until its order's record lists it.
+pub fn State.settle(edit self, edit tx: Tx, id: TransferId, is_saved: Bool) {
+  claim if is_saved and (old @uploads).row(id)?.label is some(label) {
+    @filed.row((label.subject.order, id)) == label and identical(@receipts, old @receipts)
+  } else {
+    identical(@filed, old @filed)
+      and @receipts.row(id)?.ending == if is_saved { Ending.finished } else { Ending.damaged }
+  }
 
   upload = @uploads.get(id) else panic("only its delivery ends a complete upload")
   if not upload.is_complete() { panic("only a complete upload is delivered") }
-  @end(id, if is_saved { :finished } else { :damaged })
+  if is_saved and upload.label is some(label) {
+    @filed.insert((label.subject.order, id), label)
+    Recordings {}.add(edit tx, label.subject.order, id)
+  } else {
+    @end(id, if is_saved { :finished } else { :damaged })
+  }
+}
+
+// Returns the record of the order that this transfer's photo has been filed under.
+pub fn State.record_for(self, id: TransferId) -> Record {
+  order = @order_of_filed(id)
+  saved = @filed.all().under(order).to_list()
+  Record(order, saved.map(((key, label)) => SavedPhoto { id: key.1, label }))
+}
+
+// Ends a transfer whose order's record has been written.
+pub fn State.finish_recorded(edit self, id: TransferId) {
+  claim @receipts.row(id)?.ending == :finished
+
+  _ = @order_of_filed(id)
+  @end(id, :finished)
+}
+
+fn State.order_of_filed(self, id: TransferId) -> OrderCode {
+  upload = @uploads.get(id) else panic("only its recording ends a filed upload")
+  label = upload.label else panic("a plain upload is never recorded")
+  if not (upload.is_complete() and @filed.has((label.subject.order, id))) {
+    panic("only a filed upload is recorded")
+  }
+
+  label.subject.order
 }
 
 // The index only says when to look. It's this that decides, so a mistake there can't drop a piece.

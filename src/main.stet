@@ -14,6 +14,7 @@ import server/saved_state
 import server/saved_state_disk
 import ./couriers { Couriers }
 import ./delivery
+import ./recording
 import ./state { database }
 import ./talk
 import ./wire
@@ -32,9 +33,11 @@ claim never uses wire.parse except [talk.receive_requests]
 claim never uses state.State.receive except [talk.apply_request]
 claim never uses talk.acknowledge except [talk.handle_batch]
 claim never uses state.State.settle except [delivery.run]
+claim never uses state.State.finish_recorded except [recording.run]
 
 claim never uses state.State.end except [
   state.State.settle,
+  state.State.finish_recorded,
   state.State.expire,
   state.State.supersede,
 ]
@@ -76,5 +79,5 @@ fn serve_until_stopped(address: net.Address, fleet: Couriers, photos: Path) {
 }
 
 fn run_jobs(photos: Path) {
-  _ = tasks.all(() => delivery.run(photos), state.expire_uploads)
+  _ = tasks.all(() => delivery.run(photos), () => recording.run(photos), state.expire_uploads)
 }

@@ -689,6 +689,139 @@ test "takes that share a batch end each other, unless they're complete by then" 
   })
 }
 
+// ## Records
+
+// Returns each file that the order's record lists, with a star if it's marked as the latest.
+fn listed(order: Str = "GF-1001") -> List<Text> {
+  saved = json.parse(read_file("photos/orders/{order}.json") else return [])
+  var files = List<Text>()
+  for photo in saved.at("photos").items() {
+    files.push("{photo.at("file").text()}{if photo.at("latest").bool() { "*" } else { "" }}")
+  }
+
+  files
+}
+
+test "an order's record lists its saved photos, from every courier" {
+  with_server(() => {
+    var first = shot(42, 1)
+    _ = first.join("home")
+    _ = send("home", first.piece(0))
+    expect read_file("photos/orders/GF-1001.json") is none
+    finish(edit first)
+    expect read_file_bytes("photos/7/42.photo") == first.photo
+    expect saved_history()[..2] == ["1 pieces, confirmed true", "2 pieces, confirmed true"]
+    expect compact("photos/7/42.json") is some(saved)
+      and saved.starts_with(`{"order":"GF-1001","stage":"dropoff","take":1,`)
+    expect compact("photos/orders/GF-1001.json")
+      == `{"order":"GF-1001","photos":[`
+        + `{"courier":7,"stage":"dropoff","take":1,"file":"7/42.photo","latest":true}]}`
+
+    var blurred = shot(43, 2), sharp = shot(44, 4)
+    _ = blurred.join("wifi")
+    _ = send("wifi", blurred.piece(0))
+    _ = sharp.join("wifi")
+    expect listed() == ["7/42.photo*"]
+    finish(edit sharp)
+    expect listed() == ["7/42.photo", "7/44.photo*"]
+
+    var riders = [Phone { ..shot(46, 1), stage: pickup }, shot(42, 1, courier: 8), shot(47, 5)]
+    for edit rider in riders { expect rider.join("wifi") == :has([]) }
+    for edit rider in riders {
+      _ = send("wifi", rider.piece(0))
+      expect send("wifi", rider.piece(1)) == :has([0, 1])
+    }
+
+    for at in 0..2 { _ = scenarios.write_bytes("wifi", riders[at].piece(2), 0ms) }
+    wait(1s)
+    expect listed() == ["7/46.photo*", "7/42.photo", "7/44.photo*", "8/42.photo*"]
+
+    record = read_file("photos/orders/GF-1001.json")
+    var plain = Phone { transfer: 50, photo: photo_of(2500) }
+    finish(edit plain, "cafe")
+    expect read_file("photos/orders/GF-1001.json") == record
+  })
+}
+
+test "any order that's allowed has a record of its own" {
+  with_server(() => {
+    orders = ["A".repeat(32), "A", "A-", "-", "--", "NUL", "COM1", "7", "AZ09"]
+    for at, order in orders {
+      var rider = shot(u64(at), 1, order)
+      finish(edit rider)
+    }
+
+    for at, order in orders { expect listed(order) == ["7/{at}.photo*"] }
+  })
+}
+
+test "a damaged photo isn't recorded, and an earlier take stays the latest" {
+  with_server(() => {
+    var good = shot(42, 1), riders = [shot(43, 2), shot(44, 1, "GF-1002")]
+    finish(edit good)
+    for edit rider in riders {
+      _ = rider.join("wifi")
+      rider.photo[0] += 1
+      _ = rider.send_pieces("wifi")
+      wait(1s)
+      expect send("wifi", rider.piece(0)) == :refused(6)
+    }
+
+    expect listed() == ["7/42.photo*"]
+    expect read_file("photos/orders/GF-1002.json") is none
+  })
+}
+
+// The second take's first retry comes before the first take's next one, if there's a long pause.
+test "complete takes wait for a folder that can't be written, and are recorded in any order" {
+  (blocked, pause) = (each("photos/7", "photos/orders"), each(0s, 40s))
+  with_server(() => {
+    write_file(blocked, "this is in the folder's way")
+    var takes = [shot(42, 1, "GF-3003"), shot(43, 2, "GF-3003")]
+    for edit rider in takes {
+      wait(pause)
+      _ = rider.join("wifi")
+      expect rider.send_pieces("wifi") == :has([0, 1, 2])
+    }
+
+    for edit rider in takes { expect rider.join("wifi") == :has([0, 1, 2]) }
+    expect listed("GF-3003") == []
+
+    remove_file(blocked)
+    wait(1m)
+    for edit rider in takes { expect send("wifi", rider.open()) == rider.finished() }
+    expect listed("GF-3003") == ["7/42.photo", "7/43.photo*"]
+  })
+}
+
+test "a folder of records that hangs holds up no plain photo, and no shutdown" {
+  with_server(() => {
+    var first = shot(9, 1)
+    finish(edit first)
+    set_disk_fault(:stalled("photos/orders"))
+    var riders = [1, 2, 3, 4, 5].map(number => shot(u64(number), 1, "GF-{number}"))
+    for edit rider in riders {
+      _ = rider.join("wifi")
+      _ = rider.send_pieces("wifi")
+    }
+
+    var plain = Phone { photo: photo_of(10) }
+    finish(edit plain)
+    for edit rider in riders { expect rider.join("wifi") == :has([0, 1, 2]) }
+
+    since = checkpoint()
+    send_sigterm()
+    expect since.exit_codes() == [0] and checkpoint().at - since.at < 1000
+    set_disk_fault(:ok)
+    start([])
+    wait(1m)
+    for edit rider in riders {
+      expect send("wifi", rider.open()) == rider.finished()
+      expect listed("GF-{rider.transfer}") == ["7/{rider.transfer}.photo*"]
+    }
+  })
+}
+
 // ## Against a model
 
 // A phone, what the server should make of it, and each datagram that it has built.

@@ -9,6 +9,7 @@ import server/store
 import ./history { Event, History }
 import ./order { Label, OrderCode, Subject, TakeNumber }
 import ./progress { Progress }
+import ./record { Record, SavedPhoto }
 import ./route { Packet, Route, Token, Turn }
 import ./transfer { CourierId, Digest, PacketNumber, Photo, PhotoSize, PieceIndex, TransferId }
 import ./wire { Header, Message, Refusal, Reply, Request }
@@ -73,6 +74,9 @@ pub type State {
   receipts: store.Table<TransferId, Receipt, store.OnDisk> = store.Table(),
   highest_takes: store.Table<TakesKey, Take, store.OnDisk> = store.Table(),
 
+  // The saved photos that have a label. Each is here before its order's record is written.
+  filed: store.Table<(OrderCode, TransferId), Label, store.OnDisk> = store.Table(),
+
   // After a restart, every address has to be confirmed again.
   pub readonly routes: store.Table<TransferId, Route<net.Peer>, store.Unsaved> = store.Table(),
 }
@@ -116,6 +120,17 @@ pub State is saved_state.Stored {
       endings_are_earned,
     )
     proved require kept_earned
+
+    filed_stay = after.filed.all_changes(before.filed, (key, was, now) => {
+      was is none
+        and before.uploads.get(key.1) is some(upload)
+        and may_end(upload, :finished, tx.now)
+        and upload.label == now
+        and now?.subject.order == key.0
+    })
+
+    kept_filed = tx.keeps_rule("only a complete upload is filed, and that's for good", filed_stay)
+    proved require kept_filed
 
     takes_rise = after.highest_takes.all_changes(before.highest_takes, (_, was, now) => {
       now is some(later) and later.number > (was?.number else 0)
@@ -209,5 +224,13 @@ pub data Deliveries {}
 
 pub Deliveries is jobs.Queue {
   name = "deliveries"
+  Value = TransferId
+}
+
+// Has a job for each saved photo that's waiting for its order's record. Its owner is the order.
+pub data Recordings {}
+
+pub Recordings is jobs.Queue {
+  name = "recordings"
   Value = TransferId
 }

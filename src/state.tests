@@ -50,7 +50,7 @@ test "a piece is kept unchanged until its transfer has ended" {
 
 test "how a transfer ended never changes" {
   var ended = sample(is_complete: true)
-  ended.settle(id, is_saved: false)
+  ended.end(id, :damaged)
   expect not is_allowed(ended, state => state.receipts.remove(id))
   expect not is_allowed(ended, state => {
     state.receipts.put(id, Receipt { photo: sample_photo, ending: :finished })
@@ -88,6 +88,22 @@ test "a superseded take's pieces go" {
   var state = sample(label: sample_label)
   state.supersede(id)
   expect state.pieces.size() == 0
+}
+
+test "only a complete upload is filed, under its own label, and that's for good" {
+  complete = sample(is_complete: true, label: sample_label)
+  key = (sample_label.subject.order, id)
+  other_label = Label { ..sample_label, take_number: 2 }
+  expect is_allowed(complete, state => state.filed.put(key, sample_label))
+  expect not is_allowed(complete, state => state.filed.put(key, other_label))
+  expect not is_allowed(complete, state => state.filed.put(("GF-2", id), sample_label))
+  for other in [State {}, sample(label: sample_label), sample(is_complete: true)] {
+    expect not is_allowed(other, state => state.filed.put(key, sample_label))
+  }
+
+  var filed = copy complete
+  filed.filed.put(key, sample_label)
+  expect not is_allowed(filed, state => state.filed.remove(key))
 }
 
 test "a highest take only gives way to a higher one" {

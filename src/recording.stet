@@ -1,0 +1,41 @@
+// Writes an order's record after each of its photos has been saved. That's a job of its own, so a
+// record that can't be written doesn't have its photo written again, or hold up any other.
+import cores
+import error
+import io
+import server/jobs { Queue }
+import server/store
+import ./delivery
+import ./record { Record }
+import ./state { database, Recordings }
+import ./transfer { TransferId }
+
+// An order's jobs take turns, and each reads the filed photos in its turn. Otherwise a record that
+// was read earlier could be written later, and leave out a photo that's finished.
+const options = jobs.Options { ..delivery.options, max_concurrent_per_owner: 1 }
+
+// Returns once it's canceled.
+pub fn run(photos: Path) {
+  // allow(mass-assignment): a job's value is an id that this server saved.
+  Recordings {}.run(
+    database,
+    :exact,
+    job => update_record(photos, job.value),
+    (edit state, _, id, _) => state.finish_recorded(id),
+    options,
+  )
+}
+
+fn update_record(photos: Path, id: TransferId) fails error.Error {
+  latest = store.read_state(database.state(), saved => saved.record_for(id))
+
+  // Otherwise a folder that has stopped answering would hold up every reply.
+  cores.without_blocking(() => save_record(photos, latest)) catch e {
+    fail error.other("can't save an order's record: {e}")
+  }
+}
+
+fn save_record(photos: Path, latest: Record) {
+  io.make_folders("{photos}/orders")
+  io.save("{photos}/orders/{latest.order}.json", latest.to_json())
+}
