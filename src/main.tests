@@ -5,7 +5,7 @@ import server/scenarios {
 }
 import json
 import ./model { Model, Place }
-import ./phone { Heard, listen, listen_to_all, Phone, photo_of, pickup, send }
+import ./phone { Heard, listen, listen_to_all, no_take, Phone, photo_of, pickup, send }
 
 with scenarios
 
@@ -73,6 +73,7 @@ test "a datagram that's forged or malformed gets no reply" {
       rider.packet(0x01, [0; 35]),
       rider.packet(0x01, [0; 37]),
       rider.packet(0x04, [1; 37]),
+      rider.packet(0x05, []),
       rider.packet(0x84, [2]),
       ['S'],
     ] {
@@ -555,6 +556,7 @@ test "a bad order, stage or take is refused before anything else is looked at" {
       for edit other in bad {
         expect send("cafe", other.open()) == :refused(8)
         expect send("cafe", other.open_with_size(0)) == :refused(8)
+        if other.take_number != 0 { expect send("cafe", other.ask()) == :refused(8) }
       }
     }
 
@@ -618,7 +620,7 @@ test "a retake ends the take that's incomplete, and no lower take is accepted af
 }
 
 test "a take is remembered, however it ended" {
-  ending = each(Heard.refused(6), :refused(7), shot(42, 3).finished())
+  (state, ending) = each((u8(2), shot(42, 3).finished()), (3, :refused(6)), (4, :refused(7)))
   with_server(() => {
     var first = shot(42, 3), again = shot(43, 3), next = shot(43, 4)
     _ = first.join("wifi")
@@ -628,6 +630,7 @@ test "a take is remembered, however it ended" {
     power_loss()
     start([])
     expect send("wifi", again.open()) == :refused(9)
+    expect send("wifi", again.ask()) == first.status(state)
     expect next.join("wifi") == :has([])
     expect send("wifi", first.open()) == ending
   })
@@ -648,6 +651,7 @@ test "a retake frees a place only if it ends an upload, and a refused one change
 
     var other = shot(102, 1, "GF-2003", courier: 9), lower = shot(102, 1, "GF-2002", courier: 9)
     expect send("wifi", other.open()) == :refused(4)
+    expect send("wifi", other.ask()) == no_take
     expect send("wifi", lower.open()) == :refused(9)
     expect send("wifi", lower.open_with_size(0)) == :refused(3)
 
@@ -785,6 +789,7 @@ test "complete takes wait for a folder that can't be written, and are recorded i
     }
 
     for edit rider in takes { expect rider.join("wifi") == :has([0, 1, 2]) }
+    expect send("wifi", takes[0].ask()) == takes[1].status(1, takes[1].last_packet)
     expect listed("GF-3003") == []
 
     remove_file(blocked)
@@ -819,6 +824,60 @@ test "a folder of records that hangs holds up no plain photo, and no shutdown" {
       expect send("wifi", rider.open()) == rider.finished()
       expect listed("GF-{rider.transfer}") == ["7/{rider.transfer}.photo*"]
     }
+  })
+}
+
+// ## Asking
+
+test "an app that has lost its records asks, and carries on" {
+  with_server(() => {
+    var other = shot(42, 1, courier: 8), rider = shot(47, 5)
+    finish(edit other)
+    _ = rider.join("wifi")
+    rider.last_packet = 899
+    expect send("wifi", rider.piece(0)) == :has([0])
+    scenarios.kill()
+    start([])
+
+    var lost = shot(0, 1)
+    ask = lost.ask()
+    scenarios.udp_connect_to("mobile", 8090)
+    reply = scenarios.write_bytes("mobile", ask, 1s).bytes()
+    expect reply.size == 92 and reply[2..22] == ask[2..22]
+    expect listen("mobile") == :nothing
+    expect send("mobile", ask) == rider.status(1, packet: 900)
+    expect send("mobile", rider.answer(send("mobile", rider.open()))) == :has([0])
+
+    expect send("cafe", other.ask()) == other.status(2)
+    for unknown in [
+      shot(47, 1, "GF-9999"),
+      shot(47, 1, courier: 9),
+      Phone { ..rider, stage: pickup },
+    ] {
+      var asker = copy unknown
+      expect send("cafe", asker.ask()) == no_take
+    }
+  })
+}
+
+test "an ask isn't challenged, moves no replies, writes nothing and doesn't put off expiry" {
+  with_server(() => {
+    var rider = shot(42, 1)
+    _ = rider.join("wifi")
+    late = rider.piece(0)
+    before = disk_changes()
+    for address in ["cafe", "wifi"] {
+      expect send(address, rider.ask()) == rider.status(1, packet: 2)
+      expect listen("cafe") == :nothing and listen("wifi") == :nothing
+    }
+
+    expect disk_changes() == before
+    expect send("wifi", late) == :has([0])
+
+    wait(71h, jumps: 5)
+    expect send("wifi", rider.ask()) == rider.status(1, packet: 3)
+    wait(2h, jumps: 5)
+    expect send("wifi", rider.ask()) == rider.status(4)
   })
 }
 

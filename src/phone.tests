@@ -10,6 +10,7 @@ pub type Heard =
   | challenge(token: List<u8>)
   | finished(digest: List<u8>)
   | refused(code: u8)
+  | status(body: List<u8>)
 
 pub const pickup: u8 = 1
 pub const dropoff: u8 = 2
@@ -62,6 +63,22 @@ pub fn Phone.answer(edit self, heard: Heard) -> List<u8> {
   @packet(0x03, token)
 }
 
+pub fn Phone.ask(edit self) -> List<u8> {
+  @packet(0x05, concat([[@stage], @order else panic("a plain photo has nothing to ask about")]))
+}
+
+// What an ask should hear if this is the highest take.
+pub fn Phone.status(self, state: u8, packet: u64 = 0) -> Heard {
+  var body: List<u8> = [state, @take_number]
+  body.put_be64(@transfer)
+  body.put_be64(packet)
+  body.put_be32(u32(@photo.size))
+  body.extend(sha256.sha256(@photo))
+  :status(body)
+}
+
+pub const no_take = Heard.status(List.filled(54, u8(0)))
+
 // Opens the transfer from this address, and answers a challenge if one comes.
 pub fn Phone.join(edit self, address: Str) -> Heard {
   heard = send(address, @open())
@@ -106,6 +123,7 @@ fn read_reply(reply: [u8]) -> Heard {
     (0x82, token) => :challenge(token)
     (0x83, digest) => :finished(digest)
     (0x84, [code]) => :refused(code)
+    (0x85, body) => :status(body)
     else => panic("that isn't a reply")
   }
 }

@@ -213,13 +213,16 @@ pub fn State.receive(edit self, edit tx: Tx, arrival: Arrival, new_token: Token)
 
   id = arrival.request.header.id
   message = arrival.request.message
-  if message is not :bad_label and not @uploads.has(id) and @receipts.get(id) is some(receipt) {
+  if message is :open(_, _, _) | :piece(_, _) | :answer(_)
+      and not @uploads.has(id)
+      and @receipts.get(id) is some(receipt) {
     return receipt.reply_to(message)
   }
 
   {
     match message {
       :bad_label => fail Refusal.bad_label
+      :ask(subject) => return :status(@status_of(id.courier, subject))
       :open(size, digest, label) => @open(id, size, digest, label, tx.now)
       :piece(index, bytes) => {
         was_last = @add_piece(id, index, Piece { bytes, source: endpoint_of(arrival.sender) })

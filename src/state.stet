@@ -12,7 +12,7 @@ import ./progress { Progress }
 import ./record { Record, SavedPhoto }
 import ./route { Packet, Route, Token, Turn }
 import ./transfer { CourierId, Digest, PacketNumber, Photo, PhotoSize, PieceIndex, TransferId }
-import ./wire { Header, Message, Refusal, Reply, Request }
+import ./wire { Header, Message, Refusal, Reply, Request, Status, TakeState }
 
 const max_uploads_per_courier = 100
 const max_late_confirmations = 10_000

@@ -16,3 +16,22 @@ fn State.superseded_by(self, courier: CourierId, label: Label) -> TransferId? fa
   earlier = TransferId { courier, number: highest.transfer }
   if (try @uploads.get(earlier)).is_complete() { none } else { earlier }
 }
+
+fn State.status_of(self, courier: CourierId, subject: Subject) -> Status? {
+  Take { number: take_number, transfer } = try @highest_takes.get(takes_key(courier, subject))
+  id = TransferId { courier, number: transfer }
+  if @uploads.get(id) is some(upload) {
+    newest_packet = upload.newest_packet
+    return Status { state: :unfinished, take_number, transfer, newest_packet, photo: upload.photo }
+  }
+
+  receipt = @receipts.get(id) else panic("a take has an upload or a receipt")
+  state: TakeState = match receipt.ending {
+    :finished => :finished
+    :damaged => :damaged
+    :expired => :expired
+    :superseded => panic("nothing has superseded the highest take")
+  }
+
+  Status { state, take_number, transfer, newest_packet: 0, photo: receipt.photo }
+}

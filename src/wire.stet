@@ -1,10 +1,10 @@
 // The packets, as bytes. README.md has their layout.
 import cursor
 import ./couriers { Couriers }
-import ./order { Label, Subject }
+import ./order { Label, Subject, TakeNumber }
 import ./progress { Progress }
 import ./route { Token }
-import ./transfer { Digest, PacketNumber, TransferId }
+import ./transfer { Digest, PacketNumber, Photo, TransferId }
 
 const version: u8 = 'S'
 pub const max_datagram_size = 1200
@@ -16,6 +16,7 @@ pub type Message =
   | open(size: u32, digest: Digest, label: Label?)
   | piece(index: u16, bytes: List<u8>)
   | answer(Token)
+  | ask(Subject)
   | bad_label  // Its stage, take or order isn't allowed.
 
 // It can't be copied, and answering it uses it up, so no datagram is answered twice.
@@ -27,7 +28,28 @@ pub unique type Request {
   claim @datagram_size >= 38
 
 // From the server.
-pub type Reply = progress(Progress) | challenge(Token) | finished(Digest) | refused(Refusal)
+pub type Reply =
+  | progress(Progress)
+  | challenge(Token)
+  | finished(Digest)
+  | refused(Refusal)
+  | status(Status?)  // none if the courier has no take
+
+// What has become of a courier's highest take.
+pub data Status {
+  state: TakeState,
+  take_number: TakeNumber,
+  transfer: u64,
+  newest_packet: PacketNumber,
+  photo: Photo,
+}
+
+pub table TakeState | code: u8 {
+  unfinished        | 1
+  finished          | 2
+  damaged           | 3
+  expired           | 4
+}
 
 pub table Refusal | code: u8 {
   unknown         | 1
@@ -59,6 +81,7 @@ spec fn is_well_formed(signed: [u8]) -> Bool {
     0x02 => signed.size >= 24
     0x03 => signed.size == 30
     0x04 => signed.size >= 60
+    0x05 => signed.size >= 23
     else => false
   }
 }
@@ -86,8 +109,10 @@ spec fn has_message(signed: [u8], message: Message) -> Bool {
       and signed[59] == label.take_number
     :piece(index, bytes) => signed[1] == 0x02 and signed.be16(22) == index and signed[24..] == bytes
     :answer(token) => signed[1] == 0x03 and signed.be64(22) == token
-    :bad_label =>
-      signed[1] == 0x04 and not (is_subject(signed[58], signed[60..]) and signed[59] >= 1)
+    :ask(subject) => signed[1] == 0x05 and names_subject(signed[22], signed[23..], subject)
+    :bad_label => (signed[1] == 0x04
+        and not (is_subject(signed[58], signed[60..]) and signed[59] >= 1))
+      or (signed[1] == 0x05 and not is_subject(signed[22], signed[23..]))
   }
 }
 
@@ -144,6 +169,11 @@ fn parse_signed(bytes: [u8]) -> (Header, Message)? {
       :piece(index, fields.bytes(fields.remaining()))
     }
     0x03 => :answer(fields.be64())
+    0x05 => {
+      stage = fields.u8()
+      subject = Subject.of(stage, fields.bytes(fields.remaining()))
+      if subject is some(asked) { :ask(asked) } else { :bad_label }
+    }
     else => return none
   }
 
@@ -159,6 +189,7 @@ fn Reply.kind(self) -> u8 {
     :challenge(_) => 0x82
     :finished(_) => 0x83
     :refused(_) => 0x84
+    :status(_) => 0x85
   }
 }
 
@@ -189,11 +220,23 @@ pub spec fn is_reply(datagram: [u8], header: Header, reply: Reply, fleet: Courie
       datagram.size == 70 and datagram[1] == 0x83 and datagram[22..54] == digest[..]
     :refused(refusal) =>
       datagram.size == 39 and datagram[1] == 0x84 and datagram[22] == refusal.code
+    :status(none) => datagram.size == 92
+      and datagram[1] == 0x85
+      and every at in 22..76 { datagram[at] == 0 }
+    :status(some(status)) => datagram.size == 92
+      and datagram[1] == 0x85
+      and datagram[22] == status.state.code
+      and datagram[23] == status.take_number
+      and datagram.be64(24) == status.transfer
+      and datagram.be64(32) == status.newest_packet
+      and datagram.be32(40) is some(size)
+      and size == status.photo.size
+      and datagram[44..76] == status.photo.digest[..]
   }
 }
 
 pub fn encode(header: Header, reply: Reply, fleet: Couriers) -> List<u8> {
-  claim result.size <= 72
+  claim result.size <= 92
   claim is_reply(result, header, reply, fleet)
 
   var bytes: List<u8> = [version, reply.kind()]
@@ -208,6 +251,15 @@ pub fn encode(header: Header, reply: Reply, fleet: Couriers) -> List<u8> {
     :challenge(token) => bytes.put_be64(token)
     :finished(digest) => bytes.extend(digest)
     :refused(refusal) => bytes.push(refusal.code)
+    :status(none) => bytes.grow_by(54, 0)
+    :status(some(status)) => {
+      bytes.push(status.state.code)
+      bytes.push(status.take_number)
+      bytes.put_be64(status.transfer)
+      bytes.put_be64(status.newest_packet)
+      bytes.put_be32(u32(status.photo.size))
+      bytes.extend(status.photo.digest)
+    }
   }
 
   fleet.sign(header.id.courier, bytes)
