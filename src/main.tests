@@ -5,7 +5,8 @@ import server/scenarios {
 }
 import json
 import ./model { Model, Place }
-import ./phone { Heard, listen, listen_to_all, no_take, Phone, photo_of, pickup, send }
+import ./phone { dropoff, Heard, listen, listen_to_all, no_take, Phone, photo_of, pickup, send }
+import ./take_model { TakeModel }
 
 with scenarios
 
@@ -827,6 +828,103 @@ test "a folder of records that hangs holds up no plain photo, and no shutdown" {
   })
 }
 
+// Sends the last piece, and then asks until the photo is finished. Returns whether it was told so.
+fn finish_and_check(edit rider: Phone, address: Str, tries: Int) -> Bool {
+  _ = send(address, rider.piece(2))
+  for _ in 0..tries {
+    wait(30ms)
+    if send(address, rider.ask()) == rider.status(2) {
+      expect listed().has("{rider.courier}/{rider.transfer}.photo*")
+      return true
+    }
+  }
+
+  false
+}
+
+// Has a photo of each stage for each courier, with all but its last piece in.
+fn nearly_finished(couriers: [u32], stages: [u8]) -> List<Phone> {
+  var riders = List<Phone>()
+  for stage in stages {
+    for courier in couriers {
+      var rider = Phone { ..shot(u64(stage), 1, courier: courier), stage }
+      _ = rider.join("wifi")
+      for index in 0..2 { _ = send("wifi", rider.piece(u16(index))) }
+      riders.push(rider)
+    }
+  }
+
+  riders
+}
+
+test "photos of one order that finish at once are all in its record" {
+  with_server(() => {
+    var riders = nearly_finished([7, 8, 9], [pickup, dropoff])
+    simulate(only: [], () => tasks.each(edit riders, (at, rider) => {
+      expect finish_and_check(edit rider, "mobile-{at}", tries: 100)
+    }))
+
+    wait(1s)
+    expect listed() == riders.map(rider => "{rider.courier}/{rider.transfer}.photo*")
+  })
+}
+
+// Each of the first photo's syncs in turn is the slow one.
+test "a record that's slow to write doesn't replace a newer one, even if its job is from before a restart" {
+  (quick_syncs, restarts) = (each(0..16), each(false, true))
+  with_server(() => {
+    var riders = nearly_finished([7, 8], [dropoff])
+    if restarts {
+      write_file("photos/orders", "this is in the folder's way")
+      _ = send("wifi", riders[0].piece(2))
+      wait(500ms)
+      scenarios.kill()
+      start([])
+      remove_file("photos/orders")
+    }
+
+    set_disk_fault(:slow(1s))
+    _ = send("wifi", riders[0].piece(2))
+    wait(1s * quick_syncs)
+    set_disk_fault(:slow(10s), optional: true)
+    wait(1s)
+    set_disk_fault(:ok)
+    _ = send("wifi", riders[1].piece(2))
+    wait(1m)
+    expect listed() == ["7/2.photo*", "8/2.photo*"]
+  })
+}
+
+// This runs many times, with a crash, a power cut or a bad disk at each write and sync in turn.
+test "whatever fails, a record has every photo that's been called finished, and none that isn't saved" {
+  with_server(() => {
+    var riders = nearly_finished([7, 8], [dropoff])
+    files: List<Text> = ["7/2.photo*", "8/2.photo*"]
+    var told = [false, false]
+    simulate(() => tasks.each(edit riders, (at, rider) => {
+      _ = finish_and_check(edit rider, "mobile-{at}", tries: 10)
+    }))
+
+    for at in 0..2 {
+      told[at] = send("cafe", riders[at].ask()) == riders[at].status(2)
+    }
+
+    power_loss()
+    for at, rider in riders {
+      if told[at] { expect listed().has(files[at]) }
+      if listed().has(files[at]) {
+        expect read_file_bytes("photos/{rider.courier}/2.photo") == rider.photo
+      }
+    }
+
+    start([])
+    for edit rider in riders { _ = send("late", rider.piece(2)) }
+    wait(1m)
+    expect listed() == files
+    for edit rider in riders { expect send("home", rider.open()) == rider.finished() }
+  })
+}
+
 // ## Asking
 
 test "an app that has lost its records asks, and carries on" {
@@ -991,6 +1089,69 @@ test "two couriers who share addresses each get the replies and history of a mod
       expect send("home", ride.phone.open()) == ride.phone.finished()
       expect read_file_bytes("photos/{ride.phone.courier}/42.photo") == ride.phone.photo
       expect saved_history(ride.phone.courier) == ride.model.history()
+    }
+  })
+}
+
+type TakeAction = open | upload | reopen | expire_all | power_cut
+
+data TakeStep {
+  courier_8: Bool,
+  other_order: Bool,
+  is_pickup: Bool,
+  rise: Choice,
+  back: Choice,
+  action: TakeAction,
+}
+
+type TakeSteps = List<TakeStep> where it.size <= 20
+
+test "couriers' takes get the replies and records of a model" (steps: TakeSteps) {
+  with_server(() => {
+    var expected = TakeModel(), riders = List<Phone>()
+    for at, step in steps {
+      if step.action is :power_cut {
+        power_loss()
+        start([])
+      } else if step.action is :expire_all {
+        scenarios.move_clock(73h)
+        wait(5s)
+        expected.expire_all()
+      }
+
+      // Takes tend to rise, and a transfer number may be one that's been used.
+      order = if step.other_order { "A-1" } else { "A" }
+      transfer = u64(if step.action is :reopen { max(at - step.back, 0) } else { at })
+      var rider =
+        shot(transfer, u8(1 + at / 4 + step.rise), order, if step.courier_8 { 8 } else { 7 })
+      if step.is_pickup { rider.stage = pickup }
+      rider.last_packet = u64(100 * at)
+      riders.push(rider)
+
+      heard = send("phone-{at}", rider.open())
+      if expected.open(rider) is some(reply) {
+        expect heard == reply
+      } else {
+        expect heard is :challenge(_)
+        if step.action is :upload {
+          _ = rider.send_pieces("phone-{at}")
+          wait(1s)
+          expected.finish(rider)
+        }
+      }
+
+      expect send("asker", rider.ask()) == expected.ask(rider)
+      for each_order in ["A", "A-1"] { expect listed(each_order) == expected.record(each_order) }
+    }
+
+    for at, earlier in riders {
+      var rider = Phone { ..earlier, last_packet: u64(10_000 + 100 * at) }
+      heard = send("last-{at}", rider.open())
+      expect if expected.open(rider) is some(reply) {
+        heard == reply
+      } else {
+        heard is :challenge(_)
+      }
     }
   })
 }
