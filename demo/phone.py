@@ -3,17 +3,20 @@
 import argparse
 import hashlib
 import hmac
+import os
 import random
 import socket
 import struct
 import sys
 import time
 
-OPEN, PIECE, ANSWER = 0x01, 0x02, 0x03
-PROGRESS, CHALLENGE, FINISHED, REFUSED = 0x81, 0x82, 0x83, 0x84
+OPEN, PIECE, ANSWER, OPEN_TAKE, ASK = 0x01, 0x02, 0x03, 0x04, 0x05
+PROGRESS, CHALLENGE, FINISHED, REFUSED, STATUS = 0x81, 0x82, 0x83, 0x84, 0x85
 REFUSALS = {1: "unknown", 2: "conflict", 3: "bad size", 4: "too many", 5: "bad piece",
-            6: "damaged", 7: "expired"}
-HEADER = struct.Struct(">cBIQQ")
+            6: "damaged", 7: "expired", 8: "bad order, stage or take", 9: "superseded"}
+STAGES = {"pickup": 1, "dropoff": 2}
+STATES = {0: None, 1: "unfinished", 2: "finished", 3: "damaged", 4: "expired"}
+HEADER, STATUS_BODY = struct.Struct(">cBIQQ"), struct.Struct(">BBQQI32s")
 PIECE_SIZE, WINDOW, TAG_SIZE = 1024, 256, 16
 MAX_IN_FLIGHT, RESEND_AFTER, GIVE_UP_AFTER = 64, 0.3, 60
 
@@ -23,9 +26,10 @@ class Failed(Exception):
 
 
 class Phone:
-    def __init__(self, server, courier, key, transfer, photo, loss=0.0):
+    def __init__(self, server, courier, key, transfer, photo, loss=0.0, order=None, stage=None):
         self.server, self.courier, self.key = server, courier, key
         self.transfer, self.photo, self.loss = transfer, photo, loss
+        self.order, self.stage, self.take = order, stage, None  # none for a plain upload
         self.digest = hashlib.sha256(photo).digest()
         self.piece_count = -(-len(photo) // PIECE_SIZE)
         self.first_missing, self.ahead = 0, set()  # what has been acknowledged
@@ -53,7 +57,13 @@ class Phone:
         return signed + self.tag(signed)
 
     def open_packet(self):
-        return self.packet(OPEN, struct.pack(">I", len(self.photo)) + self.digest)
+        body = struct.pack(">I", len(self.photo)) + self.digest
+        if self.order is None:
+            return self.packet(OPEN, body)
+        return self.packet(OPEN_TAKE, body + bytes([STAGES[self.stage], self.take]) + self.order)
+
+    def ask_packet(self):
+        return self.packet(ASK, bytes([STAGES[self.stage]]) + self.order)
 
     def piece_packet(self, index):
         start = index * PIECE_SIZE
@@ -63,7 +73,7 @@ class Phone:
         if random.random() >= self.loss:
             self.socket.sendto(datagram, self.server)
 
-    def receive(self):
+    def receive(self, to_packet=None):
         """Returns the kind and body of the next reply, or none if the server is silent."""
         self.socket.settimeout(RESEND_AFTER)
         while True:
@@ -73,9 +83,34 @@ class Phone:
                 return None
             signed, tag = datagram[:-TAG_SIZE], datagram[-TAG_SIZE:]
             if hmac.compare_digest(tag, self.tag(signed)) and random.random() >= self.loss:
-                _, kind, _, transfer, _ = HEADER.unpack_from(signed)
-                if transfer == self.transfer and kind >= PROGRESS:
+                _, kind, _, transfer, packet = HEADER.unpack_from(signed)
+                if transfer == self.transfer and kind >= PROGRESS and to_packet in (None, packet):
                     return kind, signed[HEADER.size:]
+
+    def ask(self):
+        """Returns the fields of this courier's highest take of the order and stage."""
+        datagram, began_at = self.ask_packet(), time.monotonic()
+        while time.monotonic() - began_at < GIVE_UP_AFTER:
+            self.send(datagram)
+            # A status doesn't name its order, so only its numbers say what it's about.
+            kind, body = self.receive(to_packet=self.last_packet) or (None, b"")
+            if kind == REFUSED:
+                raise Failed("refused: " + REFUSALS[body[0]])
+            if kind == STATUS:
+                return STATUS_BODY.unpack(body)
+        raise Failed("the server doesn't answer")
+
+    def choose_take(self):
+        """Carries on with the highest take if that's this photo, and otherwise picks the next."""
+        state, take, transfer, packet, size, digest = self.ask()
+        is_this_photo = (size, digest) == (len(self.photo), self.digest)
+        if is_this_photo and STATES[state] in ("unfinished", "finished"):
+            self.take, self.transfer = take, transfer
+            self.last_packet = max(self.last_packet, packet)
+        elif take == 255:
+            raise Failed("this order and stage have had their last take")
+        else:
+            self.take = take + 1
 
     def note_progress(self, body):
         first, bits = struct.unpack_from(">H", body)[0], int.from_bytes(body[2:], "little")
@@ -100,6 +135,8 @@ class Phone:
 
     def upload(self, hop_every=None):
         """Returns once the photo is finished. It hops each time that so many pieces are in."""
+        if self.order is not None:
+            self.choose_take()
         hopped_at, heard_at = 0, time.monotonic()
         self.send(self.open_packet())
         while time.monotonic() - heard_at < GIVE_UP_AFTER:
@@ -130,20 +167,27 @@ def main():
     parser.add_argument("server", help="HOST:PORT")
     parser.add_argument("courier", type=int)
     parser.add_argument("key_file", help="a file with the courier's key, in hex")
-    parser.add_argument("transfer", type=int)
+    parser.add_argument("transfer", type=int, help="an unused number, for a new transfer")
     parser.add_argument("photo")
+    parser.add_argument("--order", type=os.fsencode, help="the order's code, as in GF-1001")
+    parser.add_argument("--stage", choices=STAGES)
     parser.add_argument("--hop-every", type=int, metavar="PIECES")
     parser.add_argument("--loss", type=float, default=0.0, help="the share of datagrams to drop")
     args = parser.parse_args()
+    if (args.order is None) != (args.stage is None):
+        parser.error("--order and --stage go together")
     host, port = args.server.rsplit(":", 1)
     with open(args.key_file) as key, open(args.photo, "rb") as photo:
         phone = Phone((host.strip("[]"), int(port)), args.courier, bytes.fromhex(key.read()),
-                      args.transfer, photo.read(), args.loss)
+                      args.transfer, photo.read(), args.loss, args.order, args.stage)
     try:
         phone.upload(args.hop_every)
     except Failed as failure:
         sys.exit(str(failure))
-    print("finished")
+    if phone.order is None:
+        print("finished")
+    else:
+        print(f"finished take {phone.take}, as transfer {phone.transfer}")
 
 
 if __name__ == "__main__":

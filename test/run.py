@@ -13,7 +13,8 @@ from concurrent.futures import ThreadPoolExecutor
 
 sys.dont_write_bytecode = True
 sys.path.insert(0, os.path.join(os.path.dirname(os.path.abspath(__file__)), "..", "demo"))
-from phone import ANSWER, CHALLENGE, Phone
+import phone as demo
+from phone import ANSWER, CHALLENGE, PROGRESS, Failed, Phone
 
 SERVER = ("127.0.0.1", int(os.environ["PORT"]))
 COURIERS = range(1, 41)
@@ -23,8 +24,9 @@ def key_of(courier):
     return hashlib.sha256(b"key %d" % courier).digest()
 
 
-def new_phone(courier, transfer, size, loss=0.0):
-    return Phone(SERVER, courier, key_of(courier), transfer, random.randbytes(size), loss)
+def new_phone(courier, transfer, size, loss=0.0, order=None, stage="dropoff"):
+    photo = random.randbytes(size)
+    return Phone(SERVER, courier, key_of(courier), transfer, photo, loss, order, stage)
 
 
 def start():
@@ -43,6 +45,28 @@ def check_saved(phone):
         history = json.load(text)
     assert sum(path["pieces"] for path in history["paths"]) == phone.piece_count
     return history
+
+
+def listed(order):
+    """Returns each file in the order's record, with whether it's the latest."""
+    with open(f"photos/orders/{order}.json") as text:
+        return [(photo["file"], photo["latest"]) for photo in json.load(text)["photos"]]
+
+
+def send_part(phone, piece_count):
+    """Opens the phone's next take, and stops once so many pieces are acknowledged."""
+    phone.choose_take()
+    phone.piece_count = piece_count
+    while not phone.is_open or phone.first_missing < piece_count:
+        if phone.is_open:
+            phone.send_pieces()
+        else:
+            phone.send(phone.open_packet())
+        kind, body = phone.receive() or (None, b"")
+        if kind == CHALLENGE:
+            phone.send(phone.packet(ANSWER, body))
+        if kind == PROGRESS:
+            phone.note_progress(body)
 
 
 def the_largest_photo_survives_hops_and_a_kill():
@@ -67,7 +91,7 @@ def many_couriers_hop_at_once_on_lossy_networks():
 
 
 def an_address_that_never_answers_gets_at_most_three_times_its_bytes():
-    phone = new_phone(1, 3, 1025)
+    phone, asker = new_phone(1, 3, 1025), new_phone(1, 0, 1, order=b"A")
     victim = socket.socket(socket.AF_INET, socket.SOCK_DGRAM)
 
     def check(datagrams):
@@ -84,6 +108,7 @@ def an_address_that_never_answers_gets_at_most_three_times_its_bytes():
         check([phone.open_packet()])
         check([phone.piece_packet(1) for _ in range(50)])  # the smallest piece
         check([phone.packet(ANSWER, bytes(8)) for _ in range(50)])
+        check([asker.ask_packet() for _ in range(50)])  # the smallest ask
         phone.upload()
 
 
@@ -103,6 +128,58 @@ def a_long_history_counts_the_events_that_it_leaves_out():
     assert paths == [(0, False), (1, True)]
 
 
+def the_demo_phone_carries_on_or_sends_the_next_take():
+    order = "Z" * 32
+
+    def run_demo(transfer, photo):
+        with open("key", "w") as key, open("photo", "wb") as file:
+            key.write(key_of(2).hex())
+            file.write(photo)
+        return subprocess.check_output(
+            [sys.executable, demo.__file__, "%s:%d" % SERVER, "2", "key", str(transfer), "photo",
+             "--order", order, "--stage", "pickup"], text=True)
+
+    lost = new_phone(2, 10, 16 << 20, order=order.encode(), stage="pickup")
+    lost.last_packet = 2**63  # far ahead of the clock that the next run starts from
+    send_part(lost, 8000)
+    for transfer in [11, 12]:  # while it's unfinished, and then once it's finished
+        assert run_demo(transfer, lost.photo) == "finished take 1, as transfer 10\n"
+
+    send_part(new_phone(2, 13, 16 << 20, order=order.encode(), stage="pickup"), 16_383)
+    assert run_demo(14, b"sharp") == "finished take 3, as transfer 14\n"
+
+    damaged = new_phone(2, 15, 10, order=order.encode(), stage="pickup")
+    photo, damaged.photo = damaged.photo, bytes(10)
+    try:
+        damaged.upload()
+    except Failed as failure:
+        assert str(failure) == "refused: damaged"
+    assert run_demo(16, photo) == "finished take 5, as transfer 16\n"
+    assert listed(order) == [("2/10.photo", False), ("2/14.photo", False), ("2/16.photo", True)]
+
+
+def many_couriers_retake_one_order_at_once_through_a_kill():
+    def send_takes(courier):
+        for transfer in range(20, 25):
+            phone = new_phone(courier, transfer, 2500, loss=0.05, order=b"GF-1")
+            phone.upload()
+            assert (f"{courier}/{transfer}.photo", True) in listed("GF-1")
+            assert check_saved(phone)["take"] == transfer - 19
+
+    with ThreadPoolExecutor(len(COURIERS)) as pool:
+        results = pool.map(send_takes, COURIERS)
+        for _ in range(6000):
+            if os.path.exists("photos/orders/GF-1.json") and len(listed("GF-1")) >= 60:
+                break
+            time.sleep(0.005)
+        server.kill()
+        server.wait()
+        start()
+        list(results)
+    assert listed("GF-1") == [(f"{courier}/{transfer}.photo", transfer == 24)
+                              for courier in COURIERS for transfer in range(20, 25)]
+
+
 with open("couriers", "w") as couriers:
     couriers.writelines(f"{courier} {key_of(courier).hex()}\n" for courier in COURIERS)
 start()
@@ -110,7 +187,9 @@ try:
     for test in [the_largest_photo_survives_hops_and_a_kill,
                  many_couriers_hop_at_once_on_lossy_networks,
                  an_address_that_never_answers_gets_at_most_three_times_its_bytes,
-                 a_long_history_counts_the_events_that_it_leaves_out]:
+                 a_long_history_counts_the_events_that_it_leaves_out,
+                 the_demo_phone_carries_on_or_sends_the_next_take,
+                 many_couriers_retake_one_order_at_once_through_a_kill]:
         began = time.monotonic()
         test()
         print(f"{test.__name__}: {time.monotonic() - began:.1f} s")
