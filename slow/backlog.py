@@ -1,7 +1,7 @@
 #!/usr/bin/env python3
-"""Has one courier complete 100 of the largest photos at once, and times another's replies.
+"""Has one courier complete or retake 100 of the largest photos at once, and times another's replies.
 
-Run it from the project's top, after `stet build`. It takes about a minute, and 5 GB of disk.
+Run it from the project's top, after `stet build`. It takes a few minutes, and 5 GB of disk.
 """
 import os
 import socket
@@ -48,9 +48,44 @@ def send_all_but_the_last_piece(phone):
             phone.note_progress(body)
 
 
-def time_replies_during_a_backlog(server, photos):
+def take_of(server, transfer, photo, order, take):
+    phone = Phone(server, 1, KEY, transfer, photo, order=b"GF-%d" % order, stage="dropoff")
+    phone.take = take
+    return phone
+
+
+def completing_plain_photos(server, photos):
     photo = os.urandom(16 << 20)
-    phones = [Phone(server, 1, KEY, transfer, photo) for transfer in range(100)]
+    return time_completing(server, photos, [Phone(server, 1, KEY, at, photo) for at in range(100)])
+
+
+def completing_photos_of_orders(server, photos):
+    photo = os.urandom(16 << 20)
+    return time_completing(server, photos, [take_of(server, at, photo, at, 1) for at in range(100)])
+
+
+def retaking_photos(server, photos):
+    photo = os.urandom(16 << 20)
+    for at in range(100):
+        send_all_but_the_last_piece(take_of(server, at, photo, at, 1))
+    retakes = [take_of(server, 100 + at, b"x", at, 2) for at in range(100)]
+    for phone in retakes:
+        phone.send(phone.open_packet())
+
+    bystander, waits, ends_at = Phone(server, 2, KEY, 0, b"x"), [], time.monotonic() + 30
+    while time.monotonic() < ends_at:
+        began = time.monotonic()
+        kind, _ = ask(bystander, bystander.open_packet())
+        waits.append(time.monotonic() - began)
+        assert kind == CHALLENGE
+        time.sleep(0.02)
+    for phone in retakes:
+        phone.hop()
+        assert phone.ask()[:3] == (1, 2, phone.transfer)
+    return max(waits)
+
+
+def time_completing(server, photos, phones):
     for phone in phones:
         send_all_but_the_last_piece(phone)
     for phone in phones:
@@ -68,23 +103,24 @@ def time_replies_during_a_backlog(server, photos):
                 break
             time.sleep(0.02)
         with open(f"{photos}/1/{phone.transfer}.photo", "rb") as saved:
-            assert saved.read() == photo
+            assert saved.read() == phone.photo
     return max(waits)
 
 
-with tempfile.TemporaryDirectory() as folder:
-    with open(f"{folder}/couriers", "w") as couriers:
-        couriers.write(f"1 {KEY.hex()}\n2 {KEY.hex()}\n")
-    address = free_address()
-    process = subprocess.Popen(
-        [os.path.abspath("tmp/main"), "--listen", "%s:%d" % address, "--couriers", "couriers",
-         "--data", "data", "--photos", "photos"],
-        cwd=folder, stdout=subprocess.PIPE, stderr=subprocess.DEVNULL)
-    try:
-        assert process.stdout.readline().startswith(b"listening")
-        longest = time_replies_during_a_backlog(address, f"{folder}/photos")
-    finally:
-        process.kill()
-        process.wait()
-print(f"the longest wait for replies was {longest:.1f} s")
-assert longest < LONGEST_WAIT
+for backlog in [completing_plain_photos, completing_photos_of_orders, retaking_photos]:
+    with tempfile.TemporaryDirectory() as folder:
+        with open(f"{folder}/couriers", "w") as couriers:
+            couriers.write(f"1 {KEY.hex()}\n2 {KEY.hex()}\n")
+        address = free_address()
+        process = subprocess.Popen(
+            [os.path.abspath("tmp/main"), "--listen", "%s:%d" % address, "--couriers", "couriers",
+             "--data", "data", "--photos", "photos"],
+            cwd=folder, stdout=subprocess.PIPE, stderr=subprocess.DEVNULL)
+        try:
+            assert process.stdout.readline().startswith(b"listening")
+            longest = backlog(address, f"{folder}/photos")
+        finally:
+            process.kill()
+            process.wait()
+    print(f"{backlog.__name__}: the longest wait for replies was {longest:.1f} s")
+    assert longest < LONGEST_WAIT
