@@ -22,6 +22,7 @@ None. The owner has settled the earlier ones as things stood, and they're under 
 - At most four photos are saved at a time, and three of one courier's, so that a backlog doesn't hold up the replies.
 - How a transfer ended is remembered for good, even if its files are removed, and its order's record goes on listing it. After `damaged` or `expired`, the phone has to start again under a new number, and with a higher take.
 - Takes count separately for each courier, order and stage, and are remembered for good. After take 255 there can be no other.
+- A superseded take's pieces are removed in the background, a take at a time, so that retakes don't hold up the replies.
 - A retake that ends an incomplete take is accepted even with 100 unfinished uploads. One whose earlier take is complete frees no place.
 - Asking changes nothing: it's never challenged, moves no replies and doesn't put off expiry.
 - If two copies of a piece differ, the first is kept.

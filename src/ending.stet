@@ -107,6 +107,7 @@ pub fn State.settle(edit self, edit tx: Tx, id: TransferId, is_saved: Bool) {
     Recordings {}.add(edit tx, label.subject.order, id)
   } else {
     @end(id, if is_saved { :finished } else { :damaged })
+    @discard(id)
   }
 }
 
@@ -123,6 +124,7 @@ pub fn State.finish_recorded(edit self, id: TransferId) {
 
   _ = @order_of_filed(id)
   @end(id, :finished)
+  @discard(id)
 }
 
 fn State.order_of_filed(self, id: TransferId) -> OrderCode {
@@ -141,10 +143,18 @@ fn State.expire(edit self, id: TransferId, now: Moment) {
     @receipts.row(id)?.ending == :expired
   }
 
-  if @uploads.get(id)?.expires_at() is some(time) and time <= now { @end(id, :expired) }
+  if @uploads.get(id)?.expires_at() is some(time) and time <= now {
+    @end(id, :expired)
+    @discard(id)
+  }
 }
 
-fn State.supersede(edit self, id: TransferId) { @end(id, :superseded) }
+// Its pieces are left to a job. One batch may retake 100 photos, and every reply would have to wait
+// while they were all removed.
+fn State.supersede(edit self, edit tx: Tx, id: TransferId) {
+  @end(id, :superseded)
+  Discards {}.add(edit tx, "{id.courier}", id)
+}
 
 fn State.end(edit self, id: TransferId, ending: Ending) {
   claim if (old self).is_valid() { @is_valid() }
@@ -153,6 +163,14 @@ fn State.end(edit self, id: TransferId, ending: Ending) {
   @receipts.insert(id, Receipt { photo: upload.photo, ending, label: upload.label })
   @uploads.remove(id)
   @routes.remove(id)
+}
+
+// Removes what's left of a transfer that has ended.
+fn State.discard(edit self, id: TransferId) {
+  claim if (old self).is_valid() { @is_valid() }
+  claim every index: Int { not @stores(id, index) }
+
+  if @uploads.has(id) or not @receipts.has(id) { panic("only an ended transfer is discarded") }
   remove_rows(edit @pieces, id)
   remove_rows(edit @events, id)
 }
@@ -183,5 +201,17 @@ pub fn expire_uploads() {
     database,
     state => state.uploads.times(it => it.expires),
     (edit state, tx, id) => state.expire(id, tx.now),
+  )
+}
+
+// Removes the pieces of superseded takes, one take at a time. Returns once it's canceled.
+pub fn discard_superseded() {
+  // allow(mass-assignment): a job's value is an id that this server saved.
+  Discards {}.run(
+    database,
+    :exact,
+    _ => {},
+    (edit state, _, id, _) => state.discard(id),
+    jobs.Options { give_up: :not_ever, max_concurrent: 1 },
   )
 }

@@ -79,5 +79,10 @@ fn serve_until_stopped(address: net.Address, fleet: Couriers, photos: Path) {
 }
 
 fn run_jobs(photos: Path) {
-  _ = tasks.all(() => delivery.run(photos), () => recording.run(photos), state.expire_uploads)
+  _ = tasks.all(
+    () => delivery.run(photos),
+    () => recording.run(photos),
+    state.expire_uploads,
+    state.discard_superseded,
+  )
 }

@@ -223,7 +223,7 @@ pub fn State.receive(edit self, edit tx: Tx, arrival: Arrival, new_token: Token)
     match message {
       :bad_label => fail Refusal.bad_label
       :ask(subject) => return :status(@status_of(id.courier, subject))
-      :open(size, digest, label) => @open(id, size, digest, label, tx.now)
+      :open(size, digest, label) => @open(edit tx, id, size, digest, label)
       :piece(index, bytes) => {
         was_last = @add_piece(id, index, Piece { bytes, source: endpoint_of(arrival.sender) })
         if was_last { Deliveries {}.add(edit tx, "{id.courier}", id) }
@@ -238,7 +238,7 @@ pub fn State.receive(edit self, edit tx: Tx, arrival: Arrival, new_token: Token)
 }
 
 // Opening a transfer again changes nothing, so a phone can repeat it.
-fn State.open(edit self, id: TransferId, size: u32, digest: Digest, label: Label?, now: Moment)
+fn State.open(edit self, edit tx: Tx, id: TransferId, size: u32, digest: Digest, label: Label?)
     fails Refusal {
   photo = Photo { size: PhotoSize.of(size) else fail :bad_size, digest }
   if @uploads.get(id) is some(upload) {
@@ -248,7 +248,7 @@ fn State.open(edit self, id: TransferId, size: u32, digest: Digest, label: Label
 
   superseded = if label is some(wanted) { @superseded_by(id.courier, wanted) } else { none }
   if superseded is some(earlier) {
-    @supersede(earlier)
+    @supersede(edit tx, earlier)
   } else if @uploads.count_by(it => it.courier, id.courier) >= max_uploads_per_courier {
     fail :too_many
   }
@@ -258,7 +258,7 @@ fn State.open(edit self, id: TransferId, size: u32, digest: Digest, label: Label
     @highest_takes.put(takes_key(id.courier, accepted.subject), highest)
   }
 
-  @uploads.insert(id, Upload { photo, heard_at: now, label })
+  @uploads.insert(id, Upload { photo, heard_at: tx.now, label })
 }
 
 // The first copy of a piece is the one that's kept. Returns true if this was the last one missing.

@@ -198,14 +198,18 @@ pub spec fn State.stores(self, id: TransferId, index: Int) -> Bool {
 }
 
 // An upload's progress has just the pieces that are stored. Each is part of its photo, and is close
-// enough to the first gap for an acknowledgment to name it.
+// enough to the first gap for an acknowledgment to name it. Any other pieces are an ended
+// transfer's.
 spec fn State.pieces_match_progress(self) -> Bool {
   every id: TransferId, index: Int {
     if @pieces.row((id, index)) is some(piece) {
-      @uploads.row(id) is some(upload)
-        and upload.received.has(index)
-        and index < upload.received.first_missing + 256
-        and 0 < piece.bytes.size == min(1024, upload.photo.size - index * 1024)
+      if @uploads.row(id) is some(upload) {
+        upload.received.has(index)
+          and index < upload.received.first_missing + 256
+          and 0 < piece.bytes.size == min(1024, upload.photo.size - index * 1024)
+      } else {
+        @receipts.row(id) is not none
+      }
     } else {
       not @acknowledges(id, index)
     }
@@ -232,5 +236,13 @@ pub data Recordings {}
 
 pub Recordings is jobs.Queue {
   name = "recordings"
+  Value = TransferId
+}
+
+// Has a job for each superseded take whose pieces have yet to be removed.
+data Discards {}
+
+Discards is jobs.Queue {
+  name = "discards"
   Value = TransferId
 }

@@ -84,9 +84,11 @@ test "only an incomplete take is superseded, and only by its own courier's highe
       and label is not none)
 }
 
-test "a superseded take's pieces go" {
-  var state = sample(label: sample_label)
-  state.supersede(id)
+test "a superseded take's pieces are left to a job, which removes them" {
+  var state = sample(label: sample_label), tx = saved_state.fake_tx("", began_at)
+  state.supersede(edit tx, id)
+  expect Discards {}.count_for(tx, "7") == 1
+  state.discard(id)
   expect state.pieces.size() == 0
 }
 
