@@ -113,6 +113,21 @@ pub fn State.settle(edit self, edit tx: Tx, id: TransferId, is_saved: Bool) {
 
 // Returns the record of the order that this transfer's photo has been filed under.
 pub fn State.record_for(self, id: TransferId) -> Record {
+  claim @uploads.row(id)?.label?.subject.order == result.order
+
+  // It lists every photo that's filed under the order, and no other.
+  claim every other: TransferId {
+    if @filed.row((result.order, other)) is some(label) {
+      any entry in result.photos { entry.describes(other, label) }
+    }
+  }
+
+  claim every entry in result.photos {
+    any other: TransferId {
+      @filed.row((result.order, other)) is some(label) and entry.describes(other, label)
+    }
+  }
+
   order = @order_of_filed(id)
   saved = @filed.all().under(order).to_list()
   Record(order, saved.map(((key, label)) => SavedPhoto { id: key.1, label }))
@@ -130,7 +145,7 @@ pub fn State.finish_recorded(edit self, id: TransferId) {
 fn State.order_of_filed(self, id: TransferId) -> OrderCode {
   upload = @uploads.get(id) else panic("only its recording ends a filed upload")
   label = upload.label else panic("a plain upload is never recorded")
-  if not (upload.is_complete() and @filed.has((label.subject.order, id))) {
+  if not (upload.is_complete() and @filed.get((label.subject.order, id)) == label) {
     panic("only a filed upload is recorded")
   }
 
@@ -157,8 +172,6 @@ fn State.supersede(edit self, edit tx: Tx, id: TransferId) {
 }
 
 fn State.end(edit self, id: TransferId, ending: Ending) {
-  claim if (old self).is_valid() { @is_valid() }
-
   upload = @uploads.get(id) else panic("a transfer ends only once")
   @receipts.insert(id, Receipt { photo: upload.photo, ending, label: upload.label })
   @uploads.remove(id)

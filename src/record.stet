@@ -19,13 +19,34 @@ pub type Record { pub readonly order: OrderCode, pub readonly photos: List<Entry
 
 pub Record is Json
 
+pub spec fn Entry.describes(self, id: TransferId, label: Label) -> Bool {
+  @courier == id.courier
+    and @stage == label.subject.stage
+    and @take_number == label.take_number
+    and @file == file_of(id)
+}
+
+fn file_of(id: TransferId) -> Text { "{id.courier}/{id.number}.photo" }
+
 // `saved` has the order's photos, in any order.
 pub fn Record.new(order: OrderCode, saved: [SavedPhoto]) -> Record {
+  claim result.order == order and result.photos.size == saved.size
+  claim every photo in saved {
+    any entry in result.photos { entry.describes(photo.id, photo.label) }
+  }
+
+  claim every entry in result.photos {
+    any photo in saved { entry.describes(photo.id, photo.label) }
+  }
+
   sorted = saved.sorted_by(
     photo => (photo.label.subject.stage.code, photo.id.courier, photo.label.take_number)
   )
   var photos = List<Entry>()
   for at, photo in sorted {
+    invariant photos.size == at
+    invariant every done in 0..at { photos[done].describes(sorted[done].id, sorted[done].label) }
+
     is_retaken = sorted.get(at + 1) is some(next)
       and next.id.courier == photo.id.courier
       and next.label.subject.stage == photo.label.subject.stage
@@ -33,7 +54,7 @@ pub fn Record.new(order: OrderCode, saved: [SavedPhoto]) -> Record {
       courier: photo.id.courier,
       stage: photo.label.subject.stage,
       take_number: photo.label.take_number,
-      file: "{photo.id.courier}/{photo.id.number}.photo",
+      file: file_of(photo.id),
       latest: not is_retaken,
     })
   }

@@ -27,6 +27,15 @@ pub fn run(photos: Path) {
 }
 
 fn update_record(photos: Path, id: TransferId) fails error.Error {
+  // It succeeds only once it has saved the record that it has just read for this transfer.
+  claim before save_record(folder, written) {
+    folder == photos and any state.State.record_for(_, asked) returned found {
+      asked == id and identical(found, written)
+    }
+  }
+
+  claim if succeeds { save_record returned _ }
+
   latest = store.read_state(database.state(), saved => saved.record_for(id))
 
   // Otherwise a folder that has stopped answering would hold up every reply.
@@ -36,6 +45,16 @@ fn update_record(photos: Path, id: TransferId) fails error.Error {
 }
 
 fn save_record(photos: Path, latest: Record) {
+  claim if succeeds { io.save returned _ }
+  claim before io.save(path, bytes, is_durable) {
+    is_durable and path == file_of(photos, latest.order) and bytes == latest.to_json().bytes
+  }
+
+  // The claims above see every write.
+  claim never uses files except [io.make_folders, io.save]
+
   io.make_folders("{photos}/orders")
-  io.save("{photos}/orders/{latest.order}.json", latest.to_json())
+  io.save(file_of(photos, latest.order), latest.to_json())
 }
+
+fn file_of(photos: Path, order: Str) -> Path { "{photos}/orders/{order}.json" }

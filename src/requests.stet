@@ -39,14 +39,25 @@ spec fn State.rejection_of(self, id: TransferId, message: Message) -> Reply? {
     (:open(size, digest, label), some(upload))
       if size != upload.photo.size or digest != upload.photo.digest or label != upload.label =>
         :refused(:conflict)
-    (:open(_, _, _), none) if @uploads.rows_with(it => it.courier, id.courier).size() >= 100 =>
-      :refused(:too_many)
+    (:open(_, _, some(label)), none)
+      if label.take_number <= (@highest_take(id.courier, label.subject)?.number else 0) =>
+        :refused(:superseded)
+    (:open(_, _, label), none)
+      if @uploads.rows_with(it => it.courier, id.courier).size() >= 100
+        and @incomplete_take(id.courier, label) is none => :refused(:too_many)
     (:piece(_, _) | :answer(_), none) => :refused(:unknown)
     (:piece(index, bytes), some(upload))
       if not (0 < bytes.size == min(1024, upload.photo.size - index * 1024)
         and index < upload.received.first_missing + 256) => :refused(:bad_piece)
     else => none
   }
+}
+
+// The upload that this request ends, if it's a retake that's accepted.
+spec fn State.dropped_by(self, id: TransferId, message: Message) -> TransferId? {
+  :open(_, _, label) = message else return none
+  if @uploads.row(id) is not none or @rejection_of(id, message) is not none { return none }
+  @incomplete_take(id.courier, label)
 }
 
 // Whether the two states agree on all that they hold for this transfer.
@@ -60,35 +71,104 @@ spec fn State.agrees_with(self, other: State, id: TransferId) -> Bool {
     }
 }
 
+// What any number of requests may do to the takes and the endings. The store's rules see only the
+// start and the end of a batch, in which one transfer may be opened, added to and superseded.
+pub spec fn State.follows_by_requests(self, before: State) -> Bool {
+  every key: TakesKey {
+    identical(@highest_takes.row(key), before.highest_takes.row(key))
+      or (@highest_takes.row(key) is some(later)
+        and later.number > (before.highest_takes.row(key)?.number else 0))
+  }
+    and every id: TransferId {
+      identical(@receipts.row(id), before.receipts.row(id))
+        or (before.receipts.row(id) is none
+          and @receipts.row(id)?.ending == :superseded
+          and @uploads.row(id) is none)
+    }
+    and every id: TransferId {
+      if before.uploads.row(id) is some(earlier) {
+        if @uploads.row(id) is some(later) {
+          later.photo == earlier.photo
+            and later.label == earlier.label
+            and later.received.first_missing >= earlier.received.first_missing
+        } else {
+          before.is_incomplete(id)
+            and @receipts.row(id) is some(receipt)
+            and receipt.photo == earlier.photo
+            and receipt.label == earlier.label
+        }
+      }
+    }
+}
+
 // Returns what to tell the sender, whose address may not be confirmed. Acknowledgments are
 // separate, since they go by the transfer's route.
 pub fn State.receive(edit self, edit tx: Tx, arrival: Arrival, new_token: Token) -> Reply? {
   spec header = arrival.request.header
+  spec dropped = (old self).dropped_by(header.id, arrival.request.message)
 
   claim if (old self).is_valid() { @is_valid() }
+  claim @follows_by_requests(old self)
 
-  // A request is accepted unless there's a reason not to.
-  claim if (old self).rejection_of(header.id, arrival.request.message) is some(rejection) {
+  // An ask is answered, and any other request is accepted unless there's a reason not to.
+  claim if arrival.request.message is :ask(subject) {
+    result is some(:status(status))
+      and if @is_valid() { @has_status(header.id.courier, subject, status) }
+  } else if (old self).rejection_of(header.id, arrival.request.message) is some(rejection) {
     result == rejection
   } else {
     is_accepted(result) and @uploads.row(header.id) is not none
   }
 
-  // A request touches only the transfer that it names, which is its own courier's. One that's
-  // refused, or whose transfer has ended, doesn't touch even that.
+  // A request touches only the transfer that it names and a take that it ends, which are its own
+  // courier's. An ask changes nothing, nor does a request that's refused or whose transfer has
+  // ended.
   claim every other: TransferId {
-    if other != header.id or result is some(:refused(_) | :finished(_)) {
-      @agrees_with(old self, other)
+    if other != header.id and dropped != other { @agrees_with(old self, other) }
+  }
+
+  claim if not is_accepted(result) { identical(self, old self) }
+
+  // An upload is dropped just when it's incomplete, and its courier's higher take is accepted.
+  claim if (old self).is_valid() {
+    every other: TransferId {
+      if (old @uploads).row(other) is some(upload) {
+        (@uploads.row(other) is none)
+          == (upload.received.first_missing * 1024 < upload.photo.size
+            and other.courier == header.id.courier
+            and is_accepted(result)
+            and upload.label is some(earlier)
+            and arrival.request.message is :open(_, _, some(later))
+            and later.subject == earlier.subject
+            and later.take_number > earlier.take_number)
+      }
     }
   }
 
-  // No packet, from any address, discards a piece, changes one or takes back its acknowledgment.
+  // A new transfer is what its open said, and its take is higher than any that was accepted before.
+  claim if arrival.request.message is :open(_, _, label) and is_accepted(result) {
+    @label_of(header.id) == label
+  }
+
+  claim if (old self).is_valid() and (old @uploads).row(header.id) is none {
+    every other: TransferId {
+      if @uploads.row(header.id)?.label is some(later)
+          and other.courier == header.id.courier
+          and (old self).label_of(other) is some(earlier)
+          and earlier.subject == later.subject {
+        earlier.take_number < later.take_number
+      }
+    }
+  }
+
+  // No packet, from any address, discards a piece or changes one. Only a retake takes back its
+  // acknowledgment.
   claim every key: (TransferId, Int) {
     if (old @pieces).row(key) is some(piece) { @pieces.row(key) == piece }
   }
 
   claim every other: TransferId, index: Int {
-    if (old self).acknowledges(other, index) { @acknowledges(other, index) }
+    if (old self).acknowledges(other, index) and dropped != other { @acknowledges(other, index) }
   }
 
   // A piece is acknowledged only when its bytes are stored, with the address that they came from.
@@ -111,9 +191,11 @@ pub fn State.receive(edit self, edit tx: Tx, arrival: Arrival, new_token: Token)
     @acknowledges(header.id, index)
   }
 
-  // A late packet from an old address leaves the route as it was. So does another transfer's.
+  // A late packet from an old address leaves the route as it was. So does another transfer's,
+  // unless it's a retake of this one.
   claim every other: TransferId {
     if (old @routes).row(other) is some(was)
+        and dropped != other
         and (other != header.id
           or (header.packet <= was.newest and was.newest_sender != arrival.sender)) {
       @routes.row(other) is some(way) and identical(way, was)
@@ -171,9 +253,10 @@ pub fn State.receive(edit self, edit tx: Tx, arrival: Arrival, new_token: Token)
       }
   }
 
-  // No request ends a transfer, or begins one again that has ended.
+  // No request but a retake ends a transfer, and none begins one again that has ended.
+  claim if dropped is some(earlier) { @receipts.row(earlier)?.ending == :superseded }
   claim every other: TransferId {
-    @receipts.row(other) == (old @receipts).row(other)
+    (dropped == other or @receipts.row(other) == (old @receipts).row(other))
       and if @receipts.row(other) is not none and (old @uploads).row(other) is none {
         @uploads.row(other) is none
       }
@@ -240,6 +323,11 @@ pub fn State.receive(edit self, edit tx: Tx, arrival: Arrival, new_token: Token)
 // Opening a transfer again changes nothing, so a phone can repeat it.
 fn State.open(edit self, edit tx: Tx, id: TransferId, size: u32, digest: Digest, label: Label?)
     fails Refusal {
+  proved require @uploads.row(id) is not none or @receipts.row(id) is none
+  claim if (old self).is_valid() { @is_valid() }
+  claim if fails { identical(self, old self) }
+  claim @follows_by_requests(old self)
+
   photo = Photo { size: PhotoSize.of(size) else fail :bad_size, digest }
   if @uploads.get(id) is some(upload) {
     if upload.photo != photo or upload.label != label { fail :conflict }
@@ -253,12 +341,10 @@ fn State.open(edit self, edit tx: Tx, id: TransferId, size: u32, digest: Digest,
     fail :too_many
   }
 
-  if label is some(accepted) {
-    highest = Take { number: accepted.take_number, transfer: id.number }
-    @highest_takes.put(takes_key(id.courier, accepted.subject), highest)
-  }
-
+  if label is some(accepted) { @remember_take(id, accepted) }
   @uploads.insert(id, Upload { photo, heard_at: tx.now, label })
+  prove @has_opened(old self, id, label)
+  proof takes_stay_valid(old self, self, id, label)
 }
 
 // The first copy of a piece is the one that's kept. Returns true if this was the last one missing.
@@ -278,6 +364,20 @@ fn State.add_piece(edit self, id: TransferId, number: u16, take piece: Piece) ->
 
 // Tells the transfer's route of a packet. Returns a challenge for its sender, if there is one.
 fn State.follow(edit self, arrival: Arrival, new_token: Token, now: Moment) -> Token? {
+  spec named = arrival.request.header.id
+
+  claim if (old self).is_valid() { @is_valid() }
+  claim identical(self, State { ..old self, uploads: @uploads, routes: @routes, events: @events })
+  claim every other: TransferId {
+    if other != named { @agrees_with(old self, other) }
+  }
+
+  claim (old @uploads).row(named) is some(was)
+    and @uploads.row(named) is some(later)
+    and later.photo == was.photo
+    and later.label == was.label
+    and identical(later.received, was.received)
+
   Header { id, packet: number } = arrival.request.header
   var upload = @uploads.get(id) else panic("a packet for an unknown transfer has been refused")
   var way = @routes.get(id) else Route.new<net.Peer>(upload.newest_packet)

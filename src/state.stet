@@ -104,15 +104,12 @@ pub State is saved_state.Stored {
     proved require kept_endings
 
     endings_are_earned = after.receipts.all_changes(before.receipts, (id, _, receipt) => {
-      receipt is some(given)
-        and not after.uploads.has(id)
-        and (given.ending is not :superseded or after.has_take_above(id.courier, given.label))
-        and match before.uploads.get(id) {
-          some(upload) => given.photo == upload.photo
-            and given.label == upload.label
-            and may_end(upload, given.ending, tx.now)
-          none => given.ending is :superseded  // One batch may open a take and its retake.
-        }
+      receipt is some(given) and not after.uploads.has(id) and match before.uploads.get(id) {
+        some(upload) => given.photo == upload.photo
+          and given.label == upload.label
+          and may_end(upload, given.ending, tx.now)
+        none => given.ending is :superseded  // One batch may open a take and its retake.
+      }
     })
 
     kept_earned = tx.keeps_rule(
@@ -120,6 +117,12 @@ pub State is saved_state.Stored {
       endings_are_earned,
     )
     proved require kept_earned
+
+    has_retakes = after.receipts.all_changes(before.receipts, (id, _, receipt) => {
+      receipt?.ending != :superseded or after.has_take_above(id.courier, receipt?.label)
+    })
+
+    tx.guard_rule("a take is superseded only by its courier's higher one", has_retakes)
 
     filed_stay = after.filed.all_changes(before.filed, (key, was, now) => {
       was is none
@@ -151,6 +154,7 @@ pub State is saved_state.Stored {
 
     if not tx.skips_proof {
       proved require if before.is_valid() { after.is_valid() }
+      proved require if before.is_valid() { has_retakes }
     }
   }
 }
@@ -175,6 +179,7 @@ fn State.has_take_above(self, courier: CourierId, label: Label?) -> Bool {
 fn may_follow(earlier: Upload, later: Upload, now: Moment) -> Bool {
   later.photo == earlier.photo
     and later.label == earlier.label
+    and later.received.first_missing >= earlier.received.first_missing
     and later.newest_packet >= earlier.newest_packet
     and later.heard_at
       == if later.newest_packet > earlier.newest_packet { now } else { earlier.heard_at }
@@ -183,7 +188,13 @@ fn may_follow(earlier: Upload, later: Upload, now: Moment) -> Bool {
 // ## What's true of the tables
 // Every change is proved to keep this true. Nothing tests it as the server runs.
 
-pub spec fn State.is_valid(self) -> Bool { @pieces_match_progress() and @routes_match_uploads() }
+pub spec fn State.is_valid(self) -> Bool {
+  @pieces_match_progress()
+    and @routes_match_uploads()
+    and @highest_takes_are_transfers()
+    and @no_take_is_higher()
+    and @finished_photos_are_filed()
+}
 
 pub proof fn new_state_is_valid() { claim State {}.is_valid() }
 
@@ -220,6 +231,17 @@ spec fn State.pieces_match_progress(self) -> Bool {
 spec fn State.routes_match_uploads(self) -> Bool {
   every id: TransferId {
     if @routes.row(id) is some(way) { @uploads.row(id)?.newest_packet == way.newest }
+  }
+}
+
+// A photo that has a label isn't finished until it has been filed under its order.
+spec fn State.finished_photos_are_filed(self) -> Bool {
+  every id: TransferId {
+    if @receipts.row(id) is some(receipt)
+        and receipt.ending is :finished
+        and receipt.label is some(label) {
+      @filed.row((label.subject.order, id)) == label
+    }
   }
 }
 

@@ -73,10 +73,15 @@ fn handle_batch(socket: net.Socket, fleet: Couriers, take batch: List<Arrival>) 
     last saved_state.Database<State>.state returned synced and identical(synced.value, saved)
   }
 
-  replies = database.change(
-    rules.no_caller(),
-    (state, tx) => batch.map(arrival => apply_request(edit state, edit tx, arrival)),
-  )
+  replies = database.change(rules.no_caller(), (state, tx) => {
+    spec before = state
+    batch.map(arrival => {
+      invariant state.follows_by_requests(before)
+
+      apply_request(edit state, edit tx, arrival)
+    })
+  })
+
   var accepted = Set<TransferId>()
   for at, arrival in batch {
     if replies[at] is none | some(:challenge(_)) { accepted.add(arrival.request.header.id) }
