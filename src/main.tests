@@ -620,6 +620,23 @@ test "a retake ends the take that's incomplete, and no lower take is accepted af
   })
 }
 
+// A scene can't see the rows of a table on disk, so state.tests checks what that change does.
+test "a retake is followed by a change of its own, which removes the earlier take's pieces" {
+  with_server(() => {
+    var changes = List<Int>()
+    for number in 1..=2 {
+      var rider = shot(u64(number), u8(number))
+      before = disk_changes()
+      _ = send("wifi", rider.open())
+      wait(1s)
+      changes.push(disk_changes() - before)
+      _ = send("wifi", rider.piece(0))
+    }
+
+    expect changes[1] > changes[0]
+  })
+}
+
 test "a take is remembered, however it ended" {
   (state, ending) = each((u8(2), shot(42, 3).finished()), (3, :refused(6)), (4, :refused(7)))
   with_server(() => {

@@ -141,6 +141,7 @@ test "an upload's silence is counted from its newest packet" {
   expect not may_edit_upload(upload => { upload.heard_at += each(-1s, 1s) })
   expect not may_edit_upload(upload => { upload.photo.size = 1024 })
   expect not may_edit_upload(upload => { upload.label = sample_label })
+  expect not may_edit_upload(upload => { upload.received = Progress() })
   expect not is_allowed(State {}, state => {
     state.uploads.insert(id, Upload { photo: sample_photo, heard_at: began_at })
   })
