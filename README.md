@@ -1,5 +1,5 @@
 # Uploads from a moving scooter
-A UDP server that keeps couriers' photo uploads alive as their phones change network addresses. It recognizes an upload by its transfer number, keeps accepting its pieces from a new address, and moves its replies there only once that address has answered a challenge. Each finished photo is saved with a history of the paths that it used.
+A UDP server that keeps couriers' photo uploads alive as their phones change network addresses. It recognizes an upload by its transfer number, keeps accepting its pieces from a new address, and moves its replies there only once that address has answered a challenge. Each finished photo is saved with a history of the paths that it used. A photo can be filed under an order, where dispatch can find it and its courier can retake it.
 
 ## Running it
 `stet build` writes the server to tmp/main. This gives courier 7 a key, starts the server, and has a demo phone upload a photo over a lossy network, changing its address about every 100 pieces:
@@ -11,11 +11,22 @@ A UDP server that keeps couriers' photo uploads alive as their phones change net
     ../tmp/main --listen 127.0.0.1:9000 --couriers couriers --data data --photos photos &
     python3 ../demo/phone.py 127.0.0.1:9000 7 key 42 doorstep.jpg --hop-every 100 --loss 0.05
     cmp doorstep.jpg photos/7/42.photo && cat photos/7/42.json
+    python3 ../demo/phone.py 127.0.0.1:9000 7 key 43 doorstep.jpg --order GF-1001 --stage dropoff
+    cat photos/orders/GF-1001.json
     kill $!
 
-The file of couriers has a number and a key on each line, and is read at startup. Unfinished uploads are kept in `--data`, and carry on after a restart.
+With an order, the demo phone asks first. If the highest take is this same photo, unfinished or finished, it carries on with that, under its old transfer number. Otherwise it sends the next take, under the number that it was given, which has to be unused.
+
+The file of couriers has a number and a key on each line, and is read at startup. Unfinished uploads are kept in `--data`, and carry on after a restart or an upgrade. A release from before orders won't start on data that has them.
 
 A history lists the `paths`, each with its `address`, how many `pieces` came that way first, and whether it was ever `confirmed`. Then come the `events`, each with a time, an address and one of the turns below. After 10,000 events, the rest are only counted, in `events_left_out`, though the next 10,000 confirmations still show in `paths`.
+
+## Orders and retakes
+A photo that's opened by 0x04 has an order, a stage (`pickup` or `dropoff`) and a take, and its history has `order`, `stage` and `take` too. In the folder of photos, `orders/ORDER.json` lists the order's saved photos from all couriers, by stage (pickup first), courier and take. `latest` marks each courier's highest saved take of each stage. Apart from spacing, it's:
+
+    {"order":"GF-1001","photos":[{"courier":7,"stage":"dropoff","take":1,"file":"7/42.photo","latest":true}]}
+
+Takes count separately for each courier, order and stage. A new transfer's take has to be higher than any that was accepted before. Accepting it ends an earlier take that's incomplete, while one that has all its pieces is still saved.
 
 ## How the path changes
 Each packet has a number. It's *new* if that's higher than any before it in its transfer, and otherwise it's *late*. Pieces are kept either way, but only a new packet says where the phone is.
@@ -35,17 +46,22 @@ Numbers are big-endian. Every datagram, in either direction, is:
 
     'S' | kind (1 byte) | courier (4) | transfer number (8) | packet number (8) | body | tag (16)
 
-The tag is the first half of the HMAC-SHA-256 of all that's before it, under the courier's key. A datagram that's malformed or has a wrong tag is ignored.
+The tag is the first half of the HMAC-SHA-256 of all that's before it, under the courier's key. A datagram that's malformed, is over 1,200 bytes or has a wrong tag is ignored.
 
 | Kind | From | Body |
 |-|-|-|
 | 0x01 open | phone | The photo's size (4), from 1 byte to 16 MiB, and its SHA-256 (32) |
 | 0x02 piece | phone | Its index (2), from 0, and its 1,024 bytes. The last has what's left |
 | 0x03 answer | phone | A challenge's token (8) |
+| 0x04 open a take | phone | As for `open`, and then the stage (1), which is 1 for pickup or 2 for dropoff, the take (1), from 1 to 255, and the order, which is 1 to 32 of A–Z, 0–9 and `-` |
+| 0x05 ask | phone | A stage (1) and an order. Its transfer and packet numbers can be anything |
 | 0x81 progress | server | The first missing index (2), and a bit for each of the 256 pieces from there (32), lowest bit first |
 | 0x82 challenge | server | A token (8) |
 | 0x83 finished | server | The photo's SHA-256 (32) |
-| 0x84 refused | server | Why (1): 1 the transfer isn't open, 2 its number is another photo's, 3 bad size, 4 the courier has 100 unfinished uploads, 5 bad piece, 6 the pieces don't match the SHA-256, 7 expired |
+| 0x84 refused | server | Why (1): 1 the transfer isn't open, 2 its number was opened with another photo, order, stage or take, or by the other kind of open, 3 bad size, 4 the courier has 100 unfinished uploads, 5 bad piece, 6 the pieces don't match the SHA-256, 7 expired, 8 bad stage, take or order, 9 the take isn't higher than an earlier one, or a retake has ended it |
+| 0x85 status | server | Of this courier's highest take: its state (1), take (1), transfer number (8), highest packet number accepted (8), size (4) and SHA-256 (32). The state is 1 unfinished, 2 finished, 3 damaged or 4 expired. The packet number is 0 once the transfer has ended. With no take, all 54 bytes are zero |
+
+Reason 8 comes before all others, and 9 just before 4.
 
 Progress goes by the confirmed path, with the newest packet's number. The other replies go to the sender of the packet that they answer, with its number. The server never repeats anything by itself, so a phone has to:
 1. Choose a transfer number that it has never used, and repeat `open` until it gets `progress`.
@@ -54,29 +70,34 @@ Progress goes by the confirmed path, with the newest packet's number. The other 
 4. Once all are acknowledged, repeat `open` until it gets `finished` with its photo's SHA-256. Only then may it delete the photo.
 5. Give every datagram, even a repeat, a higher packet number than the last, starting above 0. That includes after the app restarts.
 
+An app that has lost its records can `ask`, and then repeat that take's open with a higher packet number than the status gives.
+
 ## What's proved
-- **No flooding.** The server sends in only two ways. Its replies to senders come to at most three times what each address sent in the same batch, and no datagram is answered twice. An acknowledgment goes only to an address that echoed its own token, within 10 s, for that transfer, and is still confirmed. That lasts 30 s, and only its own answer, or a new packet from it in that time, renews it. Each token is drawn from the system's random bytes, and makes no difference to what another address is told.
+- **No flooding.** The server sends in only two ways. Its replies to senders come, whatever they ask, to at most three times what each address sent in the same batch, and no datagram is answered twice. An acknowledgment goes only to an address that echoed its own token, within 10 s, for that transfer, and is still confirmed. That lasts 30 s, and only its own answer, or a new packet from it in that time, renews it. Each token is drawn from the system's random bytes, and makes no difference to what another address is told.
 - **No dragging back.** A late packet from any address but the newest packet's leaves the transfer's path as it was, and replies only ever move to the sender of the newest packet. The highest number is saved, so after a restart a late packet is neither challenged nor followed.
 - **Following the phone.** Every accepted new packet is challenged, unless the replies then go to its sender, and a right answer in time moves them there. That each request is put to these rules and its own reply is sent, and that an acknowledgment follows an accepted one, are only tested.
 - **No lost pieces.** A good piece is accepted from any address. An acknowledgment's bytes name every stored piece of its transfer and no other, and nothing is sent until the store has synced the batch. No change to the data alters a piece, or removes one before its transfer has ended.
-- **No early ending.** An upload expires only if it's incomplete, and has had no new packet accepted for three days by the machine's clock. How a transfer ended never changes. That an abandoned upload does get dropped, and a complete one delivered, is only tested.
-- **Only the courier's key.** A request is acted on only if it's just what a datagram said, with the right tag for the courier that it names, and it changes only that transfer. The parser accepts every such datagram that's well formed, and until its transfer has ended, a request is refused only for reasons 1 to 5 above. Reading the file of keys is only tested, and nothing proves that HMAC can't be forged.
-- **The right photo.** A delivery joins the stored pieces in order. It writes nothing unless they match the SHA-256, and reports success only once it has written and synced the history and then the photo. The phone hears `finished` only for a transfer that's recorded so. The files' names, and that the job queue records what the delivery reported, are only tested.
-- **The history's pieces.** A history's counts add up to the photo's pieces, and each piece is counted for the address that it first came from. No address is listed twice. Which events it has, and so which paths it calls confirmed, and its JSON, are only tested.
+- **No early ending.** An upload is dropped only if it's incomplete, and either has had no new packet accepted for three days by the machine's clock, or its own courier's higher take of its order and stage has been accepted. How a transfer ended never changes. That an abandoned upload does get dropped, a complete one delivered, and a retaken one's pieces removed, is only tested.
+- **Takes.** A new transfer's take is higher than any of that courier, order and stage that was accepted before, and accepting it ends every such take that's incomplete. A request that's refused, and an ask, change no table. An ask isn't challenged, and its answer is what's stored of the courier's highest take, or zeros if there's none. That an ask causes no acknowledgment, and which number stands for each state or refusal, are only tested.
+- **Only the courier's key.** A request is acted on only if it's just what a datagram said, with the right tag for the courier that it names, and it changes only that transfer and an earlier take that it ends. The parser accepts every such datagram that's well formed, and until its transfer has ended, a request is refused only for reasons 1 to 5, 8 and 9 above. Reading the file of keys is only tested, and nothing proves that HMAC can't be forged.
+- **The right photo.** A delivery joins the stored pieces in order. It writes nothing unless they match the SHA-256, and reports success only once it has written and synced the history and then the photo. The phone hears `finished` only for a transfer that has ended that way. The files' names, and that the job queue records what the delivery reported, are only tested.
+- **The order's record.** A photo that has an order is filed under it only if it's complete, and stays filed for good. Its delivery files it only if it reports it saved, and it can't be finished unless it's filed. A record lists every photo that was filed under its order when it was read, and no other, and its job succeeds only once that has been written and synced. That a transfer is finished only after that job, and that an order's jobs take turns, so that an older record never replaces a newer one, rest on the job queue and are only tested. So are the record's sorting, its `latest`, its files' names and its JSON.
+- **The history's pieces.** A history's counts add up to the photo's pieces, and each piece is counted for the address that it first came from. No address is listed twice. It has the order, stage and take that its transfer was opened with. Which events it has, and so which paths it calls confirmed, and its JSON, are only tested.
 
 The proofs take the store's word for its tables, its syncs and what a restart finds, and the queue's for handing on what it was given. Some rest on the tables' agreeing with each other. That's proved of a new store, of every change and of a restart, and isn't checked of the files that the server starts on.
 
-These are checked as it runs: that a transfer has all its pieces before it counts as finished or damaged, and, as well as being proved, the rules on changes in state.stet.
+These are checked as it runs: that a transfer has all its pieces before it counts as finished or damaged, that it's filed before it's recorded, that it has ended before its pieces are removed, and, as well as being proved, the rules on changes in state.stet.
 
-The rest is only tested, including surviving crashes, power cuts and bad disks. src/main.tests also compares two couriers' replies and histories, and which packets cause a write, with a plain model, over generated moves, replays and restarts. test/run.py tries the built server with the largest photo, a kill, and 40 couriers at once. slow/backlog.py, which is run by hand, times the replies while 100 of the largest photos are saved.
+The rest is only tested, including surviving crashes, power cuts and bad disks. That the last release's data can still be read is checked by the compiler, against saved/. src/main.tests also compares two couriers' replies and histories, and which packets cause a write, with a plain model, over generated moves, replays and restarts, and their takes, asks and records with another. test/run.py tries the built server and the demo phone with the largest photo, kills, and 40 couriers at once, on one order too. slow/backlog.py, which is run by hand, times the replies while 100 of the largest photos are saved or retaken.
 
 ## What it leaves out
 - Photos are signed but not encrypted, and the SHA-256 library hasn't had a cryptographer's review.
 - Someone who can read a phone's packets, and get a copy of each to the server first, can hold up its acknowledgments for as long as they keep that up. Their address is then in the history, with the pieces that they copied, and is confirmed if they pass their challenge on to the phone and copy its answer. They can't change or remove a piece.
+- Someone who has copied an ask can send it again, and hear of that courier's highest take of that order and stage.
 - There's no limit on a sender's pace, or on a courier's finished photos. Backing off on a crowded network is the phone's job. A flood of copies of one packet needs no key, and slows the other uploads.
 
 ## The code
 - **route.stet** decides where replies go, and **progress.stet** tracks which pieces have arrived.
-- **state.stet** has the stored tables and their rules. **requests.stet** has what each request does to them, and **ending.stet** how a transfer ends.
-- **talk.stet** receives and sends. **wire.stet** has the packets, **couriers.stet** their tags, and **transfer.stet** the types that they carry.
-- **delivery.stet** writes finished photos, and **history.stet** their histories.
+- **state.stet** has the stored tables and their rules. **requests.stet** has what each request does to them, **takes.stet** each courier's highest takes, and **ending.stet** how a transfer ends.
+- **talk.stet** receives and sends. **wire.stet** has the packets, **couriers.stet** their tags, and **transfer.stet** and **order.stet** the types that they carry.
+- **delivery.stet** writes finished photos, and **history.stet** their histories. **recording.stet** writes the orders' records, and **record.stet** says what's in one.
