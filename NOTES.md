@@ -1,7 +1,7 @@
 # Notes
 
 ## Open questions
-None. The owner has settled the earlier ones as things stood, and they're under "Accepted limits" below.
+1. **Is one entry at a time enough for an address that isn't confirmed?** A list is to have 12 entries and never be challenged, but that would break rule 1: its request has 46 bytes, which allows 138, and two entries take at least 149. So rule 1 wins. Such an address gets the true count and just the first entry, and sees the rest by going on from there. If that's too slow, a later release could let a phone pad its request.
 
 ## Rules that must always hold
 1. Whatever it asks, an unconfirmed address never receives more than three times the bytes that it sent.
@@ -14,6 +14,8 @@ None. The owner has settled the earlier ones as things stood, and they're under 
 8. My upload is dropped only if it's incomplete, and either has been silent for three days by the machine's date or I have opened a higher take of its order and stage.
 9. A history's counts of pieces add up to its photo's.
 10. An order's record lists every photo of that order that a phone has been told is finished, and none that wasn't saved, even if several finish at once or the server crashes.
+11. A list shows only my own unfinished uploads. By going on from its last entry, I see each one that stays unfinished meanwhile, exactly once.
+12. Listing changes nothing: it's never challenged, moves no replies and doesn't put off expiry.
 
 ## Other rules
 - A photo's file appears whole, and after its history. After a crash, both may be written a second time.
@@ -25,6 +27,7 @@ None. The owner has settled the earlier ones as things stood, and they're under 
 - A superseded take's pieces are removed in the background, a take at a time, so that retakes don't hold up the replies.
 - A retake that ends an incomplete take is accepted even with 100 unfinished uploads. One whose earlier take is complete frees no place.
 - Asking changes nothing: it's never challenged, moves no replies and doesn't put off expiry.
+- For a list, an address is confirmed if it's still confirmed for any of that courier's unfinished uploads when the reply is sent. Another courier's upload doesn't count, nor does one that has ended, and listing doesn't renew the 30 s.
 - If two copies of a piece differ, the first is kept.
 - A refused packet changes nothing, not even the path.
 - A late packet that brings no new piece or answer writes nothing to the disk.
@@ -39,4 +42,5 @@ None. The owner has settled the earlier ones as things stood, and they're under 
 - Whichever copy of a packet arrives first says where the phone is. So an eavesdropper with a faster line can take the acknowledgments, and appear in the history.
 - After 10,000 events and 10,000 more confirmations in one upload, a path that's confirmed later is listed as `confirmed: false`.
 - There's no limit on a sender's pace.
+- Someone who has copied an ask or a list can send it again, and hears the answer as it is then.
 - A copy of an open that was refused for the limit of 100 can open its transfer later. It then counts as any other open, so it ends a lower take that's incomplete.
