@@ -5,7 +5,9 @@ import server/scenarios {
 }
 import json
 import ./model { Model, Place }
-import ./phone { dropoff, Heard, listen, listen_to_all, no_take, Phone, photo_of, pickup, send }
+import ./phone {
+  dropoff, Heard, listen, listen_to_all, listing, no_take, Phone, photo_of, pickup, send,
+}
 import ./take_model { TakeModel }
 
 with scenarios
@@ -75,6 +77,9 @@ test "a datagram that's forged or malformed gets no reply" {
       rider.packet(0x01, [0; 37]),
       rider.packet(0x04, [1; 37]),
       rider.packet(0x05, []),
+      rider.packet(0x06, []),
+      rider.packet(0x06, [0; 7]),
+      rider.packet(0x06, [0; 9]),
       rider.packet(0x84, [2]),
       ['S'],
     ] {
@@ -505,7 +510,8 @@ test "couriers who upload at once, under the same number, each get their own pho
 // A phone with a photo of three pieces, which no other transfer has.
 fn shot(transfer: u64, take_number: u8, order: Str = "GF-1001", courier: u32 = 7) -> Phone {
   var photo = photo_of(2500)
-  (photo[0], photo[1]) = (u8(courier), u8(transfer))
+  photo[0] = u8(courier)
+  photo[1..9].copy_from(transfer.be_bytes())
   Phone { courier, transfer, photo, order: copy order.bytes, take_number }
 }
 
@@ -993,6 +999,127 @@ test "an ask isn't challenged, moves no replies, writes nothing and doesn't put 
     expect send("wifi", rider.ask()) == rider.status(1, packet: 3)
     wait(2h, jumps: 5)
     expect send("wifi", rider.ask()) == rider.status(4)
+  })
+}
+
+// ## Listing
+
+fn plain_shot(transfer: u64, courier: u32 = 10) -> Phone {
+  Phone { courier, transfer, photo: photo_of(2500) }
+}
+
+// Lists as an app that has lost its records would.
+fn list_from(address: Str, lowest: u64 = 0, courier: u32 = 10) -> Heard {
+  var lost = plain_shot(0, courier)
+  send(address, lost.list(lowest))
+}
+
+// Expects one reply, which echoes the request's numbers. Returns its size.
+fn reply_size(address: Str, request: [u8]) -> Int {
+  scenarios.udp_connect_to(address, 8090)
+  reply = scenarios.write_bytes(address, request, 1s).bytes()
+  expect reply[2..22] == request[2..22]
+  expect listen(address) == :nothing
+  reply.size
+}
+
+test "a courier who has no uploads gets an empty list" {
+  with_server(() => {
+    var lost = Phone { ..plain_shot(5), last_packet: 5 }
+    request = lost.list()
+    expect reply_size("wifi", request) == 39
+    expect send("wifi", request) == :listing([0])
+  })
+}
+
+test "a list describes an upload, whatever its own numbers are" {
+  with_server(() => {
+    var rider = Phone { ..shot(300, 2, "GF-4004", courier: 10), stage: pickup, last_packet: 48 }
+    var ended = plain_shot(20)
+    finish(edit ended)
+    expect rider.join("wifi") == :has([]) and rider.last_packet == 50
+    for transfer in [u64(300), 20, u64.max_value()] {
+      var lost = Phone { ..plain_shot(transfer), last_packet: 998 }
+      request = lost.list()
+      expect reply_size("mobile", request) == 101
+      expect send("mobile", request) == listing(1, [rider])
+    }
+
+    expect list_from("mobile", 300) == listing(1, [rider])
+    expect list_from("mobile", 301) == listing(0, [])
+    expect send("wifi", rider.piece(0)) == :has([0])
+  })
+}
+
+test "a list isn't challenged, moves no replies, writes nothing and doesn't put off expiry" {
+  with_server(() => {
+    var rider = plain_shot(42)
+    _ = rider.join("wifi")
+    var lost = Phone { ..rider, last_packet: 900 }
+    before = disk_changes()
+    for address in ["cafe", "wifi"] {
+      expect send(address, lost.list()) == listing(1, [rider])
+      expect listen("cafe") == :nothing and listen("wifi") == :nothing
+    }
+
+    expect disk_changes() == before
+    expect send("wifi", rider.piece(0)) == :has([0])
+
+    wait(71h, jumps: 5)
+    expect send("wifi", lost.list()) == listing(1, [rider])
+    wait(2h, jumps: 5)
+    expect send("wifi", lost.list()) == listing(0, [])
+  })
+}
+
+test "an upload that has all its pieces is listed until it has ended" {
+  blocked = each("photos/10", "photos/orders")
+  with_server(() => {
+    write_file(blocked, "this is in the folder's way")
+    var rider = shot(301, 3, "GF-4004", courier: 10)
+    _ = rider.join("wifi")
+    expect rider.send_pieces("wifi") == :has([0, 1, 2])
+    wait(1s)
+    expect list_from("wifi") == listing(1, [rider])
+
+    remove_file(blocked)
+    wait(1m)
+    expect send("wifi", rider.open()) == rider.finished()
+    expect list_from("wifi") == listing(0, [])
+  })
+}
+
+test "an app that has lost its records lists, and carries on, even after a kill" {
+  with_server(() => {
+    var rider = plain_shot(u64.max_value())
+    _ = rider.join("wifi")
+    scenarios.kill()
+    start([])
+
+    var lost = plain_shot(0)
+    expect reply_size("mobile", lost.list()) == 94
+    expect list_from("mobile") == listing(1, [rider])
+    expect list_from("mobile", u64.max_value()) == listing(1, [rider])
+    expect send("mobile", rider.answer(send("mobile", rider.open()))) == :has([])
+    finish(edit rider, "mobile")
+    expect list_from("mobile") == listing(0, [])
+  })
+}
+
+// The smallest two entries don't fit in three times a list's 46 bytes, and the largest one does.
+test "an unconfirmed address gets the whole count, and one entry at a time" {
+  order = each(none, some(copy "Z".repeat(32).bytes))
+  with_server(() => {
+    var riders = [1, 2].map(number => {
+      Phone { ..plain_shot(u64(number)), order, stage: u8(number) }
+    })
+
+    for edit rider in riders { _ = rider.join("wifi") }
+    var lost = plain_shot(0)
+    request = lost.list()
+    expect reply_size("victim", request) <= 3 * request.size
+    expect list_from("victim") == listing(2, riders[..1])
+    expect list_from("victim", 2) == listing(1, riders[1..])
   })
 }
 

@@ -11,6 +11,7 @@ pub type Heard =
   | finished(digest: List<u8>)
   | refused(code: u8)
   | status(body: List<u8>)
+  | listing(body: List<u8>)
 
 pub const pickup: u8 = 1
 pub const dropoff: u8 = 2
@@ -28,7 +29,7 @@ pub data Phone {
 fn key_of(courier: u32) -> [u8; 32] { sha256.sha256("key {courier}") }
 
 pub fn couriers_file() -> Text {
-  [u32(7), 8, 9].map(courier => "{courier} {codec.hex(key_of(courier))}\n").join("")
+  [u32(7), 8, 9, 10, 11].map(courier => "{courier} {codec.hex(key_of(courier))}\n").join("")
 }
 
 // Each of its pieces is different.
@@ -79,6 +80,26 @@ pub fn Phone.status(self, state: u8, packet: u64 = 0) -> Heard {
 
 pub const no_take = Heard.status(List.filled(54, u8(0)))
 
+pub fn Phone.list(edit self, lowest: u64 = 0) -> List<u8> { @packet(0x06, lowest.be_bytes()) }
+
+// What a list should hear if it has these phones' uploads, and each one's last packet was accepted.
+pub fn listing(count: Int, riders: [Phone]) -> Heard {
+  var body: List<u8> = [u8(count)]
+  for rider in riders {
+    body.put_be64(rider.transfer)
+    body.put_be64(rider.last_packet)
+    body.put_be32(u32(rider.photo.size))
+    body.extend(sha256.sha256(rider.photo))
+    if rider.order is some(order) {
+      body.extend(concat([[rider.stage, rider.take_number, u8(order.size)], order]))
+    } else {
+      body.extend([0, 0, 0])
+    }
+  }
+
+  :listing(body)
+}
+
 // Opens the transfer from this address, and answers a challenge if one comes.
 pub fn Phone.join(edit self, address: Str) -> Heard {
   heard = send(address, @open())
@@ -124,6 +145,7 @@ fn read_reply(reply: [u8]) -> Heard {
     (0x83, digest) => :finished(digest)
     (0x84, [code]) => :refused(code)
     (0x85, body) => :status(body)
+    (0x86, body) => :listing(body)
     else => panic("that isn't a reply")
   }
 }

@@ -306,6 +306,7 @@ pub fn State.receive(edit self, edit tx: Tx, arrival: Arrival, new_token: Token)
     match message {
       :bad_label => fail Refusal.bad_label
       :ask(subject) => return :status(@status_of(id.courier, subject))
+      :list(lowest) => return :listing(@listing_of(id.courier, lowest))
       :open(size, digest, label) => @open(edit tx, id, size, digest, label)
       :piece(index, bytes) => {
         was_last = @add_piece(id, index, Piece { bytes, source: endpoint_of(arrival.sender) })

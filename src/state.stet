@@ -1,5 +1,5 @@
 // The stored data, and the rules that every change to it has to keep.
-part requests, takes, ending
+part requests, takes, lists, ending
 
 import addr { Endpoint }
 import net
@@ -12,7 +12,7 @@ import ./progress { Progress }
 import ./record { Record, SavedPhoto }
 import ./route { Packet, Route, Token, Turn }
 import ./transfer { CourierId, Digest, PacketNumber, Photo, PhotoSize, PieceIndex, TransferId }
-import ./wire { Header, Message, Refusal, Reply, Request, Status, TakeState }
+import ./wire { Header, ListEntry, Listing, Message, Refusal, Reply, Request, Status, TakeState }
 
 const max_uploads_per_courier = 100
 const max_late_confirmations = 10_000

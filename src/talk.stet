@@ -14,6 +14,9 @@ const max_batch_size = 1024
 const max_waiting = 4 * max_batch_size
 const pause_after_failure = 1s
 
+// An address that may be forged is sent at most this many bytes for each that it has sent.
+const max_amplification = 3
+
 shared port Inbox = queue.Queue<Arrival> { handle }
 
 fn inbox(take request: queue.Request<Arrival>) -> queue.Response<Arrival> { Inbox.handle(request) }
@@ -150,9 +153,17 @@ fn reply_to_sender(socket: net.Socket, fleet: Couriers, arrival: Arrival, reply:
     to == arrival.sender and bytes.size <= 3 * arrival.request.datagram_size
   }
 
-  claim before Udp.reply(_, _, bytes) { wire.is_reply(bytes, arrival.request.header, reply, fleet) }
+  claim before Udp.reply(_, _, bytes) {
+    wire.is_reply(
+      bytes,
+      arrival.request.header,
+      reply.cut_to(3 * arrival.request.datagram_size),
+      fleet,
+    )
+  }
 
-  _ = Udp.reply(socket, arrival.sender, wire.encode(arrival.request.header, reply, fleet))
+  fitted = reply.cut_to(max_amplification * arrival.request.datagram_size)
+  _ = Udp.reply(socket, arrival.sender, wire.encode(arrival.request.header, fitted, fleet))
 }
 
 pub fn acknowledge(socket: net.Socket, fleet: Couriers, saved: State, id: TransferId) {

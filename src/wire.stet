@@ -17,6 +17,7 @@ pub type Message =
   | piece(index: u16, bytes: List<u8>)
   | answer(Token)
   | ask(Subject)
+  | list(lowest: u64)
   | bad_label  // Its stage, take or order isn't allowed.
 
 // It can't be copied, and answering it uses it up, so no datagram is answered twice.
@@ -34,6 +35,7 @@ pub type Reply =
   | finished(Digest)
   | refused(Refusal)
   | status(Status?)  // none if the courier has no take
+  | listing(Listing)
 
 // What has become of a courier's highest take.
 pub data Status {
@@ -43,6 +45,11 @@ pub data Status {
   newest_packet: PacketNumber,
   photo: Photo,
 }
+
+// How many of a courier's unfinished uploads were asked for, and the first few of them.
+pub data Listing { count: u8, entries: List<ListEntry> }
+
+pub data ListEntry { transfer: u64, newest_packet: PacketNumber, photo: Photo, label: Label? }
 
 pub table TakeState | code: u8 {
   unfinished        | 1
@@ -82,6 +89,7 @@ spec fn is_well_formed(signed: [u8]) -> Bool {
     0x03 => signed.size == 30
     0x04 => signed.size >= 60
     0x05 => signed.size >= 23
+    0x06 => signed.size == 30
     else => false
   }
 }
@@ -110,6 +118,7 @@ spec fn has_message(signed: [u8], message: Message) -> Bool {
     :piece(index, bytes) => signed[1] == 0x02 and signed.be16(22) == index and signed[24..] == bytes
     :answer(token) => signed[1] == 0x03 and signed.be64(22) == token
     :ask(subject) => signed[1] == 0x05 and names_subject(signed[22], signed[23..], subject)
+    :list(lowest) => signed[1] == 0x06 and signed.be64(22) == lowest
     :bad_label => (signed[1] == 0x04
         and not (is_subject(signed[58], signed[60..]) and signed[59] >= 1))
       or (signed[1] == 0x05 and not is_subject(signed[22], signed[23..]))
@@ -174,6 +183,7 @@ fn parse_signed(bytes: [u8]) -> (Header, Message)? {
       subject = Subject.of(stage, fields.bytes(fields.remaining()))
       if subject is some(asked) { :ask(asked) } else { :bad_label }
     }
+    0x06 => :list(fields.be64())
     else => return none
   }
 
@@ -190,7 +200,21 @@ fn Reply.kind(self) -> u8 {
     :finished(_) => 0x83
     :refused(_) => 0x84
     :status(_) => 0x85
+    :listing(_) => 0x86
   }
+}
+
+fn Listing.datagram_size(self) -> Int { 39 + @entries.sum(entry => entry.size()) }
+
+fn ListEntry.size(self) -> Int { 55 + (@label?.subject.order.size else 0) }
+
+// Drops a list's last entries until its datagram fits. The count stays, so the phone knows to go
+// on.
+pub fn Reply.cut_to(self, max_size: Int) -> Reply {
+  :listing(whole) = self else return self
+  var listing = copy whole
+  while listing.datagram_size() > max_size and listing.entries.pop() is not none {}
+  :listing(listing)
 }
 
 spec fn has_bit(bits: [u8], at: Int) -> Bool {
@@ -203,6 +227,30 @@ pub spec fn names_piece(datagram: [u8], index: Int) -> Bool {
     and datagram[1] == 0x81
     and datagram.be16(22) is some(first_missing)
     and (0 <= index < first_missing or has_bit(datagram[24..56], index - first_missing))
+}
+
+spec fn is_entry(bytes: [u8], entry: ListEntry) -> Bool {
+  bytes.size >= 55
+    and bytes.be64(0) == entry.transfer
+    and bytes.be64(8) == entry.newest_packet
+    and bytes.be32(16) is some(size)
+    and size == entry.photo.size
+    and bytes[20..52] == entry.photo.digest[..]
+    and bytes[54] == bytes.size - 55
+    and if entry.label is some(label) {
+      bytes[52] == label.subject.stage.code
+        and bytes[53] == label.take_number
+        and bytes[55..] == label.subject.order.bytes
+    } else {
+      bytes[52] == 0 and bytes[53] == 0 and bytes[54] == 0
+    }
+}
+
+// Whether the bytes are just these entries, one after another.
+spec fn has_entries(bytes: [u8], entries: [ListEntry]) -> Bool {
+  last = entries.last() else return bytes.size == 0
+  at = bytes.size - last.size()
+  at >= 0 and is_entry(bytes[at..], last) and has_entries(bytes[..at], entries[..entries.size - 1])
 }
 
 // Whether the datagram is this reply, signed with the key of the courier that it's for.
@@ -232,11 +280,20 @@ pub spec fn is_reply(datagram: [u8], header: Header, reply: Reply, fleet: Courie
       and datagram.be32(40) is some(size)
       and size == status.photo.size
       and datagram[44..76] == status.photo.digest[..]
+    :listing(listing) => datagram.size >= 39
+      and datagram[1] == 0x86
+      and datagram[22] == listing.count
+      and has_entries(datagram[23..datagram.size - 16], listing.entries)
   }
 }
 
 pub fn encode(header: Header, reply: Reply, fleet: Couriers) -> List<u8> {
-  claim result.size <= 92
+  claim if reply is :listing(listing) {
+    result.size == listing.datagram_size()
+  } else {
+    result.size <= 92
+  }
+
   claim is_reply(result, header, reply, fleet)
 
   var bytes: List<u8> = [version, reply.kind()]
@@ -260,9 +317,35 @@ pub fn encode(header: Header, reply: Reply, fleet: Couriers) -> List<u8> {
       bytes.put_be32(u32(status.photo.size))
       bytes.extend(status.photo.digest)
     }
+    :listing(listing) => {
+      bytes.push(listing.count)
+      bytes.extend(encode_entries(listing.entries))
+    }
   }
 
   fleet.sign(header.id.courier, bytes)
+}
+
+fn encode_entries(entries: [ListEntry]) -> List<u8> {
+  var bytes = List<u8>()
+  for entry in entries { bytes.extend(entry.encode()) }
+  bytes
+}
+
+fn ListEntry.encode(self) -> List<u8> {
+  var bytes = List<u8>()
+  bytes.put_be64(@transfer)
+  bytes.put_be64(@newest_packet)
+  bytes.put_be32(u32(@photo.size))
+  bytes.extend(@photo.digest)
+  if @label is some(Label { subject, take_number }) {
+    bytes.extend([subject.stage.code, take_number, u8(subject.order.size)])
+    bytes.extend(subject.order)
+  } else {
+    bytes.grow_by(3, 0)
+  }
+
+  bytes
 }
 
 // Has a bit for each piece from the first that's missing, starting with the first byte's lowest.

@@ -1,0 +1,18 @@
+// The list of a courier's unfinished uploads.
+part of state
+
+const max_list_entries = 12
+
+fn State.listing_of(self, courier: CourierId, lowest: u64) -> Listing {
+  ids = @uploads
+    .all_with_key(it => it.courier, courier)
+    .from(TransferId { courier, number: lowest })
+    .keys()
+  entries = ids.first_items(max_list_entries).map(id => @entry_for(id))
+  Listing { count: u8.of(ids.size) else panic("a courier has at most 100 uploads"), entries }
+}
+
+fn State.entry_for(self, id: TransferId) -> ListEntry {
+  Upload { newest_packet, photo, label, .. } = @uploads.get(id) else panic("it has just been found")
+  ListEntry { transfer: id.number, newest_packet, photo, label }
+}
