@@ -1123,6 +1123,108 @@ test "an unconfirmed address gets the whole count, and one entry at a time" {
   })
 }
 
+test "a confirmed address gets its own courier's uploads, lowest first, and none that has ended" {
+  with_server(() => {
+    var take_2 = Phone { ..shot(300, 2, "GF-4004", courier: 10), stage: pickup }
+    var highest = plain_shot(u64.max_value()), lowest = plain_shot(20), lost = plain_shot(0)
+    _ = take_2.join("wifi")
+    _ = highest.join("wifi")
+    _ = lowest.join("wifi")
+    expect reply_size("wifi", lost.list()) == 211
+    expect list_from("wifi") == listing(3, [lowest, take_2, highest])
+    expect reply_size("wifi", lost.list(21)) == 156
+    expect list_from("wifi", 21) == listing(2, [take_2, highest])
+
+    var other = plain_shot(25, courier: 11)
+    var take_3 = Phone { ..shot(301, 3, "GF-4004", courier: 10), stage: pickup }
+    _ = other.join("wifi")
+    finish(edit lowest)
+    _ = take_3.join("wifi")
+    expect list_from("wifi") == listing(2, [take_3, highest])
+    expect list_from("wifi", courier: 11) == listing(1, [other])
+  })
+}
+
+test "100 uploads are listed 12 at a time, even with the longest orders" {
+  with_server(() => {
+    var riders = List.filled_by(100, at => shot(u64(3 * at), 1, at.zero_pad(32), courier: 9))
+    for at in reverse 0..100 { _ = send("cafe", riders[at].open()) }
+
+    // The upload that confirms the address isn't in the later replies.
+    expect riders[0].join("wifi") == :has([])
+    var lowest: u64 = 0
+    for count in [100, 88, 76, 64, 52, 40, 28, 16, 4] {
+      entries = riders[100 - count..].first_items(12)
+      expect list_from("wifi", lowest, courier: 9) == listing(count, entries)
+      lowest = entries[entries.size - 1].transfer + 1
+    }
+  })
+}
+
+// Returns two uploads that have no confirmed address. Their list is too large for one that isn't.
+fn two_uploads() -> List<Phone> {
+  var riders = [plain_shot(1), plain_shot(2)]
+  for edit rider in riders { _ = send("elsewhere", rider.open()) }
+  riders
+}
+
+test "a list is whole only on its courier's current and previous paths" {
+  with_server(() => {
+    var riders = two_uploads(), other = plain_shot(1, courier: each(u32(9), 11))
+    _ = other.join("neighbor")
+    for address in ["home", "wifi", "mobile"] { _ = riders[1].join(address) }
+    expect send("cafe", riders[1].open()) is :challenge(_)
+    for address in ["home", "wifi", "mobile"] { _ = listen_to_all(address) }
+
+    for address in ["wifi", "mobile"] { expect list_from(address) == listing(2, riders) }
+    for address in ["neighbor", "home", "cafe"] {
+      expect list_from(address) == listing(2, riders[..1])
+    }
+  })
+}
+
+type Lapse = silence | restart | finishing
+
+test "a list is cut short once its address is no longer confirmed, however often it has listed" {
+  lapse = each(Lapse.all)
+  with_server(() => {
+    riders = two_uploads()
+    var third = plain_shot(0)
+    _ = third.join("wifi")
+    for _ in 0..2 {
+      wait(14s)
+      expect list_from("wifi", 1) == listing(2, riders)
+    }
+
+    match lapse {
+      :silence => wait(2s)
+      :restart => {
+        scenarios.kill()
+        start([])
+      }
+      :finishing => finish(edit third)
+    }
+
+    expect list_from("wifi", 1) == listing(2, riders[..1])
+  })
+}
+
+test "a list is cut short if its address stops being confirmed while the reply waits for the disk" {
+  (pause, entries) = each((1s, 2), (28s, 1))
+  with_server(() => {
+    var riders = two_uploads(), other = plain_shot(1, courier: 11)
+    _ = riders[0].join("wifi")
+    wait(pause)
+    set_disk_fault(:slow(3s))
+    _ = send("cafe", other.open())
+    expect list_from("wifi") == :nothing
+
+    set_disk_fault(:ok)
+    wait(10s)
+    expect listen_to_all("wifi") == [listing(2, riders[..entries])]
+  })
+}
+
 // ## Against a model
 
 // A phone, what the server should make of it, and each datagram that it has built.

@@ -78,6 +78,12 @@ pub spec fn Route.trusts(self, address: A, at: MonotonicTime) -> Bool {
     or (@previous is some(path) and path.address == address and at - path.heard_at < 30s)
 }
 
+pub fn Route.is_confirmed(self, address: A, now: MonotonicTime) -> Bool {
+  [@current, @previous].any(path => {
+    path is some(known) and known.address == address and known.is_trusted(now)
+  })
+}
+
 // `new_token` is used if the packet starts a trial, and has to be unpredictable.
 pub fn Route.hear(edit self, packet: Packet<A>, new_token: Token) -> Decision<A> {
   spec is_late = packet.number <= old @newest

@@ -90,7 +90,7 @@ fn handle_batch(socket: net.Socket, fleet: Couriers, take batch: List<Arrival>) 
     if replies[at] is none | some(:challenge(_)) { accepted.add(arrival.request.header.id) }
   }
 
-  answer_senders(socket, fleet, batch, replies)
+  answer_senders(socket, fleet, database.state(), batch, replies)
 
   // Each transfer gets one acknowledgment for the whole batch. It's read from the saved state, so
   // it never names a piece that a crash could lose.
@@ -119,6 +119,7 @@ spec fn bytes_to(peer: net.Peer, sent: [CallOf<Udp.reply>]) -> Int {
 pub fn answer_senders(
   socket: net.Socket,
   fleet: Couriers,
+  saved: State,
   take batch: List<Arrival>,
   replies: [Reply?],
 ) {
@@ -142,12 +143,18 @@ pub fn answer_senders(
 
     invariant Udp.reply.calls.size == replies[..at].count(reply => reply is not none)
 
-    if replies[at] is some(reply) { reply_to_sender(socket, fleet, arrival, reply) }
+    if replies[at] is some(reply) { reply_to_sender(socket, fleet, saved, arrival, reply) }
   }
 }
 
 // A reply that can't be sent is like one that's lost on the way, here and below.
-fn reply_to_sender(socket: net.Socket, fleet: Couriers, arrival: Arrival, reply: Reply) {
+fn reply_to_sender(
+  socket: net.Socket,
+  fleet: Couriers,
+  saved: State,
+  arrival: Arrival,
+  reply: Reply,
+) {
   claim Udp.reply.calls.size <= 1
   claim before Udp.reply(_, to, bytes) {
     to == arrival.sender and bytes.size <= 3 * arrival.request.datagram_size
@@ -162,8 +169,17 @@ fn reply_to_sender(socket: net.Socket, fleet: Couriers, arrival: Arrival, reply:
     )
   }
 
-  fitted = reply.cut_to(max_amplification * arrival.request.datagram_size)
-  _ = Udp.reply(socket, arrival.sender, wire.encode(arrival.request.header, fitted, fleet))
+  // Only a list can be too large. Its address is judged now, since the sync may have been slow.
+  header = arrival.request.header
+  may_be_whole = arrival.request.message is :list(_)
+    and saved.is_confirmed(header.id.courier, arrival.sender, Clock.monotonic())
+  max_size = if may_be_whole {
+    wire.max_datagram_size
+  } else {
+    max_amplification * arrival.request.datagram_size
+  }
+
+  _ = Udp.reply(socket, arrival.sender, wire.encode(header, reply.cut_to(max_size), fleet))
 }
 
 pub fn acknowledge(socket: net.Socket, fleet: Couriers, saved: State, id: TransferId) {
