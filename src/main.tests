@@ -1225,10 +1225,56 @@ test "a list is cut short if its address stops being confirmed while the reply w
   })
 }
 
+// Goes on from each last entry, and returns the transfer numbers. The uploads have to be plain.
+fn list_all(address: Str) -> List<u64> {
+  var numbers = List<u64>()
+  loop {
+    :listing(body) = list_from(address, numbers.last().map(last => last + 1) else 0)
+      else panic("a list gets a reply")
+    for entry in body[1..].chunks(55) { numbers.push(entry.be64(0) else panic("it has a number")) }
+    if body[0] == body.size / 55 { return numbers }
+  }
+}
+
+test "uploads that stay unfinished are each listed once, while others begin and end" {
+  with_server(() => {
+    var riders = List.filled_by(30, at => Phone { ..plain_shot(u64(at)), photo: photo_of(1) })
+    for at in 0..30 {
+      if at % 3 != 2 { _ = send("elsewhere", riders[at].open()) }
+    }
+
+    _ = riders[0].join("wifi")
+    (_, whole, cut_short) = simulate(
+      only: [],
+      () => tasks.all(
+        () => {
+          for at in 0..30 {
+            if at % 3 == 1 { _ = send("mobile", riders[at].piece(0)) }
+            if at % 3 == 2 { _ = send("mobile", riders[at].open()) }
+          }
+        },
+        () => list_all("wifi"),
+        () => list_all("cafe"),
+      ),
+    )
+
+    for numbers in [whole, cut_short] {
+      expect numbers == Set.of(numbers).keys().sorted()
+      expect numbers.filter(number => number % 3 == 0) == List.filled_by(10, at => u64(3 * at))
+    }
+  })
+}
+
 // ## Against a model
 
-// A phone, what the server should make of it, and each datagram that it has built.
-data Ride { phone: Phone, model: Model = Model(), built: List<(model.Request, List<u8>)> = [] }
+// A phone, what the server should make of it, and each datagram that it has built. `idle` is
+// another upload of its courier's, which is only opened.
+data Ride {
+  phone: Phone,
+  idle: Phone,
+  model: Model = Model(),
+  built: List<(model.Request, List<u8>)> = [],
+}
 
 // Builds a packet, and returns its number.
 fn Ride.build(edit self, request: model.Request) -> Int {
@@ -1264,6 +1310,13 @@ fn Ride.deliver(edit self, place: Place, number: Int, edit now: Int) {
 
   expect (disk_changes() > changes) == (@model.kept() != kept)
 
+  // The courier has a second upload, so only a confirmed address gets its whole list.
+  uploads = [Phone { ..@phone, last_packet: @model.newest_packet() }, @idle]
+  for other in Place.all {
+    entries = if @model.is_confirmed(other, now) { 2 } else { 1 }
+    expect list_from(other.name, courier: @phone.courier) == listing(2, uploads[..entries])
+  }
+
   // Everything takes a multiple of 4 s, so nothing falls on the edge of 10 s or 30 s.
   wait(4s - Duration.from_ms(checkpoint().at - began_at))
   now += 4
@@ -1288,11 +1341,15 @@ type Action =
 data Step { is_other_courier: Bool, place: Place, action: Action }
 type Steps = List<Step> where it.size <= 24
 
-test "two couriers who share addresses each get the replies and history of a model" (steps: Steps) {
+test "two couriers who share addresses each get the replies, lists and history of a model" (
+  steps: Steps,
+) {
   with_server(() => {
     var now = 0
     var rides = [7, 8].map(courier => {
-      Ride { phone: Phone { courier: u32(courier), photo: photo_of(4100 + courier) } }
+      var idle = plain_shot(43, u32(courier))
+      _ = send("elsewhere", idle.open())
+      Ride { phone: Phone { courier: u32(courier), photo: photo_of(4100 + courier) }, idle }
     })
 
     for edit ride in rides { ride.send(:wifi, :open, edit now) }
@@ -1352,7 +1409,7 @@ data TakeStep {
 
 type TakeSteps = List<TakeStep> where it.size <= 20
 
-test "couriers' takes get the replies and records of a model" (steps: TakeSteps) {
+test "couriers' takes get the replies, lists and records of a model" (steps: TakeSteps) {
   with_server(() => {
     var expected = TakeModel(), riders = List<Phone>()
     for at, step in steps {
@@ -1387,6 +1444,10 @@ test "couriers' takes get the replies and records of a model" (steps: TakeSteps)
       }
 
       expect send("asker", rider.ask()) == expected.ask(rider)
+      for lowest in [0, u64(max(at - step.back, 0))] {
+        expect list_from("asker", lowest, rider.courier) == expected.list(rider.courier, lowest)
+      }
+
       for each_order in ["A", "A-1"] { expect listed(each_order) == expected.record(each_order) }
     }
 

@@ -61,6 +61,12 @@ pub fn Model.kept(self) -> (u64, Int, Int) { (@newest, @sources.size, @events.si
 
 pub fn Model.restart(edit self) { (@current, @previous, @trial) = (none, none, none) }
 
+pub fn Model.is_confirmed(self, place: Place, now: Int) -> Bool {
+  is_at(@current, place, since: now - 30) or is_at(@previous, place, since: now - 30)
+}
+
+pub fn Model.newest_packet(self) -> u64 { @newest }
+
 pub fn Model.acknowledgment_at(self, place: Place, now: Int) -> Heard? {
   if is_at(@current, place, since: now - 30) { :has(@sources.keys().sorted()) } else { none }
 }

@@ -1,6 +1,6 @@
-// What README.md says of takes and records, as plainly as it can be put. It keeps every transfer in
-// one list, and shares no code with the server.
-import ./phone { dropoff, Heard, no_take, Phone, pickup }
+// What README.md says of takes, lists and records, as plainly as it can be put. It keeps every
+// transfer in one list, and shares no code with the server.
+import ./phone { dropoff, Heard, listing, no_take, Phone, pickup }
 
 type Fate = unfinished | finished | expired | superseded
 
@@ -74,6 +74,13 @@ pub fn TakeModel.ask(self, rider: Phone) -> Heard {
     :expired => highest.opened.status(4)
     :superseded => panic("only a higher take supersedes one")
   }
+}
+
+// What an address that isn't confirmed hears.
+pub fn TakeModel.list(self, courier: u32, lowest: u64) -> Heard {
+  riders = @transfers.filter(known => known.fate is :unfinished).map(known => known.opened)
+  wanted = riders.filter(rider => rider.courier == courier and rider.transfer >= lowest)
+  listing(wanted.size, wanted.sorted_by(rider => rider.transfer).first_items(1))
 }
 
 // Returns each file that the record should list, with a star if it's the latest.
