@@ -1,5 +1,8 @@
 #!/usr/bin/env python3
-"""Uploads a photo as a courier's phone would, hopping to a new address as it goes."""
+"""Uploads a photo as a courier's phone would, hopping to a new address as it goes.
+
+With --list, it prints the courier's unfinished uploads instead.
+"""
 import argparse
 import hashlib
 import hmac
@@ -9,20 +12,33 @@ import socket
 import struct
 import sys
 import time
+from pathlib import Path
 
-OPEN, PIECE, ANSWER, OPEN_TAKE, ASK = 0x01, 0x02, 0x03, 0x04, 0x05
-PROGRESS, CHALLENGE, FINISHED, REFUSED, STATUS = 0x81, 0x82, 0x83, 0x84, 0x85
+OPEN, PIECE, ANSWER, OPEN_TAKE, ASK, LIST = 0x01, 0x02, 0x03, 0x04, 0x05, 0x06
+PROGRESS, CHALLENGE, FINISHED, REFUSED, STATUS, LISTING = 0x81, 0x82, 0x83, 0x84, 0x85, 0x86
 REFUSALS = {1: "unknown", 2: "conflict", 3: "bad size", 4: "too many", 5: "bad piece",
             6: "damaged", 7: "expired", 8: "bad order, stage or take", 9: "superseded"}
 STAGES = {"pickup": 1, "dropoff": 2}
+STAGE_NAMES = {code: name for name, code in STAGES.items()}
 STATES = {0: None, 1: "unfinished", 2: "finished", 3: "damaged", 4: "expired"}
 HEADER, STATUS_BODY = struct.Struct(">cBIQQ"), struct.Struct(">BBQQI32s")
+LIST_ENTRY = struct.Struct(">QQI32sBBB")  # and then the order
 PIECE_SIZE, WINDOW, TAG_SIZE = 1024, 256, 16
 MAX_IN_FLIGHT, RESEND_AFTER, GIVE_UP_AFTER = 64, 0.3, 60
 
 
 class Failed(Exception):
     pass
+
+
+def read_entries(rest):
+    entries = []
+    while rest:
+        *fields, order_size = LIST_ENTRY.unpack_from(rest)
+        end = LIST_ENTRY.size + order_size
+        entries.append((*fields, rest[LIST_ENTRY.size:end].decode()))
+        rest = rest[end:]
+    return entries
 
 
 class Phone:
@@ -65,6 +81,9 @@ class Phone:
     def ask_packet(self):
         return self.packet(ASK, bytes([STAGES[self.stage]]) + self.order)
 
+    def list_packet(self, lowest):
+        return self.packet(LIST, struct.pack(">Q", lowest))
+
     def piece_packet(self, index):
         start = index * PIECE_SIZE
         return self.packet(PIECE, struct.pack(">H", index) + self.photo[start:start + PIECE_SIZE])
@@ -87,18 +106,32 @@ class Phone:
                 if transfer == self.transfer and kind >= PROGRESS and to_packet in (None, packet):
                     return kind, signed[HEADER.size:]
 
-    def ask(self):
-        """Returns the fields of this courier's highest take of the order and stage."""
-        datagram, began_at = self.ask_packet(), time.monotonic()
+    def request(self, datagram, reply_kind):
+        """Repeats the datagram that was built last, and returns the body of its reply."""
+        began_at = time.monotonic()
         while time.monotonic() - began_at < GIVE_UP_AFTER:
             self.send(datagram)
-            # A status doesn't name its order, so only its numbers say what it's about.
+            # A reply doesn't repeat its question, so only its numbers say what it's about.
             kind, body = self.receive(to_packet=self.last_packet) or (None, b"")
             if kind == REFUSED:
                 raise Failed("refused: " + REFUSALS[body[0]])
-            if kind == STATUS:
-                return STATUS_BODY.unpack(body)
+            if kind == reply_kind:
+                return body
         raise Failed("the server doesn't answer")
+
+    def ask(self):
+        """Returns the fields of this courier's highest take of the order and stage."""
+        return STATUS_BODY.unpack(self.request(self.ask_packet(), STATUS))
+
+    def list_uploads(self):
+        """Returns the fields of each of this courier's unfinished uploads, lowest number first."""
+        uploads = []
+        while True:
+            body = self.request(self.list_packet(uploads[-1][0] + 1 if uploads else 0), LISTING)
+            entries = read_entries(body[1:])
+            uploads += entries
+            if body[0] == len(entries):
+                return uploads
 
     def choose_take(self):
         """Carries on with the highest take if that's this photo, and otherwise picks the next."""
@@ -162,32 +195,50 @@ class Phone:
         raise Failed("the server doesn't answer")
 
 
+def print_uploads(phone):
+    for transfer, packet, size, digest, stage, take, order in phone.list_uploads():
+        line = f"transfer {transfer}, packet {packet}, size {size}, SHA-256 {digest.hex()}"
+        print(f"{line}, order {order}, {STAGE_NAMES[stage]}, take {take}" if order else line)
+
+
+def send_photo(phone, hop_every):
+    phone.upload(hop_every)
+    if phone.order is None:
+        print("finished")
+    else:
+        print(f"finished take {phone.take}, as transfer {phone.transfer}")
+
+
 def main():
     parser = argparse.ArgumentParser(description=__doc__)
     parser.add_argument("server", help="HOST:PORT")
     parser.add_argument("courier", type=int)
     parser.add_argument("key_file", help="a file with the courier's key, in hex")
-    parser.add_argument("transfer", type=int, help="an unused number, for a new transfer")
-    parser.add_argument("photo")
+    parser.add_argument("transfer", type=int, nargs="?", help="an unused number, for a new transfer")
+    parser.add_argument("photo", nargs="?")
+    parser.add_argument("--list", action="store_true", help="in place of a transfer and a photo")
     parser.add_argument("--order", type=os.fsencode, help="the order's code, as in GF-1001")
     parser.add_argument("--stage", choices=STAGES)
     parser.add_argument("--hop-every", type=int, metavar="PIECES")
     parser.add_argument("--loss", type=float, default=0.0, help="the share of datagrams to drop")
-    args = parser.parse_args()
+    args = parser.parse_intermixed_args()
+    if args.list and (args.transfer, args.order, args.stage, args.hop_every) != (None,) * 4:
+        parser.error("--list sends no photo")
+    if not args.list and args.photo is None:
+        parser.error("give a transfer and a photo, or --list")
     if (args.order is None) != (args.stage is None):
         parser.error("--order and --stage go together")
     host, port = args.server.rsplit(":", 1)
-    with open(args.key_file) as key, open(args.photo, "rb") as photo:
-        phone = Phone((host.strip("[]"), int(port)), args.courier, bytes.fromhex(key.read()),
-                      args.transfer, photo.read(), args.loss, args.order, args.stage)
+    server, key = (host.strip("[]"), int(port)), bytes.fromhex(Path(args.key_file).read_text())
     try:
-        phone.upload(args.hop_every)
+        if args.list:
+            print_uploads(Phone(server, args.courier, key, 0, b"", args.loss))
+        else:
+            photo = Path(args.photo).read_bytes()
+            send_photo(Phone(server, args.courier, key, args.transfer, photo, args.loss, args.order,
+                             args.stage), args.hop_every)
     except Failed as failure:
         sys.exit(str(failure))
-    if phone.order is None:
-        print("finished")
-    else:
-        print(f"finished take {phone.take}, as transfer {phone.transfer}")
 
 
 if __name__ == "__main__":

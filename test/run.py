@@ -14,7 +14,7 @@ from concurrent.futures import ThreadPoolExecutor
 sys.dont_write_bytecode = True
 sys.path.insert(0, os.path.join(os.path.dirname(os.path.abspath(__file__)), "..", "demo"))
 import phone as demo
-from phone import ANSWER, CHALLENGE, PROGRESS, Failed, Phone
+from phone import ANSWER, CHALLENGE, LISTING, PROGRESS, Failed, Phone
 
 SERVER = ("127.0.0.1", int(os.environ["PORT"]))
 COURIERS = range(1, 41)
@@ -54,8 +54,9 @@ def listed(order):
 
 
 def send_part(phone, piece_count):
-    """Opens the phone's next take, and stops once so many pieces are acknowledged."""
-    phone.choose_take()
+    """Opens the phone's upload or next take, and stops once so many pieces are acknowledged."""
+    if phone.order is not None:
+        phone.choose_take()
     phone.piece_count = piece_count
     while not phone.is_open or phone.first_missing < piece_count:
         if phone.is_open:
@@ -104,11 +105,14 @@ def an_address_that_never_answers_gets_at_most_three_times_its_bytes():
         assert len(sizes) <= len(datagrams)
         assert sum(sizes) <= 3 * sum(map(len, datagrams))
 
+    for transfer in [30, 31]:  # so that the whole list is too large
+        send_part(new_phone(1, transfer, 1), 0)
     for _ in range(2):  # before the photo is finished, and after
         check([phone.open_packet()])
         check([phone.piece_packet(1) for _ in range(50)])  # the smallest piece
         check([phone.packet(ANSWER, bytes(8)) for _ in range(50)])
         check([asker.ask_packet() for _ in range(50)])  # the smallest ask
+        check([asker.list_packet(0) for _ in range(50)])
         phone.upload()
 
 
@@ -180,6 +184,31 @@ def many_couriers_retake_one_order_at_once_through_a_kill():
                               for courier in COURIERS for transfer in range(20, 25)]
 
 
+def the_demo_phone_prints_the_longest_list():
+    def run_demo():
+        with open("key", "w") as key:
+            key.write(key_of(3).hex())
+        return subprocess.check_output(
+            [sys.executable, demo.__file__, "%s:%d" % SERVER, "3", "key", "--list", "--loss", "0.02"],
+            text=True).splitlines()
+
+    assert run_demo() == []
+    phones = [new_phone(3, 2**64 - 100 + at, 1, order=b"%032d" % at) for at in range(99)]
+    phones.append(new_phone(3, 2**64 - 1, 16 << 20))
+    lines = []
+    for phone in phones:
+        send_part(phone, 0)
+        label = f", order {phone.order.decode()}, dropoff, take 1" if phone.order else ""
+        lines.append(f"transfer {phone.transfer}, packet {phone.last_packet}, "
+                     f"size {len(phone.photo)}, SHA-256 {phone.digest.hex()}{label}")
+
+    # The demo's own address isn't confirmed, so it gets one entry at a time, and this gets 12.
+    confirmed = phones[-1]
+    assert len(confirmed.request(confirmed.list_packet(0), LISTING)) == 1 + 12 * 87
+    assert [entry[0] for entry in confirmed.list_uploads()] == [phone.transfer for phone in phones]
+    assert run_demo() == lines
+
+
 with open("couriers", "w") as couriers:
     couriers.writelines(f"{courier} {key_of(courier).hex()}\n" for courier in COURIERS)
 start()
@@ -189,7 +218,8 @@ try:
                  an_address_that_never_answers_gets_at_most_three_times_its_bytes,
                  a_long_history_counts_the_events_that_it_leaves_out,
                  the_demo_phone_carries_on_or_sends_the_next_take,
-                 many_couriers_retake_one_order_at_once_through_a_kill]:
+                 many_couriers_retake_one_order_at_once_through_a_kill,
+                 the_demo_phone_prints_the_longest_list]:
         began = time.monotonic()
         test()
         print(f"{test.__name__}: {time.monotonic() - began:.1f} s")
