@@ -110,10 +110,12 @@ pub fn State.receive(edit self, edit tx: Tx, arrival: Arrival, new_token: Token)
   claim if (old self).is_valid() { @is_valid() }
   claim @follows_by_requests(old self)
 
-  // An ask is answered, and any other request is accepted unless there's a reason not to.
+  // An ask or a list is answered, and any other request is accepted unless there's a reason not to.
   claim if arrival.request.message is :ask(subject) {
     result is some(:status(status))
       and if @is_valid() { @has_status(header.id.courier, subject, status) }
+  } else if arrival.request.message is :list(lowest) {
+    result is some(:listing(listing)) and @has_listing(header.id.courier, lowest, listing)
   } else if (old self).rejection_of(header.id, arrival.request.message) is some(rejection) {
     result == rejection
   } else {
@@ -121,8 +123,8 @@ pub fn State.receive(edit self, edit tx: Tx, arrival: Arrival, new_token: Token)
   }
 
   // A request touches only the transfer that it names and a take that it ends, which are its own
-  // courier's. An ask changes nothing, nor does a request that's refused or whose transfer has
-  // ended.
+  // courier's. An ask or a list changes nothing, nor does a request that's refused or whose
+  // transfer has ended.
   claim every other: TransferId {
     if other != header.id and dropped != other { @agrees_with(old self, other) }
   }

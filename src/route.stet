@@ -79,6 +79,9 @@ pub spec fn Route.trusts(self, address: A, at: MonotonicTime) -> Bool {
 }
 
 pub fn Route.is_confirmed(self, address: A, now: MonotonicTime) -> Bool {
+  claim result == @trusts(address, now)
+  claim if result { @answered.has(address) }
+
   [@current, @previous].any(path => {
     path is some(known) and known.address == address and known.is_trusted(now)
   })

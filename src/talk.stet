@@ -72,6 +72,10 @@ fn arrival_of(sender: net.Peer, datagram: [u8], fleet: Couriers) -> Arrival? {
 fn handle_batch(socket: net.Socket, fleet: Couriers, take batch: List<Arrival>) {
   // Nothing is sent until the change is on disk.
   claim before Udp.reply { saved_state.Database.change returned _ }
+  claim before answer_senders(_, _, saved, _, _) {
+    last saved_state.Database<State>.state returned synced and identical(synced.value, saved)
+  }
+
   claim before acknowledge(_, _, saved, _) {
     last saved_state.Database<State>.state returned synced and identical(synced.value, saved)
   }
@@ -107,8 +111,19 @@ fn apply_request(edit state: State, edit tx: saved_state.Tx, arrival: Arrival) -
   state.receive(edit tx, arrival, Random.bytes(8).be64(0) else panic("a token has eight bytes"))
 }
 
-spec fn bytes_from(peer: net.Peer, arrivals: [Arrival]) -> Int {
-  arrivals.sum(arrival => if arrival.sender == peer { arrival.request.datagram_size } else { 0 })
+// The most that a request's sender may be sent for it. `reply_to_sender` also claims that a list's
+// address is still confirmed.
+spec fn allowance(saved: State, arrival: Arrival) -> Int {
+  has_answered = saved.has_answered_for(arrival.request.header.id.courier, arrival.sender)
+  if arrival.request.message is :list(_) and has_answered {
+    1200
+  } else {
+    3 * arrival.request.datagram_size
+  }
+}
+
+spec fn allowance_of(peer: net.Peer, saved: State, arrivals: [Arrival]) -> Int {
+  arrivals.sum(arrival => if arrival.sender == peer { allowance(saved, arrival) } else { 0 })
 }
 
 spec fn bytes_to(peer: net.Peer, sent: [CallOf<Udp.reply>]) -> Int {
@@ -125,20 +140,22 @@ pub fn answer_senders(
 ) {
   require replies.size == batch.size
 
-  // All that an address is sent comes to at most three times what it sent itself.
+  // All that an address is sent comes to at most three times what it sent itself, apart from
+  // its lists if it has answered a challenge.
   claim before Udp.reply(_, to, bytes) {
-    bytes_to(to, Udp.reply.calls) + bytes.size <= 3 * bytes_from(to, old batch)
+    bytes_to(to, Udp.reply.calls) + bytes.size <= allowance_of(to, saved, old batch)
   }
 
-  // Nothing is sent but by the call that's counted above.
+  // Nothing is sent but by the call that's counted above, under the claims of its caller.
   claim never uses Udp except [Udp.reply]
+  claim never uses Udp except [reply_to_sender]
 
   // Each reply is sent once.
   claim Udp.reply.calls.size == replies.count(reply => reply is not none)
 
   for at, arrival in batch {
     invariant every peer: net.Peer {
-      bytes_to(peer, Udp.reply.calls) <= 3 * bytes_from(peer, batch[..at])
+      bytes_to(peer, Udp.reply.calls) <= allowance_of(peer, saved, batch[..at])
     }
 
     invariant Udp.reply.calls.size == replies[..at].count(reply => reply is not none)
@@ -156,17 +173,28 @@ fn reply_to_sender(
   reply: Reply,
 ) {
   claim Udp.reply.calls.size <= 1
+  claim before Udp.reply(_, to, _) { to == arrival.sender }
+
+  // Only a list may get more than three times its bytes, and only at an address that's confirmed.
   claim before Udp.reply(_, to, bytes) {
-    to == arrival.sender and bytes.size <= 3 * arrival.request.datagram_size
+    bytes.size <= 3 * arrival.request.datagram_size
+      or (arrival.request.message is :list(_)
+        and last Clock.monotonic returned now
+        and saved.trusts_for(arrival.request.header.id.courier, to, now))
   }
 
-  claim before Udp.reply(_, _, bytes) {
-    wire.is_reply(
-      bytes,
-      arrival.request.header,
-      reply.cut_to(3 * arrival.request.datagram_size),
-      fleet,
-    )
+  claim before Udp.reply(_, _, bytes) { bytes.size <= allowance(saved, arrival) }
+
+  // It's cut no more than that calls for.
+  claim before Udp.reply(_, to, bytes) {
+    header = arrival.request.header
+    if arrival.request.message is :list(_)
+        and last Clock.monotonic returned now
+        and saved.trusts_for(header.id.courier, to, now) {
+      wire.is_reply(bytes, header, reply.cut_to(1200), fleet)
+    } else {
+      wire.is_reply(bytes, header, reply.cut_to(3 * arrival.request.datagram_size), fleet)
+    }
   }
 
   // Only a list can be too large. Its address is judged now, since the sync may have been slow.

@@ -27,6 +27,7 @@ pub unique type Request {
   pub readonly datagram_size: Size,
 }
   claim @datagram_size >= 38
+  claim if @message is :list(_) { @datagram_size == 46 }
 
 // From the server.
 pub type Reply =
@@ -211,6 +212,17 @@ fn ListEntry.size(self) -> Int { 55 + (@label?.subject.order.size else 0) }
 // Drops a list's last entries until its datagram fits. The count stays, so the phone knows to go
 // on.
 pub fn Reply.cut_to(self, max_size: Int) -> Reply {
+  claim if self is :listing(whole) {
+    result is :listing(cut)
+      and cut.count == whole.count
+      and cut.entries.size <= whole.entries.size
+      and cut.entries == whole.entries[..cut.entries.size]
+      and cut.datagram_size() <= max(max_size, 39)
+      and (cut.entries.size == whole.entries.size or max_size < 39 + 87 * (cut.entries.size + 1))
+  } else {
+    result == self
+  }
+
   :listing(whole) = self else return self
   var listing = copy whole
   while listing.datagram_size() > max_size and listing.entries.pop() is not none {}
@@ -327,12 +339,22 @@ pub fn encode(header: Header, reply: Reply, fleet: Couriers) -> List<u8> {
 }
 
 fn encode_entries(entries: [ListEntry]) -> List<u8> {
+  claim has_entries(result, entries) and result.size == entries.sum(entry => entry.size())
+
   var bytes = List<u8>()
-  for entry in entries { bytes.extend(entry.encode()) }
+  for at, entry in entries {
+    invariant has_entries(bytes, entries[..at])
+    invariant bytes.size == entries[..at].sum(done => done.size())
+
+    bytes.extend(entry.encode())
+  }
+
   bytes
 }
 
 fn ListEntry.encode(self) -> List<u8> {
+  claim is_entry(result, self) and result.size == @size()
+
   var bytes = List<u8>()
   bytes.put_be64(@transfer)
   bytes.put_be64(@newest_packet)
