@@ -13,9 +13,10 @@ A UDP server that keeps couriers' photo uploads alive as their phones change net
     cmp doorstep.jpg photos/7/42.photo && cat photos/7/42.json
     python3 ../demo/phone.py 127.0.0.1:9000 7 key 43 doorstep.jpg --order GF-1001 --stage dropoff
     cat photos/orders/GF-1001.json
+    python3 ../demo/phone.py 127.0.0.1:9000 7 key --list
     kill $!
 
-With an order, the demo phone asks first. If the highest take is this same photo, unfinished or finished, it carries on with that, under its old transfer number. Otherwise it sends the next take, under the number that it was given, which has to be unused.
+With an order, the demo phone asks first. If the highest take is this same photo, unfinished or finished, it carries on with that, under its old transfer number. Otherwise it sends the next take, under the number that it was given, which has to be unused. With `--list`, it prints a line for each of the courier's unfinished uploads, so above it prints nothing.
 
 The file of couriers has a number and a key on each line, and is read at startup. Unfinished uploads are kept in `--data`, and carry on after a restart or an upgrade. A release from before orders won't start on data that has them.
 
@@ -55,11 +56,13 @@ The tag is the first half of the HMAC-SHA-256 of all that's before it, under the
 | 0x03 answer | phone | A challenge's token (8) |
 | 0x04 open a take | phone | As for `open`, and then the stage (1), which is 1 for pickup or 2 for dropoff, the take (1), from 1 to 255, and the order, which is 1 to 32 of A–Z, 0–9 and `-` |
 | 0x05 ask | phone | A stage (1) and an order. Its transfer and packet numbers can be anything |
+| 0x06 list | phone | The lowest transfer number that's wanted (8). Its own transfer and packet numbers can be anything |
 | 0x81 progress | server | The first missing index (2), and a bit for each of the 256 pieces from there (32), lowest bit first |
 | 0x82 challenge | server | A token (8) |
 | 0x83 finished | server | The photo's SHA-256 (32) |
 | 0x84 refused | server | Why (1): 1 the transfer isn't open, 2 its number was opened with another photo, order, stage or take, or by the other kind of open, 3 bad size, 4 the courier has 100 unfinished uploads, 5 bad piece, 6 the pieces don't match the SHA-256, 7 expired, 8 bad stage, take or order, 9 the take isn't higher than an earlier one, or a retake has ended it |
 | 0x85 status | server | Of this courier's highest take: its state (1), take (1), transfer number (8), highest packet number accepted (8), size (4) and SHA-256 (32). The state is 1 unfinished, 2 finished, 3 damaged or 4 expired. The packet number is 0 once the transfer has ended. With no take, all 54 bytes are zero |
+| 0x86 listing | server | How many of this courier's unfinished uploads have that number or a higher one (1), and entries for the first 12, lowest first. An entry is the transfer number (8), highest packet number accepted (8), size (4), SHA-256 (32), stage (1), take (1), the order's length (1) and the order. For a plain upload, the stage, take and length are 0 |
 
 Reason 8 comes before all others, and 9 just before 4.
 
@@ -70,15 +73,18 @@ Progress goes by the confirmed path, with the newest packet's number. The other 
 4. Once all are acknowledged, repeat `open` until it gets `finished` with its photo's SHA-256. Only then may it delete the photo.
 5. Give every datagram, even a repeat, a higher packet number than the last, starting above 0. That includes after the app restarts.
 
-An app that has lost its records can `ask`, and then repeat that take's open with a higher packet number than the status gives.
+An app that has lost its records can `ask`, and then repeat that take's open with a higher packet number than the status gives. Or it can `list` its unfinished uploads, which include those that have all their pieces but haven't ended. If the count is more than the entries, it lists again from the number after the last entry's.
+
+**An address that isn't confirmed gets only the first entry,** with the whole count, since two would be more than three times a list's 46 bytes. An address gets 12 while it's confirmed for any of that courier's unfinished uploads. So a phone has to go by the count, and not by whether it got 12. To get the rest sooner, it can repeat the open of an upload that it has found, and answer the challenge.
 
 ## What's proved
-- **No flooding.** The server sends in only two ways. Its replies to senders come, whatever they ask, to at most three times what each address sent in the same batch, and no datagram is answered twice. An acknowledgment goes only to an address that echoed its own token, within 10 s, for that transfer, and is still confirmed. That lasts 30 s, and only its own answer, or a new packet from it in that time, renews it. Each token is drawn from the system's random bytes, and makes no difference to what another address is told.
+- **No flooding.** The server sends in only two ways. Its replies to senders come, whatever they ask, to at most three times what each address sent in the same batch, and no datagram is answered twice. The one exception is a list whose address is still confirmed, as the reply is sent, for one of that courier's unfinished uploads. An acknowledgment goes only to an address that echoed its own token, within 10 s, for that transfer, and is still confirmed. That lasts 30 s, and only its own answer, or a new packet from it in that time, renews it. Each token is drawn from the system's random bytes, and makes no difference to what another address is told.
 - **No dragging back.** A late packet from any address but the newest packet's leaves the transfer's path as it was, and replies only ever move to the sender of the newest packet. The highest number is saved, so after a restart a late packet is neither challenged nor followed.
 - **Following the phone.** Every accepted new packet is challenged, unless the replies then go to its sender, and a right answer in time moves them there. That each request is put to these rules and its own reply is sent, and that an acknowledgment follows an accepted one, are only tested.
 - **No lost pieces.** A good piece is accepted from any address. An acknowledgment's bytes name every stored piece of its transfer and no other, and nothing is sent until the store has synced the batch. No change to the data alters a piece, or removes one before its transfer has ended.
 - **No early ending.** An upload is dropped only if it's incomplete, and either has had no new packet accepted for three days by the machine's clock, or its own courier's higher take of its order and stage has been accepted. How a transfer ended never changes. That an abandoned upload does get dropped, a complete one delivered, and a retaken one's pieces removed, is only tested.
 - **Takes.** A new transfer's take is higher than any of that courier, order and stage that was accepted before, and accepting it ends every such take that's incomplete. A request that's refused, and an ask, change no table. An ask isn't challenged, and its answer is what's stored of the courier's highest take, or zeros if there's none. That an ask causes no acknowledgment, and which number stands for each state or refusal, are only tested.
+- **Lists.** A list changes no table, and isn't challenged. It counts just its own courier's unfinished uploads from the number that it gives, and its entries are what's stored of the first 12, in rising order. It's cut short only for an address that isn't confirmed, and keeps its count and at least one entry. Either way it skips no upload up to its last entry, and its count is more than its entries if any come after. That a list causes no acknowledgment, and that going on from one reply to the next shows each upload once while others begin and end, are only tested.
 - **Only the courier's key.** A request is acted on only if it's just what a datagram said, with the right tag for the courier that it names, and it changes only that transfer and an earlier take that it ends. The parser accepts every such datagram that's well formed, and until its transfer has ended, a request is refused only for reasons 1 to 5, 8 and 9 above. Reading the file of keys is only tested, and nothing proves that HMAC can't be forged.
 - **The right photo.** A delivery joins the stored pieces in order. It writes nothing unless they match the SHA-256, and reports success only once it has written and synced the history and then the photo. The phone hears `finished` only for a transfer that has ended that way. The files' names, and that the job queue records what the delivery reported, are only tested.
 - **The order's record.** A photo that has an order is filed under it only if it's complete, and stays filed for good. Its delivery files it only if it reports it saved, and it can't be finished unless it's filed. A record lists every photo that was filed under its order when it was read, and no other, and its job succeeds only once that has been written and synced. That a transfer is finished only after that job, and that an order's jobs take turns, so that an older record never replaces a newer one, rest on the job queue and are only tested. So are the record's sorting, its `latest`, its files' names and its JSON.
@@ -86,18 +92,19 @@ An app that has lost its records can `ask`, and then repeat that take's open wit
 
 The proofs take the store's word for its tables, its syncs and what a restart finds, and the queue's for handing on what it was given. Some rest on the tables' agreeing with each other. That's proved of a new store, of every change and of a restart, and isn't checked of the files that the server starts on.
 
-These are checked as it runs: that a transfer has all its pieces before it counts as finished or damaged, that it's filed before it's recorded, that it has ended before its pieces are removed, and, as well as being proved, the rules on changes in state.stet.
+These are checked as it runs: that a transfer has all its pieces before it counts as finished or damaged, that it's filed before it's recorded, that it has ended before its pieces are removed, that a list's count fits its byte, and, as well as being proved, the rules on changes in state.stet.
 
-The rest is only tested, including surviving crashes, power cuts and bad disks. That the last release's data can still be read is checked by the compiler, against saved/. src/main.tests also compares two couriers' replies and histories, and which packets cause a write, with a plain model, over generated moves, replays and restarts, and their takes, asks and records with another. test/run.py tries the built server and the demo phone with the largest photo, kills, and 40 couriers at once, on one order too. slow/backlog.py, which is run by hand, times the replies while 100 of the largest photos are saved or retaken.
+The rest is only tested, including surviving crashes, power cuts and bad disks. That the last release's data can still be read is checked by the compiler, against saved/. src/main.tests also compares two couriers' replies, lists and histories, and which packets cause a write, with a plain model, over generated moves, replays and restarts, and their takes, asks, lists and records with another. test/run.py tries the built server and the demo phone with the largest photo, the longest list, kills, and 40 couriers at once, on one order too. slow/backlog.py, which is run by hand, times the replies while 100 of the largest photos are saved or retaken.
 
 ## What it leaves out
 - Photos are signed but not encrypted, and the SHA-256 library hasn't had a cryptographer's review.
 - Someone who can read a phone's packets, and get a copy of each to the server first, can hold up its acknowledgments for as long as they keep that up. Their address is then in the history, with the pieces that they copied, and is confirmed if they pass their challenge on to the phone and copy its answer. They can't change or remove a piece.
 - Someone who has copied an ask can send it again, and hear of that courier's highest take of that order and stage.
+- Someone who has copied a list can send it again, and hear that courier's count and first unfinished upload from that number. By forging the phone's confirmed address, they can have the phone sent the whole reply, of up to 1,083 bytes.
 - There's no limit on a sender's pace, or on a courier's finished photos. Backing off on a crowded network is the phone's job. A flood of copies of one packet needs no key, and slows the other uploads.
 
 ## The code
 - **route.stet** decides where replies go, and **progress.stet** tracks which pieces have arrived.
-- **state.stet** has the stored tables and their rules. **requests.stet** has what each request does to them, **takes.stet** each courier's highest takes, and **ending.stet** how a transfer ends.
+- **state.stet** has the stored tables and their rules. **requests.stet** has what each request does to them, **takes.stet** each courier's highest takes, **lists.stet** their lists, and **ending.stet** how a transfer ends.
 - **talk.stet** receives and sends. **wire.stet** has the packets, **couriers.stet** their tags, and **transfer.stet** and **order.stet** the types that they carry.
 - **delivery.stet** writes finished photos, and **history.stet** their histories. **recording.stet** writes the orders' records, and **record.stet** says what's in one.
