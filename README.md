@@ -78,19 +78,27 @@ An app that has lost its records can `ask`, and then repeat that take's open wit
 **An address that isn't confirmed gets only the first entry,** with the whole count, since two would be more than three times a list's 46 bytes. An address gets 12 while it's confirmed for any of that courier's unfinished uploads. So a phone has to go by the count, and not by whether it got 12. To get the rest sooner, it can repeat the open of an upload that it has found, and answer the challenge.
 
 ## What's proved
-- **No flooding.** The server sends in only two ways. Its replies to senders come, whatever they ask, to at most three times what each address sent in the same batch, and no datagram is answered twice. The one exception is a list whose address is still confirmed, as the reply is sent, for one of that courier's unfinished uploads. An acknowledgment goes only to an address that echoed its own token, within 10 s, for that transfer, and is still confirmed. That lasts 30 s, and only its own answer, or a new packet from it in that time, renews it. Each token is drawn from the system's random bytes, and makes no difference to what another address is told.
-- **No dragging back.** A late packet from any address but the newest packet's leaves the transfer's path as it was, and replies only ever move to the sender of the newest packet. The highest number is saved, so after a restart a late packet is neither challenged nor followed.
-- **Following the phone.** Every accepted new packet is challenged, unless the replies then go to its sender, and a right answer in time moves them there. That each request is put to these rules and its own reply is sent, and that an acknowledgment follows an accepted one, are only tested.
-- **No lost pieces.** A good piece is accepted from any address. An acknowledgment's bytes name every stored piece of its transfer and no other, and nothing is sent until the store has synced the batch. No change to the data alters a piece, or removes one before its transfer has ended.
-- **No early ending.** An upload is dropped only if it's incomplete, and either has had no new packet accepted for three days by the machine's clock, or its own courier's higher take of its order and stage has been accepted. How a transfer ended never changes. That an abandoned upload does get dropped, a complete one delivered, and a retaken one's pieces removed, is only tested.
-- **Takes.** A new transfer's take is higher than any of that courier, order and stage that was accepted before, and accepting it ends every such take that's incomplete. A request that's refused, and an ask, change no table. An ask isn't challenged, and its answer is what's stored of the courier's highest take, or zeros if there's none. That an ask causes no acknowledgment, and which number stands for each state or refusal, are only tested.
-- **Lists.** A list changes no table, and isn't challenged. It counts just its own courier's unfinished uploads from the number that it gives, and its entries are what's stored of the first 12, in rising order. It's cut short only for an address that isn't confirmed, and keeps its count and at least one entry. Either way it skips no upload up to its last entry, and its count is more than its entries if any come after. That a list causes no acknowledgment, and that going on from one reply to the next shows each upload once while others begin and end, are only tested.
-- **Only the courier's key.** A request is acted on only if it's just what a datagram said, with the right tag for the courier that it names, and it changes only that transfer and an earlier take that it ends. The parser accepts every such datagram that's well formed, and until its transfer has ended, a request is refused only for reasons 1 to 5, 8 and 9 above. Reading the file of keys is only tested, and nothing proves that HMAC can't be forged.
-- **The right photo.** A delivery joins the stored pieces in order. It writes nothing unless they match the SHA-256, and reports success only once it has written and synced the history and then the photo. The phone hears `finished` only for a transfer that has ended that way. The files' names, and that the job queue records what the delivery reported, are only tested.
-- **The order's record.** A photo that has an order is filed under it only if it's complete, and stays filed for good. Its delivery files it only if it reports it saved, and it can't be finished unless it's filed. A record lists every photo that was filed under its order when it was read, and no other, and its job succeeds only once that has been written and synced. That a transfer is finished only after that job, and that an order's jobs take turns, so that an older record never replaces a newer one, rest on the job queue and are only tested. So are the record's sorting, its `latest`, its files' names and its JSON.
-- **The history's pieces.** A history's counts add up to the photo's pieces, and each piece is counted for the address that it first came from. No address is listed twice. It has the order, stage and take that its transfer was opened with. Which events it has, and so which paths it calls confirmed, and its JSON, are only tested.
+- **No flooding.** Whatever an address asks, its replies come to at most three times the bytes that it sent, and no datagram is answered twice. There are two exceptions, both for an address that's still confirmed as they're sent: a transfer's acknowledgments, and a list, if it's confirmed for any of that courier's unfinished uploads. The server sends nothing else.
+- **Testing each path.** An address is confirmed for a transfer only by echoing its own token within 10 s. That lasts 30 s, and only another answer, or a new packet from it in that time, renews it. Each token is random, and makes no difference to what another address is told.
+- **No dragging back.** Acknowledgments only ever move to the sender of the newest packet, and a late packet from any other address leaves the path as it was. After a restart, a late packet is still neither challenged nor followed.
+- **Following the phone.** Every new packet that's accepted is challenged, unless acknowledgments then go to its sender. A right answer in time moves them there.
+- **No lost pieces.** A piece is accepted from any address, if it fits its photo and is among the 256 from the first that's missing. An acknowledgment names every stored piece of its transfer and no other, and is sent only once they're on disk. A stored piece is never altered, or removed before its transfer has ended.
+- **No early ending.** An incomplete upload is dropped only if it has had no new packet accepted for three days by the machine's clock, or its own courier's higher take of its order and stage has been accepted. A complete one can end only as finished or damaged. How a transfer ended never changes.
+- **Takes.** A new transfer's take is higher than any of that courier, order and stage that was accepted before, and accepting it ends every such take that's incomplete. An ask is answered with what's stored of the courier's highest take, or zeros if there's none.
+- **Lists.** A list counts just its own courier's unfinished uploads from the number that it gives. Its entries are what's stored of the first 12, in rising order. One that's cut short keeps its count and at least one entry. Either way it skips no upload up to its last entry, and its count is more than its entries if any come after. It's only tested that a confirmed address gets all 12, and that going on from one reply to the next shows each upload once while others begin and end.
+- **Asking changes nothing.** An ask, a list and a refused request aren't challenged, and change no upload, path or expiry.
+- **Only the courier's key.** A request is acted on only if it has the right tag for the courier that it names. It changes only that transfer, and an earlier take that it ends. Every well-formed request with the right tag is understood, and until its transfer has ended, it's refused only for reasons 1 to 5, 8 and 9 above. Reading the file of keys is only tested, and nothing proves that HMAC can't be forged.
+- **The right photo.** A photo is its stored pieces, joined in order. Nothing is written unless they match the stored SHA-256, and it counts as saved only once its history and then the photo are on disk. An open gets `finished` only if its transfer has ended as finished, with that same size and SHA-256. It's only tested that the size and SHA-256 are stored as the first open gave them.
+- **The order's record.** A photo is filed under its order only once it's complete and saved, and then stays filed. It can't be finished before that. A record lists just the photos that were filed under its order as it was made, and counts as written only once it's on disk. It's only tested that the phone hears `finished` after that, and that an older record never replaces a newer one. So are the record's sorting and its `latest`.
+- **The history's pieces.** A history's counts add up to the photo's pieces, and each piece is counted for the address that it first came from. No address is listed twice. It has the order, stage and take that its transfer was opened with. Which events it has, and so which paths it calls confirmed, is only tested.
 
-The proofs take the store's word for its tables, its syncs and what a restart finds, and the queue's for handing on what it was given. Some rest on the tables' agreeing with each other. That's proved of a new store, of every change and of a restart, and isn't checked of the files that the server starts on.
+Several of those rules share these gaps, which are only tested:
+- **Each reply reaches the right phone.** The proofs say what a request's reply is. They don't say that every request is handled, or that its reply goes to its own sender and not to another whose request came at the same time. Keeping a token or a list from other people depends on that.
+- **Progress is sent when it should be:** after an accepted packet, and not after an ask, a list or a refusal.
+- **Background work gets done, and its result is recorded truly.** That's saving a complete photo, writing its order's record, dropping an abandoned upload and removing a retaken one's pieces. The promise that a finished photo is on disk depends on that.
+- **The formats:** the files' names and JSON, and which number stands for each stage, state and refusal in a reply.
+
+The proofs trust the libraries that store the data and queue the background work. They also assume that the server starts on an empty data folder, or on one just as it left it, and it doesn't check all of that. "For good" and "never" last only as long as that folder does: with an empty one, the server forgets what was finished, and can overwrite earlier photos and records.
 
 These are checked as it runs: that a transfer has all its pieces before it counts as finished or damaged, that it's filed before it's recorded, that it has ended before its pieces are removed, that a list's count fits its byte, and, as well as being proved, the rules on changes in state.stet.
 
