@@ -3,6 +3,7 @@ import server/scenarios {
   checkpoint, day, power_loss, read_file, read_file_bytes, remove_file, run_command, send_sigterm,
   set_disk_fault, start, wait, write_file,
 }
+import io
 import json
 import ./model { Model, Place }
 import ./phone {
@@ -1519,5 +1520,46 @@ test "a shutdown doesn't wait for an upload" {
     since = checkpoint()
     send_sigterm()
     expect since.exit_codes() == [0] and checkpoint().at - since.at < 1000
+  })
+}
+
+// ## Starting without the data
+
+fn all_files() -> Map<Text, List<u8>> { scenarios.main_host().edit_disk(disk => copy disk.files) }
+
+// Returns false if the server starts, and stops it again. A refusal has to say what to do, and
+// leave every file as it was.
+fn refuses_to_start() -> Bool {
+  before = all_files()
+  server = scenarios.start_command(flags)
+  exit_code = server.wait_for_exit(5s) else {
+    expect server.stdout().contains("listening")
+    server.signal(:term)
+    expect server.wait_for_exit(5s) == 0
+    return false
+  }
+
+  expect exit_code == 2
+  expect server.stderr().contains("Restore the data, or use a new folder of photos")
+  expect all_files() == before
+  true
+}
+
+test "the server won't start without its data, and carries on once that's put back" {
+  with_server(() => {
+    var first = shot(42, 1, "GF-5005", courier: 12), second = shot(1, 1, "GF-5005", courier: 13)
+    finish(edit first)
+    send_sigterm()
+    io.rename("data", "kept")
+    expect refuses_to_start() and refuses_to_start() and not io.exists("data")
+    io.make_folders("data")
+    expect refuses_to_start()
+
+    io.rename("kept", "data")
+    start([])
+    finish(edit second)
+    expect listed("GF-5005") == ["12/42.photo*", "13/1.photo*"]
+    first.photo[0] += 1
+    expect send("wifi", first.open()) == :refused(2)
   })
 }
