@@ -1563,3 +1563,99 @@ test "the server won't start without its data, and carries on once that's put ba
     expect send("wifi", first.open()) == :refused(2)
   })
 }
+
+table DataFolder    | has_data: Bool {
+  missing           | false
+  empty             | false
+  only_other_files  | false
+  never_used        | false  // A server has run on it, and has had no upload.
+  files_removed     | false  // as by `rm data/*`
+  unfinished_upload | true
+  ended_upload      | true
+}
+
+fn prepare(folder: DataFolder) {
+  var rider = shot(42, 1)
+  if folder is :unfinished_upload { _ = rider.join("wifi") }
+  if folder is :ended_upload | :files_removed { finish(edit rider) }
+  send_sigterm()
+  io.remove_tree("photos")
+  if folder is :missing | :empty | :only_other_files { io.remove_tree("data") }
+  if folder is :empty { io.make_folders("data") }
+  if folder is :only_other_files { write_file("data/lost+found/notes.txt", "") }
+  if folder is :files_removed {
+    for entry in io.list("data") {
+      if entry.stat.kind is :file { remove_file("data/{entry.name}") }
+    }
+  }
+}
+
+type Content =
+  | photo(courier: u32, transfer: u64)
+  | history(courier: u32, transfer: u64)
+  | record(number: u16)
+  | other(OtherFile)
+
+// The server never writes any of these as a finished file.
+table OtherFile   | path: Str {
+  note            | "notes.txt"
+  loose_photo     | "42.photo"
+  in_other_folder | "lost+found/42.photo"
+  not_a_courier   | "4294967296/42.photo"
+  padded_courier  | "012/42.photo"
+  not_a_transfer  | "12/notes.json"
+  padded_transfer | "12/042.photo"
+  other_kind      | "12/42.jpg"
+  half_saved      | "12/.42.photo.7c573a0deb9971a1.saving~"
+  too_deep        | "12/old/42.photo"
+  not_an_order    | "orders/notes.json"
+  other_record    | "orders/GF-5005.txt"
+}
+
+fn Content.path(self) -> Text {
+  match self {
+    :photo(courier, transfer) => "{courier}/{transfer}.photo"
+    :history(courier, transfer) => "{courier}/{transfer}.json"
+    :record(number) => "orders/GF-{number}.json"
+    :other(file) => file.path
+  }
+}
+
+fn check_start(folder: DataFolder, contents: [Content]) {
+  with_server(() => {
+    prepare(folder)
+    for content in contents { write_file("photos/{content.path()}", "") }
+    has_finished_work = contents.any(content => content is not :other(_))
+    expect refuses_to_start() == (has_finished_work and not folder.has_data)
+  })
+}
+
+type Contents = List<Content> where it.size <= 4
+
+test "it starts unless there's a photo, a history or a record, and no data" (
+  folder: DataFolder,
+  contents: Contents,
+) {
+  check_start(folder, contents)
+}
+
+test "any one photo, history or record stops a start without the data, and no other file does" {
+  others = OtherFile.all.map(file => Content.other(file))
+  check_start(
+    each(DataFolder.all),
+    each([], others, [:photo(12, 42)], [:history(12, 42)], [:record(5005)]),
+  )
+}
+
+test "an empty folder doesn't stop a start without the data, nor does a file with a courier's number" {
+  with_server(() => {
+    prepare(:missing)
+    for name in ["", "lost+found", "12", "orders"] {
+      io.make_folders(if name == "" { "photos" } else { "photos/{name}" })
+      expect not refuses_to_start()
+    }
+
+    write_file("photos/13", "")
+    expect not refuses_to_start()
+  })
+}
