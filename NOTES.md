@@ -16,8 +16,10 @@
 10. An order's record lists every photo of that order that a phone has been told is finished, and none that wasn't saved, even if several finish at once or the server crashes.
 11. A list shows only my own unfinished uploads. By going on from its last entry, I see each one that stays unfinished meanwhile, exactly once.
 12. Listing changes nothing: it's never challenged, moves no replies and doesn't put off expiry.
+13. Starting without the data never costs a finished photo, or its place in a record.
 
 ## Other rules
+- The data folder has no data if no transfer has ever been opened in it, even if a server has run there. Only a file that's named as the server would name it counts as a photo, a history or a record. A refused start creates no data folder, and if the folder of photos can't be searched, the server doesn't start without data either.
 - A photo's file appears whole, and after its history. After a crash, both may be written a second time.
 - An order's record appears whole, after the photo and before the phone hears `finished`, or is told so by an ask. An order with no saved photo has no record.
 - A complete upload never expires, and no retake ends it. If its files or its order's record can't be written, that's tried again until they can, and the phone keeps getting `progress` meanwhile, even if the folder of photos hangs.

@@ -20,6 +20,8 @@ With an order, the demo phone asks first. If the highest take is this same photo
 
 The file of couriers has a number and a key on each line, and is read at startup. Unfinished uploads are kept in `--data`, and carry on after a restart or an upgrade. A release from before orders won't start on data that has them.
 
+**The data has to be kept and backed up, even when no upload is unfinished.** It's all that remembers which transfer numbers and takes have been used, and which photos each order's record lists. If the data folder is missing or has no data, and the folder of photos has any photo, history or record, the server exits with 2. Restore the data, or use a new folder of photos. An older copy of the data, or another server's, may go unnoticed, and the server can then overwrite photos and records that it doesn't know of.
+
 A history lists the `paths`, each with its `address`, how many `pieces` came that way first, and whether it was ever `confirmed`. Then come the `events`, each with a time, an address and one of the turns below. After 10,000 events, the rest are only counted, in `events_left_out`, though the next 10,000 confirmations still show in `paths`.
 
 ## Orders and retakes
@@ -98,7 +100,7 @@ Several of those rules share these gaps, which are only tested:
 - **Background work gets done, and its result is recorded truly.** That's saving a complete photo, writing its order's record, dropping an abandoned upload and removing a retaken one's pieces. The promise that a finished photo is on disk depends on that.
 - **The formats:** the files' names and JSON, and which number stands for each stage, state and refusal in a reply.
 
-The proofs trust the libraries that store the data and queue the background work. They also assume that the server starts on an empty data folder, or on one just as it left it, and it doesn't check all of that. "For good" and "never" last only as long as that folder does: with an empty one, the server forgets what was finished, and can overwrite earlier photos and records.
+The proofs trust the libraries that store the data and queue the background work. They also assume that the server starts on an empty data folder, or on one just as it left it, and it doesn't check all of that. "For good" and "never" last only as long as that folder does: it's only tested that the server won't start without it.
 
 These are checked as it runs: that a transfer has all its pieces before it counts as finished or damaged, that it's filed before it's recorded, that it has ended before its pieces are removed, that a list's count fits its byte, and, as well as being proved, the rules on changes in state.stet.
 
@@ -115,4 +117,5 @@ The rest is only tested, including surviving crashes, power cuts and bad disks. 
 - **route.stet** decides where replies go, and **progress.stet** tracks which pieces have arrived.
 - **state.stet** has the stored tables and their rules. **requests.stet** has what each request does to them, **takes.stet** each courier's highest takes, **lists.stet** their lists, and **ending.stet** how a transfer ends.
 - **talk.stet** receives and sends. **wire.stet** has the packets, **couriers.stet** their tags, and **transfer.stet** and **order.stet** the types that they carry.
+- **main.stet** starts and stops the server, and **folders.stet** sees what its folders already hold.
 - **delivery.stet** writes finished photos, and **history.stet** their histories. **recording.stet** writes the orders' records, and **record.stet** says what's in one.

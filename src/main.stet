@@ -12,8 +12,10 @@ import tasks
 import server/config
 import server/saved_state
 import server/saved_state_disk
+import server/store
 import ./couriers { Couriers }
 import ./delivery
+import ./folders
 import ./recording
 import ./state { database }
 import ./talk
@@ -45,12 +47,14 @@ claim never uses state.State.end except [
 data Options is cli.Cli {
   listen: net.Address,  // where phones send their datagrams
   couriers: cli.File,   // a line for each courier, with a number and a key of 64 hex digits
-  data: cli.File,       // the folder for unfinished uploads
-  photos: cli.File,     // the folder for finished photos
+  // the folder for the data, which has to be kept and backed up, even with no upload unfinished. An
+  // older copy, or another server's, may go unnoticed
+  data: cli.File,
+  photos: cli.File,  // the folder for finished photos
 }
 
-// The exit code is 2 for a bad setting, 3 if the data is in use, 4 if it's damaged, and 1 for any
-// other failure.
+// The exit code is 2 for a bad setting or missing data, 3 if the data is in use, 4 if it's damaged,
+// and 1 for any other failure.
 fn main() {
   system.private_file_modes()  // so that this machine's other users can't read what it saves
   options = cli.read<Options>("scooter")
@@ -59,9 +63,28 @@ fn main() {
   }
 
   photos = options.photos.path()
+
+  // Opening would create a store, which would then be in the way of the one that's restored.
+  if not folders.has_store(options.data.path()) { refuse_finished_work(photos) }
   io.make_folders(photos)
   with saved_state.Store = saved_state_disk.open_in(database, options.data.path()) {
-    database.upkeep().run(() => serve_until_stopped(options.listen, fleet, photos))
+    database.upkeep().run(() => {
+      if store.read_state(database.state(), saved => saved.is_empty()) {
+        refuse_finished_work(photos)
+      }
+
+      serve_until_stopped(options.listen, fleet, photos)
+    })
+  }
+}
+
+// Only the data says which numbers have been used, and which photos an order's record has to list.
+fn refuse_finished_work(photos: Path) {
+  if folders.has_finished_work(photos) {
+    fail config.exit_error(
+      2,
+      "--data has no data, but --photos has finished work, which could be overwritten. Restore the data, or use a new folder of photos",
+    )
   }
 }
 

@@ -1525,12 +1525,16 @@ test "a shutdown doesn't wait for an upload" {
 
 // ## Starting without the data
 
-fn all_files() -> Map<Text, List<u8>> { scenarios.main_host().edit_disk(disk => copy disk.files) }
+fn all_files(with_data: Bool) -> Map<Text, List<u8>> {
+  var files = scenarios.main_host().edit_disk(disk => copy disk.files)
+  files.retain((path, _) => with_data or not path.starts_with("data/"))
+  files
+}
 
 // Returns false if the server starts, and stops it again. A refusal has to say what to do, and
-// leave every file as it was.
-fn refuses_to_start() -> Bool {
-  before = all_files()
+// leave every file as it was, except those of a store that it has opened to find it empty.
+fn refuses_to_start(has_store: Bool = false) -> Bool {
+  before = all_files(with_data: not has_store)
   server = scenarios.start_command(flags)
   exit_code = server.wait_for_exit(5s) else {
     expect server.stdout().contains("listening")
@@ -1541,7 +1545,7 @@ fn refuses_to_start() -> Bool {
 
   expect exit_code == 2
   expect server.stderr().contains("Restore the data, or use a new folder of photos")
-  expect all_files() == before
+  expect all_files(with_data: not has_store) == before
   true
 }
 
@@ -1569,7 +1573,6 @@ table DataFolder    | has_data: Bool {
   empty             | false
   only_other_files  | false
   never_used        | false  // A server has run on it, and has had no upload.
-  files_removed     | false  // as by `rm data/*`
   unfinished_upload | true
   ended_upload      | true
 }
@@ -1577,17 +1580,12 @@ table DataFolder    | has_data: Bool {
 fn prepare(folder: DataFolder) {
   var rider = shot(42, 1)
   if folder is :unfinished_upload { _ = rider.join("wifi") }
-  if folder is :ended_upload | :files_removed { finish(edit rider) }
+  if folder is :ended_upload { finish(edit rider) }
   send_sigterm()
   io.remove_tree("photos")
   if folder is :missing | :empty | :only_other_files { io.remove_tree("data") }
   if folder is :empty { io.make_folders("data") }
   if folder is :only_other_files { write_file("data/lost+found/notes.txt", "") }
-  if folder is :files_removed {
-    for entry in io.list("data") {
-      if entry.stat.kind is :file { remove_file("data/{entry.name}") }
-    }
-  }
 }
 
 type Content =
@@ -1626,7 +1624,10 @@ fn check_start(folder: DataFolder, contents: [Content]) {
     prepare(folder)
     for content in contents { write_file("photos/{content.path()}", "") }
     has_finished_work = contents.any(content => content is not :other(_))
-    expect refuses_to_start() == (has_finished_work and not folder.has_data)
+    for _ in 0..2 {
+      expect refuses_to_start(has_store: folder is :never_used)
+        == (has_finished_work and not folder.has_data)
+    }
   })
 }
 
@@ -1657,5 +1658,20 @@ test "an empty folder doesn't stop a start without the data, nor does a file wit
 
     write_file("photos/13", "")
     expect not refuses_to_start()
+  })
+}
+
+test "data that has lost its journal, as by `rm data/*`, stops a start with or without photos" {
+  with_server(() => {
+    var rider = shot(42, 1)
+    finish(edit rider)
+    send_sigterm()
+    for entry in io.list("data") {
+      if entry.stat.kind is :file { remove_file("data/{entry.name}") }
+    }
+
+    expect refuses_to_start()
+    io.remove_tree("photos")
+    expect run_command(flags).exit_code == 2
   })
 }

@@ -83,6 +83,9 @@ pub type State {
 
 pub State is store.Tables
 
+// Whether no transfer has ever been opened.
+pub fn State.is_empty(self) -> Bool { @uploads.size() == 0 and @receipts.size() == 0 }
+
 pub const database = saved_state.Database<State>.new()
 
 pub State is saved_state.Stored {
