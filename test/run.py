@@ -1,9 +1,6 @@
 #!/usr/bin/env python3
 """Runs the built server on real sockets, at its largest sizes. Behavior is in src/main.tests."""
-import hashlib
-import json
 import os
-import random
 import select
 import socket
 import subprocess
@@ -12,62 +9,10 @@ import time
 from concurrent.futures import ThreadPoolExecutor
 
 sys.dont_write_bytecode = True
-sys.path.insert(0, os.path.join(os.path.dirname(os.path.abspath(__file__)), "..", "demo"))
+from harness import (COURIERS, SERVER, check_saved, key_of, listed, new_phone, run, send_part,
+                     server)
 import phone as demo
-from phone import ANSWER, CHALLENGE, LISTING, PROGRESS, Failed, Phone
-
-SERVER = ("127.0.0.1", int(os.environ["PORT"]))
-COURIERS = range(1, 41)
-
-
-def key_of(courier):
-    return hashlib.sha256(b"key %d" % courier).digest()
-
-
-def new_phone(courier, transfer, size, loss=0.0, order=None, stage="dropoff"):
-    photo = random.randbytes(size)
-    return Phone(SERVER, courier, key_of(courier), transfer, photo, loss, order, stage)
-
-
-def start():
-    global server
-    server = subprocess.Popen(
-        [os.environ["PROGRAM"], "--listen", "%s:%d" % SERVER, "--couriers", "couriers",
-         "--data", "data", "--photos", "photos"], stdout=subprocess.PIPE)
-    assert server.stdout.readline().startswith(b"listening")
-
-
-def check_saved(phone):
-    """Checks the photo's file, and returns its history."""
-    name = f"photos/{phone.courier}/{phone.transfer}"
-    with open(name + ".photo", "rb") as photo, open(name + ".json") as text:
-        assert photo.read() == phone.photo
-        history = json.load(text)
-    assert sum(path["pieces"] for path in history["paths"]) == phone.piece_count
-    return history
-
-
-def listed(order):
-    """Returns each file in the order's record, with whether it's the latest."""
-    with open(f"photos/orders/{order}.json") as text:
-        return [(photo["file"], photo["latest"]) for photo in json.load(text)["photos"]]
-
-
-def send_part(phone, piece_count):
-    """Opens the phone's upload or next take, and stops once so many pieces are acknowledged."""
-    if phone.order is not None:
-        phone.choose_take()
-    phone.piece_count = piece_count
-    while not phone.is_open or phone.first_missing < piece_count:
-        if phone.is_open:
-            phone.send_pieces()
-        else:
-            phone.send(phone.open_packet())
-        kind, body = phone.receive() or (None, b"")
-        if kind == CHALLENGE:
-            phone.send(phone.packet(ANSWER, body))
-        if kind == PROGRESS:
-            phone.note_progress(body)
+from phone import ANSWER, CHALLENGE, LISTING, Failed
 
 
 def the_largest_photo_survives_hops_and_a_kill():
@@ -77,8 +22,7 @@ def the_largest_photo_survives_hops_and_a_kill():
         while phone.first_missing < 8000 and not upload.done():
             time.sleep(0.005)
         server.kill()
-        server.wait()
-        start()
+        server.start()
         upload.result()
     assert sum(event["turn"] == "confirmed" for event in check_saved(phone)["events"]) >= 10
 
@@ -177,8 +121,7 @@ def many_couriers_retake_one_order_at_once_through_a_kill():
                 break
             time.sleep(0.005)
         server.kill()
-        server.wait()
-        start()
+        server.start()
         list(results)
     assert listed("GF-1") == [(f"{courier}/{transfer}.photo", transfer == 24)
                               for courier in COURIERS for transfer in range(20, 25)]
@@ -209,21 +152,10 @@ def the_demo_phone_prints_the_longest_list():
     assert run_demo() == lines
 
 
-with open("couriers", "w") as couriers:
-    couriers.writelines(f"{courier} {key_of(courier).hex()}\n" for courier in COURIERS)
-start()
-try:
-    for test in [the_largest_photo_survives_hops_and_a_kill,
-                 many_couriers_hop_at_once_on_lossy_networks,
-                 an_address_that_never_answers_gets_at_most_three_times_its_bytes,
-                 a_long_history_counts_the_events_that_it_leaves_out,
-                 the_demo_phone_carries_on_or_sends_the_next_take,
-                 many_couriers_retake_one_order_at_once_through_a_kill,
-                 the_demo_phone_prints_the_longest_list]:
-        began = time.monotonic()
-        test()
-        print(f"{test.__name__}: {time.monotonic() - began:.1f} s")
-    server.terminate()
-    assert server.wait(30) == 0
-finally:
-    server.kill()
+run([the_largest_photo_survives_hops_and_a_kill,
+     many_couriers_hop_at_once_on_lossy_networks,
+     an_address_that_never_answers_gets_at_most_three_times_its_bytes,
+     a_long_history_counts_the_events_that_it_leaves_out,
+     the_demo_phone_carries_on_or_sends_the_next_take,
+     many_couriers_retake_one_order_at_once_through_a_kill,
+     the_demo_phone_prints_the_longest_list])

@@ -1,0 +1,90 @@
+"""What the scripts in this folder share: the built server, and phones that talk to it."""
+import hashlib
+import json
+import os
+import random
+import subprocess
+import sys
+import time
+
+sys.path.insert(0, os.path.join(os.path.dirname(os.path.abspath(__file__)), "..", "demo"))
+from phone import ANSWER, CHALLENGE, PROGRESS, Phone
+
+SERVER = ("127.0.0.1", int(os.environ["PORT"]))
+COURIERS = range(1, 41)
+
+
+def key_of(courier):
+    return hashlib.sha256(b"key %d" % courier).digest()
+
+
+def new_phone(courier, transfer, size, loss=0.0, order=None, stage="dropoff"):
+    photo = random.randbytes(size)
+    return Phone(SERVER, courier, key_of(courier), transfer, photo, loss, order, stage)
+
+
+class Server:
+    def start(self, log=None):
+        self.process = subprocess.Popen(
+            [os.environ["PROGRAM"], "--listen", "%s:%d" % SERVER, "--couriers", "couriers",
+             "--data", "data", "--photos", "photos"], stdout=subprocess.PIPE, stderr=log)
+        assert self.process.stdout.readline().startswith(b"listening")
+
+    def stop(self):
+        self.process.terminate()
+        assert self.process.wait(30) == 0
+
+    def kill(self):
+        self.process.kill()
+        self.process.wait()
+
+
+server = Server()
+
+
+def check_saved(phone):
+    """Checks the photo's file, and returns its history."""
+    name = f"photos/{phone.courier}/{phone.transfer}"
+    with open(name + ".photo", "rb") as photo, open(name + ".json") as text:
+        assert photo.read() == phone.photo
+        history = json.load(text)
+    assert sum(path["pieces"] for path in history["paths"]) == phone.piece_count
+    return history
+
+
+def listed(order):
+    """Returns each file in the order's record, with whether it's the latest."""
+    with open(f"photos/orders/{order}.json") as text:
+        return [(photo["file"], photo["latest"]) for photo in json.load(text)["photos"]]
+
+
+def send_part(phone, piece_count):
+    """Opens the phone's upload or next take, and stops once so many pieces are acknowledged."""
+    if phone.order is not None:
+        phone.choose_take()
+    phone.piece_count = piece_count
+    while not phone.is_open or phone.first_missing < piece_count:
+        if phone.is_open:
+            phone.send_pieces()
+        else:
+            phone.send(phone.open_packet())
+        kind, body = phone.receive() or (None, b"")
+        if kind == CHALLENGE:
+            phone.send(phone.packet(ANSWER, body))
+        if kind == PROGRESS:
+            phone.note_progress(body)
+
+
+def run(tests):
+    """Runs the tests in order, on one server."""
+    with open("couriers", "w") as couriers:
+        couriers.writelines(f"{courier} {key_of(courier).hex()}\n" for courier in COURIERS)
+    server.start()
+    try:
+        for test in tests:
+            began = time.monotonic()
+            test()
+            print(f"{test.__name__}: {time.monotonic() - began:.1f} s")
+        server.stop()
+    finally:
+        server.kill()
