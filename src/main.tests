@@ -5,6 +5,8 @@ import server/scenarios {
 }
 import io
 import json
+import sha256
+import sim
 import ./model { Model, Place }
 import ./phone {
   dropoff, Heard, listen, listen_to_all, listing, no_take, Phone, photo_of, pickup, send,
@@ -1500,6 +1502,62 @@ test "an upload that has ended no longer counts against its courier" {
     expect rider.join("wifi") == :refused(4)
     wait(73h, jumps: 5)
     expect rider.join("wifi") == :has([])
+  })
+}
+
+// ## Data that can't be read
+
+// Finishes a photo for each of so many orders, and stops the server once they're in a table's file.
+fn finish_into_a_file(count: Int) -> List<Phone> {
+  var riders = List.filled_by(count, at => {
+    Phone { ..shot(u64(1000 + at), 1, "ORDER-{at}", courier: 12), photo: [u8(at)] }
+  })
+
+  for edit rider in riders {
+    _ = send("elsewhere", rider.open())
+    _ = send("elsewhere", rider.piece(0))
+  }
+
+  wait(day * 2, jumps: 10)
+  send_sigterm()
+  riders
+}
+
+// Returns the path and the bytes of the data's only such file.
+fn table_file() -> (Text, List<u8>) {
+  [name] = io.list_names("data/store").filter(name => name.ends_with(".table"))[..]
+    else panic("there should be one")
+  ("data/store/{name}", io.read("data/store/{name}"))
+}
+
+fn flip_bit(at: Int) {
+  (path, bytes) = table_file()
+  var altered = copy bytes
+  altered[at] ^= 1
+  write_file(path, altered)
+}
+
+test "a finished photo whose entry is damaged gets no reply, until that's repaired" {
+  sim.allow_panics(100)  // That's how the store stops a task whose read has failed.
+  with_server(() => {
+    var rider = copy finish_into_a_file(200)[100], other = plain_shot(2, courier: 14)
+    at = table_file().1.find_bytes(sha256.sha256(rider.photo)) else panic("it's in the file")
+    flip_bit(at)
+    start([])
+    since = checkpoint()
+    for _ in 0..3 {
+      expect send("wifi", rider.ask()) == :nothing
+      expect send("wifi", rider.open()) == :nothing
+    }
+
+    expect since.was_logged("stored data can't be read")
+    finish(edit other, "cafe")
+
+    send_sigterm()
+    flip_bit(at)
+    start([])
+    expect send("wifi", rider.ask()) == rider.status(2)
+    expect send("wifi", rider.open()) == rider.finished()
   })
 }
 
