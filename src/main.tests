@@ -1561,6 +1561,83 @@ test "a finished photo whose entry is damaged gets no reply, until that's repair
   })
 }
 
+// The server finds these waiting for it, so they share a batch. Returns what each sender hears.
+fn send_together(datagrams: [List<u8>]) -> List<List<Heard>> {
+  scenarios.main_host().pause(1s)
+  for at, datagram in datagrams {
+    scenarios.udp_connect_to("phone-{at}", 8090)
+    _ = scenarios.write_bytes("phone-{at}", datagram, 0ms)
+  }
+
+  wait(2s)
+  List.filled_by(datagrams.size, at => listen_to_all("phone-{at}"))
+}
+
+fn without_token(heard: Heard) -> Heard {
+  if heard is :challenge(_) { :challenge([]) } else { heard }
+}
+
+// A request about a finished take, its right reply, and what an ask should hear once it's had that.
+fn request_about(finished: Phone, kind: Int) -> (List<u8>, Heard, Heard) {
+  var same = copy finished, altered = Phone { ..finished, photo: [1, 2] }
+  var again = Phone { ..finished, transfer: finished.transfer + 1000 }
+  var retake = Phone { ..again, take_number: 2 }
+  match kind % 6 {
+    0 => (same.ask(), finished.status(2), finished.status(2))
+    1 => (same.open(), finished.finished(), finished.status(2))
+    2 => (same.piece(0), finished.finished(), finished.status(2))
+    3 => (altered.open(), :refused(2), finished.status(2))
+    4 => (again.open(), :refused(9), finished.status(2))
+    else => (retake.open(), :challenge([]), retake.status(1, retake.last_packet))
+  }
+}
+
+// Returns false if the server finds the damage as it starts.
+fn start_damaged(files: Map<Text, List<u8>>, at: Int) -> Bool {
+  io.remove_tree("data")
+  for path, bytes in files { write_file(path, bytes) }
+  flip_bit(at)
+  scenarios.start_command(flags).wait_for_exit(1s) is none
+}
+
+test "wherever the data is damaged, a request is answered truly, or changes nothing and holds up no other" {
+  sim.allow_panics(1000)
+  set_time_limit(120s)
+  with_server(() => {
+    riders = finish_into_a_file(200).chunks(8).map(chunk => copy chunk[0])
+    requests = List.filled_by(riders.size, at => request_about(riders[at], at))
+    (files, size) = (all_files(with_data: true), table_file().1.size)
+    var silenced = 0
+    for at in 0..size by 2000 {
+      if not start_damaged(files, at) { continue }
+      alone = requests.map(request => without_token(send("alone", request.0)))
+      scenarios.kill()
+
+      expect start_damaged(files, at)
+      for index, heard in send_together(requests.map(request => copy request.0)) {
+        expect heard.map(without_token)
+          == if alone[index] is :nothing { [] } else { [requests[index].1] }
+      }
+
+      scenarios.kill()
+      flip_bit(at)
+      start([])
+      for index, rider in riders {
+        var asker = copy rider
+        expect alone[index] is :nothing or alone[index] == requests[index].1
+        expect send("asker", asker.ask())
+          == if alone[index] is :nothing { rider.status(2) } else { requests[index].2 }
+      }
+
+      scenarios.kill()
+      silenced += alone.count(heard => heard is :nothing)
+      expect alone.any(heard => heard is not :nothing)
+    }
+
+    expect silenced > 0
+  })
+}
+
 // ## Starting and stopping
 
 test "a bad file of keys stops the server from starting, and isn't logged" {
