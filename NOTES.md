@@ -17,6 +17,8 @@
 11. A list shows only my own unfinished uploads. By going on from its last entry, I see each one that stays unfinished meanwhile, exactly once.
 12. Listing changes nothing: it's never challenged, moves no replies and doesn't put off expiry.
 13. Starting without the data never costs a finished photo, or its place in a record.
+14. What can't be read is never treated as though it hadn't been stored.
+15. My request isn't lost because someone else's can't be read.
 
 ## Other rules
 - The data folder has no data if no transfer has ever been opened in it, even if a server has run there. Only a file that's named as the server would name it counts as a photo, a history or a record. A refused start creates no data folder, and if the folder of photos can't be searched, the server doesn't start without data either.

@@ -22,6 +22,8 @@ The file of couriers has a number and a key on each line, and is read at startup
 
 **The data has to be kept and backed up, even when no upload is unfinished.** It's all that remembers which transfer numbers and takes have been used, and which photos each order's record lists. If the data folder is missing or has no data, and the folder of photos has any photo, history or record, the server exits with 2. Restore the data, or use a new folder of photos. An older copy of the data, or another server's, may go unnoticed, and the server can then overwrite photos and records that it doesn't know of.
 
+A request that needs stored data which can't be read gets no reply and changes nothing. The log says so, and names the file. Other requests are answered as usual, and so is that one once the disk can be read again. **Damage that isn't repaired can leave an upload stuck, and in the end stops new pieces** for every courier. So stop the server, and restore the file that the log names from a backup.
+
 A history lists the `paths`, each with its `address`, how many `pieces` came that way first, and whether it was ever `confirmed`. Then come the `events`, each with a time, an address and one of the turns below. After 10,000 events, the rest are only counted, in `events_left_out`, though the next 10,000 confirmations still show in `paths`.
 
 ## Orders and retakes

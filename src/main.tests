@@ -1592,12 +1592,23 @@ fn request_about(finished: Phone, kind: Int) -> (List<u8>, Heard, Heard) {
   }
 }
 
-// Returns false if the server finds the damage as it starts.
-fn start_damaged(files: Map<Text, List<u8>>, at: Int) -> Bool {
+// Runs the server on these files with a bit changed, and then kills it. Returns none if it finds
+// the damage as it starts.
+fn while_damaged<T: Owned>(files: Map<Text, List<u8>>, at: Int, scene: fn() -> T) -> T? {
   io.remove_tree("data")
   for path, bytes in files { write_file(path, bytes) }
   flip_bit(at)
-  scenarios.start_command(flags).wait_for_exit(1s) is none
+  server = scenarios.start_command(flags)
+  if server.wait_for_exit(1s) is some(exit_code) {
+    expect exit_code == 4
+    return none
+  }
+
+  seen = scene()
+  expect server.exit_code() is none
+  server.signal(:kill)
+  _ = server.wait_for_exit(1s)
+  seen
 }
 
 test "wherever the data is damaged, a request is answered truly, or changes nothing and holds up no other" {
@@ -1608,25 +1619,26 @@ test "wherever the data is damaged, a request is answered truly, or changes noth
     requests = List.filled_by(riders.size, at => request_about(riders[at], at))
     (files, size) = (all_files(with_data: true), table_file().1.size)
     var silenced = 0
-    for at in 0..size by 2000 {
-      if not start_damaged(files, at) { continue }
-      alone = requests.map(request => without_token(send("alone", request.0)))
-      scenarios.kill()
+    for at in 0..size by 700 {
+      alone = while_damaged(files, at, () => requests.map(request => send("alone", request.0)))
+        else continue
+      together = while_damaged(
+        files,
+        at,
+        () => send_together(requests.map(request => copy request.0)),
+      ) else panic("it started before")
 
-      expect start_damaged(files, at)
-      for index, heard in send_together(requests.map(request => copy request.0)) {
-        expect heard.map(without_token)
-          == if alone[index] is :nothing { [] } else { [requests[index].1] }
-      }
-
-      scenarios.kill()
       flip_bit(at)
       start([])
-      for index, rider in riders {
-        var asker = copy rider
-        expect alone[index] is :nothing or alone[index] == requests[index].1
-        expect send("asker", asker.ask())
-          == if alone[index] is :nothing { rider.status(2) } else { requests[index].2 }
+      for index, (_, reply, status) in requests {
+        var asker = copy riders[index]
+        if alone[index] is :nothing {
+          expect together[index] == [] and send("asker", asker.ask()) == asker.status(2)
+        } else {
+          expect without_token(alone[index]) == reply
+            and together[index].map(without_token) == [reply]
+          expect send("asker", asker.ask()) == status
+        }
       }
 
       scenarios.kill()

@@ -57,7 +57,7 @@ fn receive_requests(socket: net.Socket, fleet: Couriers) {
 
 fn handle_requests(socket: net.Socket, fleet: Couriers) {
   while queue.pop_many(inbox, max_batch_size) is :ok(batch) {
-    handle_batch(socket, fleet, batch) catch e {
+    handle_in_parts(socket, fleet, batch) catch e {
       // Nothing was acknowledged, so the phones will send it all again.
       Log.line("can't save what has arrived: {e}")
       if tasks.sleep(pause_after_failure) is not :woke { return }
@@ -65,11 +65,42 @@ fn handle_requests(socket: net.Socket, fleet: Couriers) {
   }
 }
 
+// A change that's stopped is tried again in halves, until the request that stops it is by itself.
+// The others keep their order, and still share most of their syncs.
+fn handle_in_parts(socket: net.Socket, fleet: Couriers, take batch: List<Arrival>) {
+  var parts: List<List<Arrival>> = [batch]
+  while not tasks.is_canceled() and parts.pop() is some(part) {
+    if take handle_batch(socket, fleet, part) is some((stopped, report)) {
+      if stopped.size == 1 {
+        log_stop(stopped[0], report)
+      } else {
+        var first = stopped
+        parts.push(first.split_off(first.size / 2))
+        parts.push(first)
+      }
+    }
+  }
+}
+
+fn log_stop(arrival: Arrival, report: tasks.StopReport) {
+  courier = arrival.request.header.id.courier
+  if report.code is some(code) {
+    Log.line("courier {courier} gets no reply, because stored data can't be read: {code}")
+  } else {
+    Log.line("courier {courier} gets no reply: {report}")
+  }
+}
+
 fn arrival_of(sender: net.Peer, datagram: [u8], fleet: Couriers) -> Arrival? {
   Arrival { sender, request: try wire.parse(datagram, fleet), at: Clock.monotonic() }
 }
 
-fn handle_batch(socket: net.Socket, fleet: Couriers, take batch: List<Arrival>) {
+// Returns the batch if its change was stopped, and so saved nothing.
+fn handle_batch(
+  socket: net.Socket,
+  fleet: Couriers,
+  take batch: List<Arrival>,
+) -> (List<Arrival>, tasks.StopReport)? {
   // Nothing is sent until the change is on disk.
   claim before Udp.reply { saved_state.Database.change returned _ }
   claim before answer_senders(_, _, saved, _, _) {
@@ -80,14 +111,10 @@ fn handle_batch(socket: net.Socket, fleet: Couriers, take batch: List<Arrival>) 
     last saved_state.Database<State>.state returned synced and identical(synced.value, saved)
   }
 
-  replies = database.change(rules.no_caller(), (state, tx) => {
-    spec before = state
-    batch.map(arrival => {
-      invariant state.follows_by_requests(before)
-
-      apply_request(edit state, edit tx, arrival)
-    })
-  })
+  // The store stops the task that needs a row which can't be read.
+  replies = tasks.isolated(() => save_batch(batch)) catch tasks.StopReport(report) {
+    return (batch, report)
+  }
 
   var accepted = Set<TransferId>()
   for at, arrival in batch {
@@ -99,6 +126,18 @@ fn handle_batch(socket: net.Socket, fleet: Couriers, take batch: List<Arrival>) 
   // Each transfer gets one acknowledgment for the whole batch. It's read from the saved state, so
   // it never names a piece that a crash could lose.
   for id in accepted { acknowledge(socket, fleet, database.state(), id) }
+  none
+}
+
+fn save_batch(batch: [Arrival]) -> List<Reply?> {
+  database.change(rules.no_caller(), (state, tx) => {
+    spec before = state
+    batch.map(arrival => {
+      invariant state.follows_by_requests(before)
+
+      apply_request(edit state, edit tx, arrival)
+    })
+  })
 }
 
 fn apply_request(edit state: State, edit tx: saved_state.Tx, arrival: Arrival) -> Reply? {
