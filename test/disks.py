@@ -11,8 +11,10 @@ from concurrent.futures import ThreadPoolExecutor
 from pathlib import Path
 
 sys.dont_write_bytecode = True
-from harness import check_saved, new_phone, run, server
-from phone import FINISHED
+from harness import check_saved, listed, new_phone, run, send_part, server
+from phone import FINISHED, PROGRESS
+
+RENAMES = "renameat,renameat2"
 
 
 @contextlib.contextmanager
@@ -89,8 +91,64 @@ def an_entry_that_cant_be_read_silences_only_the_requests_that_need_it():
     assert phone.request(phone.open_packet(), FINISHED) == phone.digest
 
 
+def send_all_but_the_last_piece(phone):
+    send_part(phone, 2)
+    phone.piece_count = 3
+
+
+def check_progress(phone, datagram):
+    phone.send(datagram)
+    replies = (phone.receive(to_packet=phone.last_packet) for _ in range(3))  # 0.9 s in all
+    assert next(filter(None, replies), [None])[0] == PROGRESS
+
+
+def a_rename_that_hangs_holds_up_no_reply():
+    new_phone(12, 42, 2500, order=b"GF-5005").upload()  # so that the folders are there
+    other = new_phone(13, 2, 2500)
+    send_part(other, 0)
+    for phone, folder in [(new_phone(12, 43, 2500), "photos/12"),
+                          (new_phone(12, 44, 2500, order=b"GF-5005", stage="pickup"), "photos/orders")]:
+        send_all_but_the_last_piece(phone)
+        with fault(RENAMES, "delay_enter=12s:when=1", [folder]):
+            began = time.monotonic()
+            check_progress(phone, phone.piece_packet(2))
+            while time.monotonic() - began < 11:
+                check_progress(phone, phone.open_packet())
+                check_progress(other, other.piece_packet(0))
+                time.sleep(0.3)
+        assert phone.request(phone.open_packet(), FINISHED) == phone.digest
+        check_saved(phone)
+    assert listed("GF-5005") == [("12/44.photo", True), ("12/42.photo", True)]
+
+
+def a_rename_that_hangs_holds_up_no_other_photo_and_no_shutdown():
+    for transfer, folder in [(50, "photos/12"), (51, "photos/orders")]:
+        phone = new_phone(12, transfer, 2500, order=b"GF-%d" % transfer)
+        send_all_but_the_last_piece(phone)
+        with fault(RENAMES, "delay_enter=60s", [folder]):
+            phone.send(phone.piece_packet(2))
+            time.sleep(1)
+            began = time.monotonic()
+            # A plain photo has no record, so it needs no rename in either folder.
+            new_phone(14, transfer, 2500).upload()
+            assert time.monotonic() - began < 5
+            server.process.terminate()
+            # strace keeps the thread that it's holding, so only the first is seen to end.
+            began, status = time.monotonic(), Path(f"/proc/{server.process.pid}/status")
+            while "zombie" not in status.read_text():
+                assert time.monotonic() - began < 5
+                time.sleep(0.01)
+        assert server.process.wait(30) == 0
+        server.start()
+        assert phone.request(phone.open_packet(), FINISHED) == phone.digest
+        check_saved(phone)
+        assert listed(f"GF-{transfer}") == [(f"12/{transfer}.photo", True)]
+
+
 if not shutil.which("strace"):
     Path(os.environ["SKIP_FILE"]).write_text("it needs strace")
     sys.exit()
 
-run([an_entry_that_cant_be_read_silences_only_the_requests_that_need_it])
+run([an_entry_that_cant_be_read_silences_only_the_requests_that_need_it,
+     a_rename_that_hangs_holds_up_no_reply,
+     a_rename_that_hangs_holds_up_no_other_photo_and_no_shutdown])
