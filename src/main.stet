@@ -89,6 +89,10 @@ fn refuse_finished_work(photos: Path) {
 }
 
 fn serve_until_stopped(address: net.Address, fleet: Couriers, photos: Path) {
+  // Some calls on files block their thread, even in `cores.without_blocking`. So the thread that
+  // replies makes none but the store's.
+  claim never uses files except [saved_state.Store, store.DiskReads]
+
   _serving = serving.begin()
   socket = net.listen_udp(address.host, address.port)
   Console.line("listening on {address}")
