@@ -24,7 +24,7 @@
 - The data folder has no data if no transfer has ever been opened in it, even if a server has run there. Only a file that's named as the server would name it counts as a photo, a history or a record. A refused start creates no data folder, and if the folder of photos can't be searched, the server doesn't start without data either.
 - A photo's file appears whole, and after its history. After a crash, both may be written a second time.
 - An order's record appears whole, after the photo and before the phone hears `finished`, or is told so by an ask. An order with no saved photo has no record.
-- A complete upload never expires, and no retake ends it. If its files or its order's record can't be written, that's tried again until they can, and the phone keeps getting `progress` meanwhile, even if the folder of photos hangs.
+- A complete upload never expires, and no retake ends it. If its files or its order's record can't be written, that's tried again until they can, and the phone keeps getting `progress` meanwhile, even if the folder of photos hangs. SIGTERM doesn't wait for that folder either.
 - At most four photos are saved at a time, and three of one courier's, so that a backlog doesn't hold up the replies. At most four records are written at a time, and one of each order's.
 - How a transfer ended is remembered for good, even if its files are removed, and its order's record goes on listing it. After `damaged` or `expired`, the phone has to start again under a new number, and with a higher take.
 - Takes count separately for each courier, order and stage, and are remembered for good. After take 255 there can be no other.

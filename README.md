@@ -113,6 +113,7 @@ The rest is only tested, including surviving crashes, power cuts and bad disks. 
 - Someone who can read a phone's packets, and get a copy of each to the server first, can hold up its acknowledgments for as long as they keep that up. Their address is then in the history, with the pieces that they copied, and is confirmed if they pass their challenge on to the phone and copy its answer. They can't change or remove a piece.
 - Someone who has copied an ask can send it again, and hear of that courier's highest take of that order and stage.
 - Someone who has copied a list can send it again, and hear that courier's count and first unfinished upload from that number. By forging the phone's confirmed address, they can have the phone sent the whole reply, of up to 1,083 bytes.
+- A call that hangs in the folder of photos holds up no reply, but it keeps its place among the four photos or four records that are written at a time. Once those are all taken, the rest wait. SIGTERM still stops the server, though the system may keep its process until the call returns.
 - There's no limit on a sender's pace, or on a courier's finished photos. Backing off on a crowded network is the phone's job. A flood of copies of one packet needs no key, and slows the other uploads.
 
 ## The code
@@ -120,4 +121,4 @@ The rest is only tested, including surviving crashes, power cuts and bad disks. 
 - **state.stet** has the stored tables and their rules. **requests.stet** has what each request does to them, **takes.stet** each courier's highest takes, **lists.stet** their lists, and **ending.stet** how a transfer ends.
 - **talk.stet** receives and sends. **wire.stet** has the packets, **couriers.stet** their tags, and **transfer.stet** and **order.stet** the types that they carry.
 - **main.stet** starts and stops the server, and **folders.stet** sees what its folders already hold.
-- **delivery.stet** writes finished photos, and **history.stet** their histories. **recording.stet** writes the orders' records, and **record.stet** says what's in one.
+- **delivery.stet** writes finished photos, on threads of their own, and **history.stet** their histories. **recording.stet** does the same for the orders' records, and **record.stet** says what's in one.

@@ -1,52 +1,84 @@
 // Writes each complete upload to the folder of photos. That's a job, so a crash or a full disk only
 // delays it, and the phone isn't told that its photo is finished until it's done.
-import cores
 import error
 import io
 import sha256
+import tasks
 import server/jobs { Queue }
+import server/mailbox
 import server/store
 import ./state { Assembled, database, Deliveries }
 import ./transfer { TransferId }
 
+// Each holds its photo in memory, and the replies wait while its pieces are removed.
+pub const max_at_once = 4
+
 pub const options = jobs.Options {
   waits: [1s, 5s, 30s],
   give_up: :not_ever,
-  // Each holds its photo in memory, and the replies wait while its pieces are removed.
-  max_concurrent: 4,
+  max_concurrent: max_at_once,
   // On a disk that hangs, each try that timed out would leave a thread stuck.
   try_timeout: forever,
 }
 
+pub data Parcel { id: TransferId, upload: Frozen<Assembled> }
+pub type Outcome = saved | damaged | failed(error.Error)
+
+// Takes photos to the threads that write them.
+pub locked port Writers = mailbox.Mailbox<Parcel, Outcome>
+
 // Returns once it's canceled.
-pub fn run(photos: Path) {
+pub fn run() {
   // allow(mass-assignment): a job's value is an id that this server saved.
   Deliveries {}.run(
     database,
     :exact,
-    job => deliver(photos, job.value),
+    job => deliver(job.value),
     (edit state, edit tx, id, is_saved) => state.settle(edit tx, id, is_saved),
     options,
   )
 }
 
 // A second try writes the same photo under the same name, so it's safe to repeat.
-fn deliver(photos: Path, id: TransferId) -> Bool fails error.Error {
-  // It saves what was assembled for this transfer, and reports how that went.
-  claim before save_if_whole(folder, named, upload) {
-    folder == photos and named == id and any state.State.assemble(_, asked) returned assembled {
-      asked == id and identical(assembled, upload)
+fn deliver(id: TransferId) -> Bool fails error.Error {
+  // It hands over what was assembled for this transfer, and reports how that went.
+  claim before mailbox.call<Parcel, Outcome>(_, parcel) {
+    parcel.id == id and any state.State.assemble(_, asked) returned assembled {
+      asked == id and identical(assembled, parcel.upload.value)
     }
   }
 
-  claim if succeeds { last save_if_whole returned is_saved and is_saved == result }
+  claim if succeeds {
+    last mailbox.call<Parcel, Outcome> returned outcome
+      and if result { outcome is :saved } else { outcome is :damaged }
+  }
 
   upload = store.read_state(database.state(), saved => saved.assemble(id))
-
-  // Otherwise a folder that has stopped answering would hold up every reply.
-  cores.without_blocking(() => save_if_whole(photos, id, upload)) catch e {
-    fail error.other("can't save a photo: {e}")
+  match mailbox.call(Writers, Parcel { id, upload: Frozen.of(upload) }) {
+    :saved => true
+    :damaged => false
+    :failed(e) => fail e
   }
+}
+
+// Writes one photo at a time, until it's canceled. It needs a thread of its own.
+pub fn serve_as_writer(photos: Path) { mailbox.serve(Writers, parcel => write(photos, parcel)) }
+
+fn write(photos: Path, parcel: Parcel) -> Outcome {
+  // It saves what it was handed, and reports how that went.
+  claim before save_if_whole(folder, id, upload) {
+    folder == photos and id == parcel.id and identical(upload, parcel.upload.value)
+  }
+
+  claim if result is :saved { save_if_whole returned true }
+  claim if result is :damaged { save_if_whole returned false }
+
+  // A panic fails only this try.
+  is_saved = tasks.isolated(() => save_if_whole(photos, parcel.id, parcel.upload)) catch e {
+    return :failed(error.other("can't save a photo: {e}"))
+  }
+
+  if is_saved { :saved } else { :damaged }
 }
 
 // Returns false if the photo is damaged. The history goes first, so whoever finds a photo finds its

@@ -4,12 +4,14 @@
 // README.md describes the protocol.
 
 import cli
+import cores
 import io
 import net
 import serving
 import system
 import tasks
 import server/config
+import server/mailbox
 import server/saved_state
 import server/saved_state_disk
 import server/store
@@ -68,13 +70,11 @@ fn main() {
   if not folders.has_store(options.data.path()) { refuse_finished_work(photos) }
   io.make_folders(photos)
   with saved_state.Store = saved_state_disk.open_in(database, options.data.path()) {
-    database.upkeep().run(() => {
-      if store.read_state(database.state(), saved => saved.is_empty()) {
-        refuse_finished_work(photos)
-      }
+    if store.read_state(database.state(), saved => saved.is_empty()) {
+      refuse_finished_work(photos)
+    }
 
-      serve_until_stopped(options.listen, fleet, photos)
-    })
+    serve_on_threads(options.listen, fleet, photos)
   }
 }
 
@@ -88,7 +88,25 @@ fn refuse_finished_work(photos: Path) {
   }
 }
 
-fn serve_until_stopped(address: net.Address, fleet: Couriers, photos: Path) {
+// Each photo or record that's being written has a thread, so one that hangs holds up nothing else.
+fn serve_on_threads(address: net.Address, fleet: Couriers, photos: Path) {
+  with delivery.Writers = mailbox.new(), recording.Writers = mailbox.new() {
+    cores.each(1 + 2 * delivery.max_at_once, thread => {
+      if thread == 0 {
+        database.upkeep().run(() => serve_until_stopped(address, fleet))
+
+        // Returning would wait for the writers. The next start writes whatever they hadn't.
+        tasks.quit(0)
+      } else if thread <= delivery.max_at_once {
+        delivery.serve_as_writer(photos)
+      } else {
+        recording.serve_as_writer(photos)
+      }
+    })
+  }
+}
+
+fn serve_until_stopped(address: net.Address, fleet: Couriers) {
   // Some calls on files block their thread, even in `cores.without_blocking`. So the thread that
   // replies makes none but the store's.
   claim never uses files except [saved_state.Store, store.DiskReads]
@@ -101,15 +119,10 @@ fn serve_until_stopped(address: net.Address, fleet: Couriers, photos: Path) {
       talk.serve(socket, fleet)
       if not tasks.is_canceled() { fail config.exit_error(1, "the socket failed") }
     },
-    () => tasks.cancel_when(() => run_jobs(photos), () => { _ = Signal.wait_for_term() }),
+    () => tasks.cancel_when(run_jobs, () => { _ = Signal.wait_for_term() }),
   )
 }
 
-fn run_jobs(photos: Path) {
-  _ = tasks.all(
-    () => delivery.run(photos),
-    () => recording.run(photos),
-    state.expire_uploads,
-    state.discard_superseded,
-  )
+fn run_jobs() {
+  _ = tasks.all(delivery.run, recording.run, state.expire_uploads, state.discard_superseded)
 }

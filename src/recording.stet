@@ -1,9 +1,10 @@
 // Writes an order's record after each of its photos has been saved. That's a job of its own, so a
 // record that can't be written doesn't have its photo written again, or hold up any other.
-import cores
 import error
 import io
+import tasks
 import server/jobs { Queue }
+import server/mailbox
 import server/store
 import ./delivery
 import ./record { Record }
@@ -14,34 +15,48 @@ import ./transfer { TransferId }
 // was read earlier could be written later, and leave out a photo that's finished.
 const options = jobs.Options { ..delivery.options, max_concurrent_per_owner: 1 }
 
+// Takes records to the threads that write them, which reply with none if that worked.
+pub locked port Writers = mailbox.Mailbox<Record, error.Error?>
+
 // Returns once it's canceled.
-pub fn run(photos: Path) {
+pub fn run() {
   // allow(mass-assignment): a job's value is an id that this server saved.
   Recordings {}.run(
     database,
     :exact,
-    job => update_record(photos, job.value),
+    job => update_record(job.value),
     (edit state, _, id, _) => state.finish_recorded(id),
     options,
   )
 }
 
-fn update_record(photos: Path, id: TransferId) fails error.Error {
-  // It succeeds only once it has saved the record that it has just read for this transfer.
-  claim before save_record(folder, written) {
-    folder == photos and any state.State.record_for(_, asked) returned found {
+fn update_record(id: TransferId) fails error.Error {
+  // It succeeds only once a writer has saved the record that it has just read for this transfer.
+  claim before mailbox.call<Record, error.Error?>(_, written) {
+    any state.State.record_for(_, asked) returned found {
       asked == id and identical(found, written)
     }
   }
 
-  claim if succeeds { save_record returned _ }
+  claim if succeeds { mailbox.call<Record, error.Error?> returned none }
 
   latest = store.read_state(database.state(), saved => saved.record_for(id))
+  if mailbox.call(Writers, latest) is some(e) { fail e }
+}
 
-  // Otherwise a folder that has stopped answering would hold up every reply.
-  cores.without_blocking(() => save_record(photos, latest)) catch e {
-    fail error.other("can't save an order's record: {e}")
+// Writes one record at a time, until it's canceled. It needs a thread of its own.
+pub fn serve_as_writer(photos: Path) { mailbox.serve(Writers, latest => write(photos, latest)) }
+
+fn write(photos: Path, latest: Record) -> error.Error? {
+  claim before save_record(folder, written) { folder == photos and identical(written, latest) }
+  claim if result is none { save_record returned _ }
+
+  // A panic fails only this try.
+  tasks.isolated(() => save_record(photos, latest)) catch e {
+    return error.other("can't save an order's record: {e}")
   }
+
+  none
 }
 
 fn save_record(photos: Path, latest: Record) {

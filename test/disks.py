@@ -29,7 +29,7 @@ def fault(calls, effect, paths):
             assert b"attached" in tracer.stderr.readline()
             yield
         finally:
-            tracer.terminate()
+            tracer.kill()  # If it were asked to stop, it would wait for a call that it was holding.
 
 
 def reply_to(phone, datagram):
