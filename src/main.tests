@@ -1650,6 +1650,33 @@ test "wherever the data is damaged, a request is answered truly, or changes noth
   })
 }
 
+// ## Data that can't be saved
+
+test "on a full disk, a courier can still learn that a photo is safe" {
+  with_server(() => {
+    var first = shot(42, 1, "GF-5005", courier: 12), retake = shot(45, 2, "GF-5005", courier: 12)
+    var other = plain_shot(2, courier: 13)
+    finish(edit first)
+    expect other.join("cafe") == :has([])
+    set_disk_fault(:full)
+    for (request, reply) in [
+      (first.ask(), first.status(2)),
+      (first.list(), listing(0, [])),
+      (first.open(), first.finished()),
+    ] {
+      for _ in 0..3 {
+        expect send("cafe", other.piece(1)) == :nothing
+        expect send_together([other.piece(1), retake.open(), request]) == [[], [], [reply]]
+      }
+    }
+
+    set_disk_fault(:ok)
+    wait(2s)
+    finish(edit other, "cafe")
+    finish(edit retake)
+  })
+}
+
 // ## Starting and stopping
 
 test "a bad file of keys stops the server from starting, and isn't logged" {
