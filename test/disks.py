@@ -12,7 +12,7 @@ from pathlib import Path
 
 sys.dont_write_bytecode = True
 from harness import check_saved, listed, new_phone, run, send_part, server
-from phone import FINISHED, PROGRESS
+from phone import FINISHED, LISTING, PROGRESS, STATUS
 
 RENAMES = "renameat,renameat2"
 
@@ -96,10 +96,10 @@ def send_all_but_the_last_piece(phone):
     phone.piece_count = 3
 
 
-def check_progress(phone, datagram):
+def check_reply(phone, datagram, kind):
     phone.send(datagram)
     replies = (phone.receive(to_packet=phone.last_packet) for _ in range(3))  # 0.9 s in all
-    assert next(filter(None, replies), [None])[0] == PROGRESS
+    assert next(filter(None, replies), [None])[0] == kind
 
 
 def a_rename_that_hangs_holds_up_no_reply():
@@ -111,10 +111,10 @@ def a_rename_that_hangs_holds_up_no_reply():
         send_all_but_the_last_piece(phone)
         with fault(RENAMES, "delay_enter=12s:when=1", [folder]):
             began = time.monotonic()
-            check_progress(phone, phone.piece_packet(2))
+            check_reply(phone, phone.piece_packet(2), PROGRESS)
             while time.monotonic() - began < 11:
-                check_progress(phone, phone.open_packet())
-                check_progress(other, other.piece_packet(0))
+                check_reply(phone, phone.open_packet(), PROGRESS)
+                check_reply(other, other.piece_packet(0), PROGRESS)
                 time.sleep(0.3)
         assert phone.request(phone.open_packet(), FINISHED) == phone.digest
         check_saved(phone)
@@ -145,10 +145,28 @@ def a_rename_that_hangs_holds_up_no_other_photo_and_no_shutdown():
         assert listed(f"GF-{transfer}") == [(f"12/{transfer}.photo", True)]
 
 
+# The store also keeps a change waiting, for 10 s at a time, once damage has stopped its merges.
+def a_change_that_waits_holds_up_no_request_that_saves_nothing():
+    done, stuck = new_phone(15, 1, 10, order=b"GF-7007"), new_phone(15, 2, 1 << 20)
+    done.upload()
+    done.hop()
+    send_part(stuck, 0)
+    with fault("fdatasync", "delay_enter=60s", glob.glob("data/state.[01]")):
+        for _ in range(100):  # more than the server will keep waiting
+            for index in range(64):
+                stuck.send(stuck.piece_packet(index))
+            time.sleep(0.01)
+        assert stuck.receive() is None
+        check_reply(done, done.ask_packet(), STATUS)
+        check_reply(done, done.list_packet(0), LISTING)
+        check_reply(done, done.open_packet(), FINISHED)
+
+
 if not shutil.which("strace"):
     Path(os.environ["SKIP_FILE"]).write_text("it needs strace")
     sys.exit()
 
 run([an_entry_that_cant_be_read_silences_only_the_requests_that_need_it,
      a_rename_that_hangs_holds_up_no_reply,
-     a_rename_that_hangs_holds_up_no_other_photo_and_no_shutdown])
+     a_rename_that_hangs_holds_up_no_other_photo_and_no_shutdown,
+     a_change_that_waits_holds_up_no_request_that_saves_nothing])
