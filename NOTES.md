@@ -18,7 +18,7 @@
 12. Listing changes nothing: it's never challenged, moves no replies and doesn't put off expiry.
 13. Starting without the data never costs a finished photo, or its place in a record.
 14. What can't be read is never treated as though it hadn't been stored.
-15. My request isn't lost because someone else's can't be read.
+15. My request isn't lost because someone else's can't be read or saved.
 
 ## Other rules
 - The data folder has no data if no transfer has ever been opened in it, even if a server has run there. Only a file that's named as the server would name it counts as a photo, a history or a record. A refused start creates no data folder, and if the folder of photos can't be searched, the server doesn't start without data either.
@@ -35,7 +35,8 @@
 - If two copies of a piece differ, the first is kept.
 - A refused packet changes nothing, not even the path.
 - A late packet that brings no new piece or answer writes nothing to the disk.
-- While the data's disk is failing or full, what can't be saved gets no reply.
+- While the data's disk is failing or full, what can't be saved gets no reply. A request that saves nothing is still answered, from what's stored.
+- Such a request doesn't wait for others to be saved, so an ask or a list may not show a packet that hasn't had its own reply yet. Only a refusal for reason 1 or 5 waits its turn, since an open or a piece that came just before may make the packet good.
 - The photos and the data can be read only by the server's own user.
 
 ### Accepted limits

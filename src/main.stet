@@ -35,7 +35,7 @@ claim never uses Udp except [
 // Nor is there a way round the claims of these.
 claim never uses wire.parse except [talk.receive_requests]
 claim never uses state.State.receive except [talk.apply_request]
-claim never uses talk.acknowledge except [talk.handle_batch]
+claim never uses talk.acknowledge except [talk.handle_batch, talk.answer_from_store]
 claim never uses state.State.settle except [delivery.run]
 claim never uses state.State.finish_recorded except [recording.run]
 

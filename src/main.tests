@@ -1215,13 +1215,17 @@ test "a list is cut short once its address is no longer confirmed, however often
 test "a list is cut short if its address stops being confirmed while the reply waits for the disk" {
   (pause, entries) = each((1s, 2), (28s, 1))
   with_server(() => {
-    var riders = two_uploads(), other = plain_shot(1, courier: 11)
+    var other = copy finish_into_a_file(200)[100]
+    file = table_file().0
+    start([])
+    var riders = two_uploads()
     _ = riders[0].join("wifi")
     wait(pause)
-    set_disk_fault(:slow(3s))
-    _ = send("cafe", other.open())
+    set_disk_fault(:stalled(file))
+    expect send("cafe", other.ask()) == :nothing
     expect list_from("wifi") == :nothing
 
+    wait(3s)
     set_disk_fault(:ok)
     wait(10s)
     expect listen_to_all("wifi") == [listing(2, riders[..entries])]

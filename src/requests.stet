@@ -298,65 +298,115 @@ pub fn State.receive(edit self, edit tx: Tx, arrival: Arrival, new_token: Token)
 
   id = arrival.request.header.id
   message = arrival.request.message
+  if @reply_without_change(id, message) is some(reply) { return reply }
+  if message is :open(size, digest, label) and not @uploads.has(id) {
+    @open(edit tx, id, Photo { size, digest }, label)
+  } else if message is :piece(index, bytes) {
+    was_last = @add_piece(id, index, Piece { bytes, source: endpoint_of(arrival.sender) })
+    if was_last { Deliveries {}.add(edit tx, "{id.courier}", id) }
+  }
+
+  :challenge(try @follow(arrival, new_token, tx.now))
+}
+
+// Returns none for a request that's to be accepted.
+pub fn State.reply_without_change(self, id: TransferId, message: Message) -> Reply? {
+  claim if message is :ask(subject) {
+    result is some(:status(status)) and if @is_valid() { @has_status(id.courier, subject, status) }
+  } else if message is :list(lowest) {
+    result is some(:listing(listing)) and @has_listing(id.courier, lowest, listing)
+  } else {
+    result == @rejection_of(id, message)
+  }
+
   if message is :open(_, _, _) | :piece(_, _) | :answer(_)
       and not @uploads.has(id)
       and @receipts.get(id) is some(receipt) {
     return receipt.reply_to(message)
   }
 
-  {
-    match message {
-      :bad_label => fail Refusal.bad_label
-      :ask(subject) => return :status(@status_of(id.courier, subject))
-      :list(lowest) => return :listing(@listing_of(id.courier, lowest))
-      :open(size, digest, label) => @open(edit tx, id, size, digest, label)
-      :piece(index, bytes) => {
-        was_last = @add_piece(id, index, Piece { bytes, source: endpoint_of(arrival.sender) })
-        if was_last { Deliveries {}.add(edit tx, "{id.courier}", id) }
-      }
-      :answer(_) => if not @uploads.has(id) { fail Refusal.unknown }
-    }
-  } catch refusal {
-    return :refused(refusal)
+  match message {
+    :bad_label => :refused(:bad_label)
+    :ask(subject) => :status(@status_of(id.courier, subject))
+    :list(lowest) => :listing(@listing_of(id.courier, lowest))
+    :open(size, digest, label) => :refused(try @refusal_of_open(id, size, digest, label))
+    :piece(index, bytes) => :refused(try @refusal_of_piece(id, index, bytes.size))
+    :answer(_) => if @uploads.has(id) { none } else { :refused(:unknown) }
   }
-
-  :challenge(try @follow(arrival, new_token, tx.now))
 }
 
-// Opening a transfer again changes nothing, so a phone can repeat it.
-fn State.open(edit self, edit tx: Tx, id: TransferId, size: u32, digest: Digest, label: Label?)
-    fails Refusal {
-  proved require @uploads.row(id) is not none or @receipts.row(id) is none
+// A phone may repeat an open.
+fn State.refusal_of_open(
+  self,
+  id: TransferId,
+  size: u32,
+  digest: Digest,
+  label: Label?,
+) -> Refusal? {
+  photo = Photo { size: PhotoSize.of(size) else return :bad_size, digest }
+  if @uploads.get(id) is some(upload) {
+    return if upload.photo == photo and upload.label == label { none } else { :conflict }
+  }
+
+  if label is some(wanted) {
+    if not @is_higher(id.courier, wanted) { return :superseded }
+    if @superseded_by(id.courier, wanted) is not none { return none }
+  }
+
+  is_full = @uploads.count_by(it => it.courier, id.courier) >= max_uploads_per_courier
+  if is_full { :too_many } else { none }
+}
+
+fn State.refusal_of_piece(self, id: TransferId, number: u16, size: Size) -> Refusal? {
+  upload = @uploads.get(id) else return :unknown
+  index = PieceIndex.of(number) else return :bad_piece
+  if upload.photo.fits(index, size) and upload.received.has_room_for(index) {
+    none
+  } else {
+    :bad_piece
+  }
+}
+
+// Whether accepting it would leave nothing to save, since it's late and brings no new piece or
+// answer.
+pub fn State.is_repeat(self, arrival: Arrival) -> Bool {
+  claim if result {
+    @uploads.row(arrival.request.header.id) is some(upload)
+      and arrival.request.header.packet <= upload.newest_packet
+      and not @is_answered_by(arrival)
+      and if arrival.request.message is :piece(index, _) { upload.received.has(index) }
+  }
+
+  Header { id, packet } = arrival.request.header
+  upload = @uploads.get(id) else return false
+  packet <= upload.newest_packet and match arrival.request.message {
+    :piece(index, _) => upload.received.has(index)
+    else => not (@routes.get(id) is some(way) and way.is_answered_by(packet_of(arrival)))
+  }
+}
+
+fn State.open(edit self, edit tx: Tx, id: TransferId, photo: Photo, label: Label?) {
+  proved require @uploads.row(id) is none and @receipts.row(id) is none
+  proved require if label is some(wanted) {
+    wanted.take_number > (@highest_take(id.courier, wanted.subject)?.number else 0)
+  }
+
   claim if (old self).is_valid() { @is_valid() }
-  claim if fails { identical(self, old self) }
   claim @follows_by_requests(old self)
 
-  photo = Photo { size: PhotoSize.of(size) else fail :bad_size, digest }
-  if @uploads.get(id) is some(upload) {
-    if upload.photo != photo or upload.label != label { fail :conflict }
-    return
+  if label is some(accepted) {
+    if @superseded_by(id.courier, accepted) is some(earlier) { @supersede(edit tx, earlier) }
+    @remember_take(id, accepted)
   }
 
-  superseded = if label is some(wanted) { @superseded_by(id.courier, wanted) } else { none }
-  if superseded is some(earlier) {
-    @supersede(edit tx, earlier)
-  } else if @uploads.count_by(it => it.courier, id.courier) >= max_uploads_per_courier {
-    fail :too_many
-  }
-
-  if label is some(accepted) { @remember_take(id, accepted) }
   @uploads.insert(id, Upload { photo, heard_at: tx.now, label })
   prove @has_opened(old self, id, label)
   proof takes_stay_valid(old self, self, id, label)
 }
 
 // The first copy of a piece is the one that's kept. Returns true if this was the last one missing.
-fn State.add_piece(edit self, id: TransferId, number: u16, take piece: Piece) -> Bool
-    fails Refusal {
-  var upload = @uploads.get(id) else fail :unknown
-  index = PieceIndex.of(number) else fail :bad_piece
-  if not upload.photo.fits(index, piece.bytes.size) { fail :bad_piece }
-  if not upload.received.has_room_for(index) { fail :bad_piece }
+fn State.add_piece(edit self, id: TransferId, index: PieceIndex, take piece: Piece) -> Bool {
+  var upload = @uploads.get(id) else panic("a piece of an unknown transfer has been refused")
   if upload.received.has(index) { return false }
 
   @pieces.insert((id, index), piece)
@@ -384,8 +434,7 @@ fn State.follow(edit self, arrival: Arrival, new_token: Token, now: Moment) -> T
   Header { id, packet: number } = arrival.request.header
   var upload = @uploads.get(id) else panic("a packet for an unknown transfer has been refused")
   var way = @routes.get(id) else Route.new<net.Peer>(upload.newest_packet)
-  answer = if arrival.request.message is :answer(token) { some(token) } else { none }
-  decision = way.hear(Packet { sender: arrival.sender, number, answer, at: arrival.at }, new_token)
+  decision = way.hear(packet_of(arrival), new_token)
   for (turn, peer) in decision.turns {
     if @should_keep_event(id, upload.event_count, turn) {
       @events.insert((id, upload.event_count), Event { at: now, turn, address: endpoint_of(peer) })
@@ -411,6 +460,11 @@ fn State.should_keep_event(self, id: TransferId, number: Int, turn: Turn) -> Boo
   number < history.max_events
     or (turn is :confirmed
       and @events.count_under(id) < history.max_events + max_late_confirmations)
+}
+
+fn packet_of(arrival: Arrival) -> Packet<net.Peer> {
+  answer = if arrival.request.message is :answer(token) { some(token) } else { none }
+  Packet { sender: arrival.sender, number: arrival.request.header.packet, answer, at: arrival.at }
 }
 
 fn endpoint_of(peer: net.Peer) -> Endpoint {

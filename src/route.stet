@@ -87,6 +87,14 @@ pub fn Route.is_confirmed(self, address: A, now: MonotonicTime) -> Bool {
   })
 }
 
+// Whether the packet brings back the token that its address was sent, in time.
+pub fn Route.is_answered_by(self, packet: Packet<A>) -> Bool {
+  @trial is some(trial)
+    and trial.address == packet.sender
+    and packet.answer == trial.token
+    and packet.at - trial.began_at < trial_time
+}
+
 // `new_token` is used if the packet starts a trial, and has to be unpredictable.
 pub fn Route.hear(edit self, packet: Packet<A>, new_token: Token) -> Decision<A> {
   spec is_late = packet.number <= old @newest

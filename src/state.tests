@@ -23,11 +23,8 @@ fn sample(is_complete: Bool = false, label: Label? = none) -> State {
     label,
   })
 
-  _ = state.add_piece(id, 0, piece_of(1024)) catch _ { panic("it fits") }
-  if is_complete {
-    _ = state.add_piece(id, 1, piece_of(1)) catch _ { panic("it fits") }
-  }
-
+  _ = state.add_piece(id, 0, piece_of(1024))
+  if is_complete { _ = state.add_piece(id, 1, piece_of(1)) }
   state
 }
 

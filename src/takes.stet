@@ -108,13 +108,17 @@ spec fn State.has_status(self, courier: CourierId, subject: Subject, answer: Sta
     }
 }
 
+fn State.is_higher(self, courier: CourierId, label: Label) -> Bool {
+  claim result == (label.take_number > (@highest_take(courier, label.subject)?.number else 0))
+
+  label.take_number > (@highest_takes.get(takes_key(courier, label.subject))?.number else 0)
+}
+
 // Returns the upload that has to end if this take is accepted, if there is one.
-fn State.superseded_by(self, courier: CourierId, label: Label) -> TransferId? fails Refusal {
-  claim fails == (label.take_number <= (@highest_take(courier, label.subject)?.number else 0))
-  claim if succeeds { result == @incomplete_take(courier, label) }
+fn State.superseded_by(self, courier: CourierId, label: Label) -> TransferId? {
+  claim result == @incomplete_take(courier, label)
 
   highest = try @highest_takes.get(takes_key(courier, label.subject))
-  if label.take_number <= highest.number { fail :superseded }
   earlier = TransferId { courier, number: highest.transfer }
   if (try @uploads.get(earlier)).is_complete() { none } else { earlier }
 }

@@ -1,10 +1,14 @@
-// Receives requests, and handles them in batches. Each batch is one change to the store, so it
-// shares one sync of the disk, and its replies are sent only after that.
+// Receives requests, and handles them in batches. Those that save nothing are answered from what's
+// stored, so no trouble with saving holds them up. The others wait their turn. Each batch of them
+// is one change to the store, so it shares one sync of the disk, and its replies are sent only
+// after that.
+import error
 import net
 import queue
 import tasks
 import server/rules
 import server/saved_state
+import server/store
 import ./couriers { Couriers }
 import ./state { Arrival, database, State }
 import ./transfer { TransferId }
@@ -12,7 +16,7 @@ import ./wire { Header, Reply }
 
 const max_batch_size = 1024
 const max_waiting = 4 * max_batch_size
-const pause_after_failure = 1s
+const min_log_interval = 1s
 
 // An address that may be forged is sent at most this many bytes for each that it has sent.
 const max_amplification = 3
@@ -21,10 +25,24 @@ shared port Inbox = queue.Queue<Arrival> { handle }
 
 fn inbox(take request: queue.Request<Arrival>) -> queue.Response<Arrival> { Inbox.handle(request) }
 
+// The requests that are waiting for a change.
+shared port Unsaved = queue.Queue<Arrival> { handle }
+
+fn unsaved(take request: queue.Request<Arrival>) -> queue.Response<Arrival> {
+  Unsaved.handle(request)
+}
+
 // Returns once it's canceled, or the socket has failed.
 pub fn serve(socket: net.Socket, fleet: Couriers) {
-  with Inbox = queue.Queue<Arrival>.new(max_waiting) {
-    tasks.cancel_when(() => receive_requests(socket, fleet), () => handle_requests(socket, fleet))
+  with Inbox = queue.Queue<Arrival>.new(max_waiting),
+      Unsaved = queue.Queue<Arrival>.new(max_waiting) {
+    tasks.cancel_when(
+      () => receive_requests(socket, fleet),
+      () => tasks.cancel_when(
+        () => sort_requests(socket, fleet),
+        () => save_requests(socket, fleet),
+      ),
+    )
   }
 }
 
@@ -55,52 +73,133 @@ fn receive_requests(socket: net.Socket, fleet: Couriers) {
   }
 }
 
-fn handle_requests(socket: net.Socket, fleet: Couriers) {
+fn arrival_of(sender: net.Peer, datagram: [u8], fleet: Couriers) -> Arrival? {
+  Arrival { sender, request: try wire.parse(datagram, fleet), at: Clock.monotonic() }
+}
+
+// ## Requests that save nothing
+
+fn sort_requests(socket: net.Socket, fleet: Couriers) {
   while queue.pop_many(inbox, max_batch_size) is :ok(batch) {
-    handle_in_parts(socket, fleet, batch) catch e {
-      // Nothing was acknowledged, so the phones will send it all again.
-      Log.line("can't save what has arrived: {e}")
-      if tasks.sleep(pause_after_failure) is not :woke { return }
+    // If too many are waiting, the rest are dropped, and their phones send them again.
+    for arrival in take answer_from_store(socket, fleet, batch, has_had_turn: false) {
+      _ = queue.try_put(unsaved, arrival)
     }
   }
 }
 
+type Verdict = reply(Reply) | acknowledge | needs_change | unreadable
+
+// Returns the requests that it has left for a change.
+fn answer_from_store(
+  socket: net.Socket,
+  fleet: Couriers,
+  take batch: List<Arrival>,
+  has_had_turn: Bool,
+) -> List<Arrival> {
+  saved = database.state()
+  verdicts = store.read_state(
+    saved,
+    state => batch.map(arrival => judge(state, arrival, has_had_turn)),
+  ) catch _ {
+    batch.map(
+      arrival => store.read_state(saved, state => judge(state, arrival, has_had_turn)) catch e {
+        log_unread(arrival, "{e}")
+        Verdict.unreadable
+      }
+    )
+  }
+
+  var answered = List<Arrival>(), replies = List<Reply?>(), left = List<Arrival>()
+  var repeated = Set<TransferId>()
+  for at, arrival in take batch {
+    match verdicts[at] {
+      :reply(reply) => {
+        answered.push(arrival)
+        replies.push(reply)
+      }
+      :acknowledge => repeated.add(arrival.request.header.id)
+      :needs_change => left.push(arrival)
+      :unreadable => {}
+    }
+  }
+
+  answer_senders(socket, fleet, database.state(), answered, replies)
+  for id in repeated { acknowledge(socket, fleet, database.state(), id) }
+  left
+}
+
+fn judge(saved: State, arrival: Arrival, has_had_turn: Bool) -> Verdict {
+  match saved.reply_without_change(arrival.request.header.id, arrival.request.message) {
+    // The open or the pieces that were sent just before it may still be waiting to be saved.
+    some(:refused(:unknown | :bad_piece)) if not has_had_turn => :needs_change
+    some(reply) => :reply(reply)
+    none => if saved.is_repeat(arrival) { :acknowledge } else { :needs_change }
+  }
+}
+
+fn log_unread(arrival: Arrival, reason: LogLine) {
+  if tasks.is_canceled() { return }
+  courier = arrival.request.header.id.courier
+  Log.line("courier {courier} gets no reply, because stored data can't be read: {reason}")
+}
+
+// ## Requests that need a change
+
+fn save_requests(socket: net.Socket, fleet: Couriers) {
+  var logged_at: MonotonicTime? = none
+  while queue.pop_many(unsaved, max_batch_size) is :ok(batch) {
+    refusal = handle_in_parts(socket, fleet, batch) else continue
+    now = Clock.monotonic()
+    if logged_at is some(earlier) and now - earlier < min_log_interval { continue }
+    Log.line("can't save what has arrived: {refusal}")
+    logged_at = now
+  }
+}
+
+// Why a change has failed. The store refuses any change alike, as on a full disk. But a change is
+// stopped by one of its own requests, such as one that needs a row which can't be read.
+type Failure = refused(error.Error) | stopped(tasks.StopReport)
+
 // A change that's stopped is tried again in halves, until the request that stops it is by itself.
-// The others keep their order, and still share most of their syncs.
-fn handle_in_parts(socket: net.Socket, fleet: Couriers, take batch: List<Arrival>) {
-  var parts: List<List<Arrival>> = [batch]
+// The others keep their order, and still share most of their syncs. Returns the store's last
+// refusal, if there was one.
+fn handle_in_parts(socket: net.Socket, fleet: Couriers, take batch: List<Arrival>) -> error.Error? {
+  var parts: List<List<Arrival>> = [batch], refusal: error.Error? = none
   while not tasks.is_canceled() and parts.pop() is some(part) {
-    if take handle_batch(socket, fleet, part) is some((stopped, report)) {
-      if stopped.size == 1 {
-        log_stop(stopped[0], report)
-      } else {
-        var first = stopped
+    match take handle_batch(socket, fleet, part) {
+      none => {}
+      some((failed, :refused(e))) => {
+        // Those that needed the change get no reply, so their phones will send them again.
+        _ = answer_from_store(socket, fleet, failed, has_had_turn: true)
+        refusal = e
+      }
+      some((failed, :stopped(report))) if failed.size == 1 => log_stop(failed[0], report)
+      some((failed, :stopped(_))) => {
+        var first = failed
         parts.push(first.split_off(first.size / 2))
         parts.push(first)
       }
     }
   }
+
+  refusal
 }
 
 fn log_stop(arrival: Arrival, report: tasks.StopReport) {
-  courier = arrival.request.header.id.courier
   if report.code is some(code) {
-    Log.line("courier {courier} gets no reply, because stored data can't be read: {code}")
+    log_unread(arrival, "{code}")
   } else {
-    Log.line("courier {courier} gets no reply: {report}")
+    Log.line("courier {arrival.request.header.id.courier} gets no reply: {report}")
   }
 }
 
-fn arrival_of(sender: net.Peer, datagram: [u8], fleet: Couriers) -> Arrival? {
-  Arrival { sender, request: try wire.parse(datagram, fleet), at: Clock.monotonic() }
-}
-
-// Returns the batch if its change was stopped, and so saved nothing.
+// If the change fails, it sends nothing, and returns the batch.
 fn handle_batch(
   socket: net.Socket,
   fleet: Couriers,
   take batch: List<Arrival>,
-) -> (List<Arrival>, tasks.StopReport)? {
+) -> (List<Arrival>, Failure)? {
   // Nothing is sent until the change is on disk.
   claim before Udp.reply { saved_state.Database.change returned _ }
   claim before answer_senders(_, _, saved, _, _) {
@@ -111,9 +210,14 @@ fn handle_batch(
     last saved_state.Database<State>.state returned synced and identical(synced.value, saved)
   }
 
-  // The store stops the task that needs a row which can't be read.
-  replies = tasks.isolated(() => save_batch(batch)) catch tasks.StopReport(report) {
-    return (batch, report)
+  replies = tasks.isolated(() => save_batch(batch)) catch e {
+    return (
+      batch,
+      match e {
+        error.Error(refusal) => Failure.refused(refusal)
+        tasks.StopReport(report) => Failure.stopped(report)
+      },
+    )
   }
 
   var accepted = Set<TransferId>()
