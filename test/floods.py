@@ -1,0 +1,86 @@
+#!/usr/bin/env python3
+"""Floods the built server with copied packets, which needs no key, and times other couriers."""
+import contextlib
+import glob
+import itertools
+import multiprocessing
+import socket
+import sys
+import time
+from pathlib import Path
+
+sys.dont_write_bytecode = True
+from harness import SERVER, check_saved, new_phone, run, send_part, server
+from phone import LISTING
+
+transfers = itertools.count(1)
+
+
+def new_socket():
+    return socket.socket(socket.AF_INET, socket.SOCK_DGRAM)
+
+
+def replay(datagrams, senders, rate, seconds):
+    copies, began, sent = zip(itertools.cycle(datagrams), itertools.cycle(senders)), time.monotonic(), 0
+    while (elapsed := time.monotonic() - began) < seconds:
+        if sent > rate * elapsed:
+            time.sleep(0.0005)
+            continue
+        for datagram, sender in itertools.islice(copies, 50):
+            sender.sendto(datagram, SERVER)
+        sent += 50
+    return sent
+
+
+@contextlib.contextmanager
+def flood(datagrams, senders):
+    stranger = multiprocessing.get_context("fork").Process(target=replay, args=(datagrams, senders, rate, 20))
+    stranger.start()
+    try:
+        time.sleep(0.5)
+        yield
+    finally:
+        stranger.kill()
+        stranger.join()
+
+
+def processor_time():
+    threads = glob.glob(f"/proc/{server.process.pid}/task/*/schedstat")
+    return sum(int(Path(thread).read_text().split()[0]) for thread in threads) / 1e9
+
+
+def time_upload():
+    phone, began = new_phone(14, next(transfers), 3 << 20), time.monotonic()
+    phone.upload()
+    check_saved(phone)
+    return time.monotonic() - began
+
+
+def measure_copied_asks():
+    """The rate is 100,000 a second, unless this machine or build can't easily keep up with that."""
+    global owner, rate, time_limit
+    phones = [new_phone(9, at, 2500, order=b"%032d" % at) for at in range(100)]
+    for phone in phones:
+        send_part(phone, 1)
+    owner = phones[-1]
+    before = processor_time()
+    sent = replay([owner.ask_packet()], [new_socket()], 10_000, 1)
+    rate = min(100_000, 0.5 * sent / (processor_time() - before))
+    with flood([owner.ask_packet()], [new_socket()]):
+        time_limit = max(3, 3 * time_upload())
+    print(f"{rate:.0f} copies a second, and {time_limit:.1f} s for 3 MiB")
+
+
+def check_flood(datagrams, senders):
+    with flood(datagrams, senders):
+        assert time_upload() < time_limit
+        phone, began = new_phone(9, 0, 1), time.monotonic()
+        assert phone.request(phone.list_packet(0), LISTING)[0] == 100
+        assert time.monotonic() - began < 3
+
+
+def a_copied_list_stalls_nobody():
+    check_flood([owner.list_packet(0)], [new_socket()])
+
+
+run([measure_copied_asks, a_copied_list_stalls_nobody])
