@@ -11,7 +11,7 @@ from pathlib import Path
 
 sys.dont_write_bytecode = True
 from harness import SERVER, check_saved, new_phone, run, send_part, server
-from phone import LISTING
+from phone import ANSWER, CHALLENGE, LISTING
 
 transfers = itertools.count(1)
 
@@ -83,4 +83,25 @@ def a_copied_list_stalls_nobody():
     check_flood([owner.list_packet(0)], [new_socket()])
 
 
-run([measure_copied_asks, a_copied_list_stalls_nobody])
+def nor_does_any_other_kind_of_copy():
+    done, refused = new_phone(8, 1, 10), new_phone(9, 100, 10)
+    done.upload()
+    for datagram in [owner.open_packet(), owner.piece_packet(0), owner.packet(ANSWER, bytes(8)),
+                     done.open_packet(), refused.open_packet()]:
+        check_flood([datagram], [new_socket()])
+
+
+def nor_do_many_lists_or_many_addresses():
+    for datagrams in [[owner.list_packet(0)], [owner.list_packet(at % 10) for at in range(5000)]]:
+        check_flood(datagrams, [new_socket() for _ in range(499)])
+
+        # The phone's own address may be forged, and it gets the longest replies.
+        owner.hop()
+        owner.send(owner.packet(ANSWER, owner.request(owner.open_packet(), CHALLENGE)))
+        check_flood(datagrams, [owner.socket])
+
+
+run([measure_copied_asks,
+     a_copied_list_stalls_nobody,
+     nor_does_any_other_kind_of_copy,
+     nor_do_many_lists_or_many_addresses])
