@@ -32,6 +32,7 @@
 - A retake that ends an incomplete take is accepted even with 100 unfinished uploads. One whose earlier take is complete frees no place.
 - Asking changes nothing: it's never challenged, moves no replies and doesn't put off expiry.
 - For a list, an address is confirmed if it's still confirmed for any of that courier's unfinished uploads when the reply is sent. Another courier's upload doesn't count, nor does one that has ended, and listing doesn't renew the 30 s.
+- In a flood, a list that has come before, from any address, may get no reply. One with new numbers always does, so a phone that repeats a list should give it a new packet number.
 - If two copies of a piece differ, the first is kept.
 - A refused packet changes nothing, not even the path.
 - A late packet that brings no new piece or answer writes nothing to the disk.

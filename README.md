@@ -81,6 +81,8 @@ An app that has lost its records can `ask`, and then repeat that take's open wit
 
 **An address that isn't confirmed gets only the first entry,** with the whole count, since two would be more than three times a list's 46 bytes. An address gets 12 while it's confirmed for any of that courier's unfinished uploads. So a phone has to go by the count, and not by whether it got 12. To get the rest sooner, it can repeat the open of an upload that it has found, and answer the challenge.
 
+In a flood, copies of a list may go unanswered. So a phone that repeats a list should give it a new packet number.
+
 ## What's proved
 - **No flooding.** Whatever an address asks, its replies come to at most three times the bytes that it sent, and no datagram is answered twice. There are two exceptions, both for an address that's still confirmed as they're sent: a transfer's acknowledgments, and a list, if it's confirmed for any of that courier's unfinished uploads. The server sends nothing else.
 - **Testing each path.** An address is confirmed for a transfer only by echoing its own token within 10 s. That lasts 30 s, and only another answer, or a new packet from it in that time, renews it. Each token is random, and makes no difference to what another address is told.
@@ -119,6 +121,6 @@ The rest is only tested, including surviving crashes, power cuts and bad disks. 
 ## The code
 - **route.stet** decides where replies go, and **progress.stet** tracks which pieces have arrived.
 - **state.stet** has the stored tables and their rules. **requests.stet** has what each request does to them, **takes.stet** each courier's highest takes, **lists.stet** their lists, and **ending.stet** how a transfer ends.
-- **talk.stet** receives and sends. **wire.stet** has the packets, **couriers.stet** their tags, and **transfer.stet** and **order.stet** the types that they carry.
+- **talk.stet** receives and sends, and **copies.stet** thins out copied lists. **wire.stet** has the packets, **couriers.stet** their tags, and **transfer.stet** and **order.stet** the types that they carry.
 - **main.stet** starts and stops the server, and **folders.stet** sees what its folders already hold.
 - **delivery.stet** writes finished photos, on threads of their own, and **history.stet** their histories. **recording.stet** does the same for the orders' records, and **record.stet** says what's in one.

@@ -1232,6 +1232,26 @@ test "a list is cut short if its address stops being confirmed while the reply w
   })
 }
 
+test "a flood of copied lists is thinned out, and every other request among them is answered" {
+  with_server(() => {
+    var rider = shot(42, 1, courier: 10)
+    _ = rider.join("wifi")
+    var lost = copy rider
+    (copied, whole) = (lost.list(), listing(1, [rider]))
+    for _ in 0..120 { expect send("thief", copied) == whole }
+
+    ask = lost.ask()
+    heard = send_together(List.filled_by(120, _ => copy copied) + [lost.list(), ask, ask])
+    for at in 0..120 {
+      expect heard[at] == if at < 100 { [whole] } else { [] }
+    }
+
+    status = rider.status(1, rider.last_packet)
+    expect heard[120..] == [[whole], [status], [status]]
+    expect send("thief", copied) == whole
+  })
+}
+
 // Goes on from each last entry, and returns the transfer numbers. The uploads have to be plain.
 fn list_all(address: Str) -> List<u64> {
   var numbers = List<u64>()
@@ -1567,13 +1587,14 @@ test "a finished photo whose entry is damaged gets no reply, until that's repair
 
 // The server finds these waiting for it, so they share a batch. Returns what each sender hears.
 fn send_together(datagrams: [List<u8>]) -> List<List<Heard>> {
-  scenarios.main_host().pause(1s)
+  pause = 50ms * datagrams.size
+  scenarios.main_host().pause(pause)
   for at, datagram in datagrams {
     scenarios.udp_connect_to("phone-{at}", 8090)
-    _ = scenarios.write_bytes("phone-{at}", datagram, 0ms)
+    expect scenarios.write_bytes("phone-{at}", datagram, 0ms).bytes().is_empty()
   }
 
-  wait(2s)
+  wait(pause + 1s)
   List.filled_by(datagrams.size, at => listen_to_all("phone-{at}"))
 }
 

@@ -9,6 +9,7 @@ import tasks
 import server/rules
 import server/saved_state
 import server/store
+import ./copies { Copies }
 import ./couriers { Couriers }
 import ./state { Arrival, database, State }
 import ./transfer { TransferId }
@@ -80,7 +81,12 @@ fn arrival_of(sender: net.Peer, datagram: [u8], fleet: Couriers) -> Arrival? {
 // ## Requests that save nothing
 
 fn sort_requests(socket: net.Socket, fleet: Couriers) {
-  while queue.pop_many(inbox, max_batch_size) is :ok(batch) {
+  var copies = Copies()
+  while queue.pop_many(inbox, max_batch_size) is :ok(arrived) {
+    var batch = arrived
+    copies.begin_batch()
+    batch.retain(arrival => copies.admits(arrival.request))
+
     // If too many are waiting, the rest are dropped, and their phones send them again.
     for arrival in take answer_from_store(socket, fleet, batch, has_had_turn: false) {
       _ = queue.try_put(unsaved, arrival)
