@@ -53,6 +53,20 @@ spec fn State.rejection_of(self, id: TransferId, message: Message) -> Reply? {
   }
 }
 
+pub spec fn State.would_accept(self, id: TransferId, message: Message) -> Bool {
+  message is not :ask(_) | :list(_) and @rejection_of(id, message) is none
+}
+
+// Whether this is the right reply to an ask, a list, or a request that isn't accepted.
+pub spec fn State.may_reply(self, id: TransferId, message: Message, reply: Reply) -> Bool {
+  match message {
+    :ask(subject) => reply is :status(status)
+      and if @is_valid() { @has_status(id.courier, subject, status) }
+    :list(lowest) => reply is :listing(listing) and @has_listing(id.courier, lowest, listing)
+    else => @rejection_of(id, message) == reply
+  }
+}
+
 // The upload that this request ends, if it's a retake that's accepted.
 spec fn State.dropped_by(self, id: TransferId, message: Message) -> TransferId? {
   :open(_, _, label) = message else return none
@@ -306,17 +320,28 @@ pub fn State.receive(edit self, edit tx: Tx, arrival: Arrival, new_token: Token)
     if was_last { Deliveries {}.add(edit tx, "{id.courier}", id) }
   }
 
+  prove if (old self).is_valid() { @is_valid() }
   :challenge(try @follow(arrival, new_token, tx.now))
 }
 
 // Returns none for a request that's to be accepted.
 pub fn State.reply_without_change(self, id: TransferId, message: Message) -> Reply? {
-  claim if message is :ask(subject) {
-    result is some(:status(status)) and if @is_valid() { @has_status(id.courier, subject, status) }
-  } else if message is :list(lowest) {
-    result is some(:listing(listing)) and @has_listing(id.courier, lowest, listing)
+  claim if result is some(reply) {
+    @may_reply(id, message, reply)
   } else {
-    result == @rejection_of(id, message)
+    @would_accept(id, message)
+  }
+
+  // Nothing that's answered here is challenged, and the phone is told that its photo is finished
+  // only if its receipt says so, and of that photo.
+  claim result is not some(:challenge(_) | :progress(_))
+  claim if result is some(:finished(digest)) {
+    @receipts.row(id) is some(receipt)
+      and receipt.ending is :finished
+      and receipt.photo.digest == digest
+      and if message is :open(size, promised, label) {
+        size == receipt.photo.size and promised == digest and label == receipt.label
+      }
   }
 
   if message is :open(_, _, _) | :piece(_, _) | :answer(_)

@@ -103,6 +103,16 @@ fn answer_from_store(
   take batch: List<Arrival>,
   has_had_turn: Bool,
 ) -> List<Arrival> {
+  // It changes nothing, and sends by the state that's on disk.
+  claim never uses saved_state.Database.change
+  claim before answer_senders(_, _, latest, _, _) {
+    last saved_state.Database<State>.state returned synced and identical(synced.value, latest)
+  }
+
+  claim before acknowledge(_, _, latest, _) {
+    last saved_state.Database<State>.state returned synced and identical(synced.value, latest)
+  }
+
   saved = database.state()
   verdicts = store.read_state(
     saved,
@@ -136,6 +146,18 @@ fn answer_from_store(
 }
 
 fn judge(saved: State, arrival: Arrival, has_had_turn: Bool) -> Verdict {
+  // A request is told just what it would be in a change. Once it has had its turn, it's left only
+  // if it has something to save.
+  claim match result {
+    :reply(reply) => saved.may_reply(arrival.request.header.id, arrival.request.message, reply)
+    :acknowledge => saved.would_accept(arrival.request.header.id, arrival.request.message)
+      and saved.is_repeat(arrival)
+    :needs_change => not has_had_turn
+      or (saved.would_accept(arrival.request.header.id, arrival.request.message)
+        and not saved.is_repeat(arrival))
+    :unreadable => false
+  }
+
   match saved.reply_without_change(arrival.request.header.id, arrival.request.message) {
     // The open or the pieces that were sent just before it may still be waiting to be saved.
     some(:refused(:unknown | :bad_piece)) if not has_had_turn => :needs_change
@@ -207,7 +229,7 @@ fn handle_batch(
   take batch: List<Arrival>,
 ) -> (List<Arrival>, Failure)? {
   // Nothing is sent until the change is on disk.
-  claim before Udp.reply { saved_state.Database.change returned _ }
+  claim before Udp.reply { save_apart returned _ }
   claim before answer_senders(_, _, saved, _, _) {
     last saved_state.Database<State>.state returned synced and identical(synced.value, saved)
   }
@@ -216,7 +238,7 @@ fn handle_batch(
     last saved_state.Database<State>.state returned synced and identical(synced.value, saved)
   }
 
-  replies = tasks.isolated(() => save_batch(batch)) catch e {
+  replies = save_apart(batch) catch e {
     return (
       batch,
       match e {
@@ -239,7 +261,17 @@ fn handle_batch(
   none
 }
 
+// The store stops the task that needs a row which can't be read, so each change has its own.
+fn save_apart(batch: [Arrival]) -> List<Reply?> {
+  // This is `save_batch`'s claim. A proof isn't told that `isolated` returns only if its task did.
+  tested claim if succeeds { saved_state.Database.change returned _ }
+
+  tasks.isolated(() => save_batch(batch))
+}
+
 fn save_batch(batch: [Arrival]) -> List<Reply?> {
+  claim if succeeds { saved_state.Database.change returned _ }
+
   database.change(rules.no_caller(), (state, tx) => {
     spec before = state
     batch.map(arrival => {
