@@ -12,16 +12,18 @@ from pathlib import Path
 
 sys.dont_write_bytecode = True
 from harness import check_saved, listed, new_phone, run, send_part, server
-from phone import FINISHED, LISTING, PROGRESS, STATUS
+from phone import ANSWER, CHALLENGE, FINISHED, LISTING, PROGRESS, RESEND_AFTER, STATUS
 
-RENAMES = "renameat,renameat2"
+READS, RENAMES = "pread64,preadv,preadv2", "renameat,renameat2"
 
 
 @contextlib.contextmanager
-def fault(calls, effect, paths):
-    """Alters these system calls of the server's, on these files or folders."""
+def fault(effects, paths=()):
+    """Alters these system calls of the server's, on these files or folders or else on any."""
     command = ["strace", "-f", "-o", "calls", "-p", str(server.process.pid),
-               "-e", f"trace={calls}", "-e", f"inject={calls}:{effect}"]
+               "-e", "trace=" + ",".join(effects)]
+    for calls, effect in effects.items():
+        command += ["-e", f"inject={calls}:{effect}"]
     for path in paths:
         command += ["-P", os.path.abspath(path)]
     with subprocess.Popen(command, stderr=subprocess.PIPE) as tracer:
@@ -35,6 +37,17 @@ def fault(calls, effect, paths):
 def reply_to(phone, datagram):
     phone.send(datagram)
     return phone.receive()
+
+
+def check_heard(phone, kind, seconds=1):
+    tries = range(int(seconds / RESEND_AFTER))
+    replies = (phone.receive(to_packet=phone.last_packet) for _ in tries)
+    assert next(filter(None, replies), [None])[0] == kind
+
+
+def check_reply(phone, datagram, kind):
+    phone.send(datagram)
+    check_heard(phone, kind)
 
 
 def tables():
@@ -54,10 +67,11 @@ def an_entry_that_cant_be_read_silences_only_the_requests_that_need_it():
         new_phone(13, 10 + transfer, 16 << 20).upload()
     server.stop()
 
-    phone = phones[150]
+    # The files are compressed, which now and then splits a SHA-256.
+    files = {path: Path(path).read_bytes() for path in tables()}
+    phone = next(phone for phone in phones[150:] if phone.digest in b"".join(files.values()))
     phone.hop()
-    damage = [(path, at) for path in tables() if (at := Path(path).read_bytes().find(phone.digest)) >= 0]
-    assert damage
+    damage = [(path, at) for path in files if (at := files[path].find(phone.digest)) >= 0]
     for path, at in damage:
         flip_bit(path, at)
     with open("log", "w") as log:
@@ -84,11 +98,45 @@ def an_entry_that_cant_be_read_silences_only_the_requests_that_need_it():
     for path, at in damage:
         flip_bit(path, at)
     server.start()
-    with fault("pread64,preadv,preadv2", "error=EIO", []):
+    with fault({READS: "error=EIO"}):
         for _ in range(3):
             assert reply_to(phone, phone.ask_packet()) is None
-    assert phone.ask()[:3] == (2, 1, 1150)
+    assert phone.ask()[:3] == (2, 1, phone.transfer)
     assert phone.request(phone.open_packet(), FINISHED) == phone.digest
+
+
+# About one new piece in a hundred has to be looked for in the files, as its change is made.
+def a_piece_that_needs_what_cant_be_read_holds_up_none_of_its_batch():
+    stuck, other = new_phone(16, 1, 16 << 20), new_phone(17, 1, 2500)
+    send_part(stuck, 4000)
+    stuck.piece_count = 16384
+    new_phone(16, 2, 16 << 20).upload()  # so that those pieces are in a file
+    server.stop()
+    server.start()
+    send_part(other, 0)
+    with fault({READS: "error=EIO"}):
+        tries = 0
+        while tries < 5:
+            before = stuck.first_missing
+            stuck.send_pieces()
+            kind, body = stuck.receive() or (None, b"")
+            if kind == CHALLENGE:
+                stuck.send(stuck.packet(ANSWER, body))
+            if kind == PROGRESS:
+                stuck.note_progress(body)
+            tries = 0 if stuck.first_missing > before else tries + (kind is None)
+    assert stuck.first_missing < stuck.piece_count
+
+    with fault({READS: "error=EIO", "fdatasync": "delay_enter=200ms"}):
+        # The others wait for the first one's sync, and then share a batch.
+        other.send(other.open_packet())
+        time.sleep(0.05)
+        stuck.send_pieces()
+        other.send(other.open_packet())
+        stuck.send(stuck.piece_packet(stuck.first_missing))
+        check_heard(other, PROGRESS, seconds=5)
+    stuck.upload()
+    check_saved(stuck)
 
 
 def send_all_but_the_last_piece(phone):
@@ -96,20 +144,15 @@ def send_all_but_the_last_piece(phone):
     phone.piece_count = 3
 
 
-def check_reply(phone, datagram, kind):
-    phone.send(datagram)
-    replies = (phone.receive(to_packet=phone.last_packet) for _ in range(3))  # 0.9 s in all
-    assert next(filter(None, replies), [None])[0] == kind
-
-
 def a_rename_that_hangs_holds_up_no_reply():
     new_phone(12, 42, 2500, order=b"GF-5005").upload()  # so that the folders are there
     other = new_phone(13, 2, 2500)
     send_part(other, 0)
-    for phone, folder in [(new_phone(12, 43, 2500), "photos/12"),
-                          (new_phone(12, 44, 2500, order=b"GF-5005", stage="pickup"), "photos/orders")]:
+    plain = new_phone(12, 43, 2500)
+    pickup = new_phone(12, 44, 2500, order=b"GF-5005", stage="pickup")
+    for phone, folder in [(plain, "photos/12"), (pickup, "photos/orders")]:
         send_all_but_the_last_piece(phone)
-        with fault(RENAMES, "delay_enter=12s:when=1", [folder]):
+        with fault({RENAMES: "delay_enter=12s:when=1"}, [folder]):
             began = time.monotonic()
             check_reply(phone, phone.piece_packet(2), PROGRESS)
             while time.monotonic() - began < 11:
@@ -125,7 +168,7 @@ def a_rename_that_hangs_holds_up_no_other_photo_and_no_shutdown():
     for transfer, folder in [(50, "photos/12"), (51, "photos/orders")]:
         phone = new_phone(12, transfer, 2500, order=b"GF-%d" % transfer)
         send_all_but_the_last_piece(phone)
-        with fault(RENAMES, "delay_enter=60s", [folder]):
+        with fault({RENAMES: "delay_enter=60s"}, [folder]):
             phone.send(phone.piece_packet(2))
             time.sleep(1)
             began = time.monotonic()
@@ -151,7 +194,9 @@ def a_change_that_waits_holds_up_no_request_that_saves_nothing():
     done.upload()
     done.hop()
     send_part(stuck, 0)
-    with fault("fdatasync", "delay_enter=60s", glob.glob("data/state.[01]")):
+    while stuck.receive():  # It may have repeated its open.
+        pass
+    with fault({"fdatasync": "delay_enter=60s"}, glob.glob("data/state.[01]")):
         for _ in range(100):  # more than the server will keep waiting
             for index in range(64):
                 stuck.send(stuck.piece_packet(index))
@@ -167,6 +212,7 @@ if not shutil.which("strace"):
     sys.exit()
 
 run([an_entry_that_cant_be_read_silences_only_the_requests_that_need_it,
+     a_piece_that_needs_what_cant_be_read_holds_up_none_of_its_batch,
      a_rename_that_hangs_holds_up_no_reply,
      a_rename_that_hangs_holds_up_no_other_photo_and_no_shutdown,
      a_change_that_waits_holds_up_no_request_that_saves_nothing])

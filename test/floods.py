@@ -21,7 +21,8 @@ def new_socket():
 
 
 def replay(datagrams, senders, rate, seconds):
-    copies, began, sent = zip(itertools.cycle(datagrams), itertools.cycle(senders)), time.monotonic(), 0
+    copies = zip(itertools.cycle(datagrams), itertools.cycle(senders))
+    began, sent = time.monotonic(), 0
     while (elapsed := time.monotonic() - began) < seconds:
         if sent > rate * elapsed:
             time.sleep(0.0005)
@@ -34,7 +35,8 @@ def replay(datagrams, senders, rate, seconds):
 
 @contextlib.contextmanager
 def flood(datagrams, senders):
-    stranger = multiprocessing.get_context("fork").Process(target=replay, args=(datagrams, senders, rate, 20))
+    stranger = multiprocessing.get_context("fork").Process(
+        target=replay, args=(datagrams, senders, rate, 20))
     stranger.start()
     try:
         time.sleep(0.5)
