@@ -1,7 +1,7 @@
 # Notes
 
 ## Open questions
-1. **Is one entry at a time enough for an address that isn't confirmed?** A list is to have 12 entries and never be challenged, but that would break rule 1: its request has 46 bytes, which allows 138, and two entries take at least 149. So rule 1 wins. Such an address gets the true count and just the first entry, and sees the rest by going on from there. If that's too slow, a later release could let a phone pad its request.
+None.
 
 ## Rules that must always hold
 1. Whatever it asks, an unconfirmed address never receives more than three times the bytes that it sent.
@@ -31,6 +31,7 @@
 - A superseded take's pieces are removed in the background, a take at a time, so that retakes don't hold up the replies.
 - A retake that ends an incomplete take is accepted even with 100 unfinished uploads. One whose earlier take is complete frees no place.
 - Asking changes nothing: it's never challenged, moves no replies and doesn't put off expiry.
+- An address that isn't confirmed gets a list's true count and just its first entry, since two would break rule 1. It sees the rest by going on from there.
 - For a list, an address is confirmed if it's still confirmed for any of that courier's unfinished uploads when the reply is sent. Another courier's upload doesn't count, nor does one that has ended, and listing doesn't renew the 30 s.
 - In a flood, a list that has come before, from any address, may get no reply. One with new numbers always does, so a phone that repeats a list should give it a new packet number.
 - If two copies of a piece differ, the first is kept.
@@ -45,6 +46,9 @@
 - The limit of three times counts UDP payloads, and holds for each datagram by itself, so an address can't save up.
 - An abandoned upload is dropped three days after its last new packet, and the phone is told so if it comes back.
 - Time when the server is down counts toward those three days. So a long outage, or a clock that jumps ahead, expires unfinished uploads, even one that was heard from seconds ago.
+- So does time on a full or failing disk, since a packet that can't be saved doesn't count as heard.
+- A history ends when its photo is saved. A path that the phone uses or confirms after that, while it waits for `finished`, isn't in it or isn't called confirmed.
+- The folders inside the folder of photos can't be links out of it. Their uploads would never finish. The whole folder can be a link.
 - Whichever copy of a packet arrives first says where the phone is. So an eavesdropper with a faster line can take the acknowledgments, and appear in the history.
 - After 10,000 events and 10,000 more confirmations in one upload, a path that's confirmed later is listed as `confirmed: false`.
 - There's no limit on a sender's pace.

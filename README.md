@@ -24,7 +24,7 @@ The file of couriers has a number and a key on each line, and is read at startup
 
 A request that needs stored data which can't be read gets no reply and changes nothing. The log says so, and names the file. Other requests are answered as usual, and so is that one once the disk can be read again. **Damage that isn't repaired can leave an upload stuck, and in the end stops new pieces** for every courier. So stop the server, and restore the file that the log names from a backup.
 
-A history lists the `paths`, each with its `address`, how many `pieces` came that way first, and whether it was ever `confirmed`. Then come the `events`, each with a time, an address and one of the turns below. After 10,000 events, the rest are only counted, in `events_left_out`, though the next 10,000 confirmations still show in `paths`.
+A history lists the `paths`, each with its `address`, how many `pieces` came that way first, and whether it was `confirmed` by the time that the photo was saved, which is where a history ends. Then come the `events`, each with a time, an address and one of the turns below. After 10,000 events, the rest are only counted, in `events_left_out`, though the next 10,000 confirmations still show in `paths`.
 
 ## Orders and retakes
 A photo that's opened by 0x04 has an order, a stage (`pickup` or `dropoff`) and a take, and its history has `order`, `stage` and `take` too. In the folder of photos, `orders/ORDER.json` lists the order's saved photos from all couriers, by stage (pickup first), courier and take. `latest` marks each courier's highest saved take of each stage. Apart from spacing, it's:
@@ -116,6 +116,8 @@ The rest is only tested, including surviving crashes, power cuts and bad disks. 
 - Someone who has copied an ask can send it again, and hear of that courier's highest take of that order and stage.
 - Someone who has copied a list can send it again, and hear that courier's count and first unfinished upload from that number. By forging the phone's confirmed address, they can have the phone sent the whole reply, of up to 1,083 bytes.
 - A call that hangs in the folder of photos holds up no reply, but it keeps its place among the four photos or four records that are written at a time. Once those are all taken, the rest wait. SIGTERM still stops the server, though the system may keep its process until the call returns.
+- Time when the server is down, or its disk is full or failing, counts toward an upload's three days.
+- The folders inside the folder of photos can't be links out of it.
 - There's no limit on a sender's pace, or on a courier's finished photos. Backing off on a crowded network is the phone's job. A flood of copies of one packet needs no key, and slows the other uploads.
 
 ## The code
