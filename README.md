@@ -24,6 +24,8 @@ The file of couriers has a number and a key on each line, and is read at startup
 
 A request that needs stored data which can't be read gets no reply and changes nothing. The log says so, and names the file. Other requests are answered as usual, and so is that one once the disk can be read again. **Damage that isn't repaired can leave an upload stuck, and in the end stops new pieces** for every courier. So stop the server, and restore the file that the log names from a backup.
 
+While the data's disk is full or failing, what can't be saved gets no reply. Requests that save nothing, such as an ask, a list or the open of a finished photo, are still answered from what's stored.
+
 A history lists the `paths`, each with its `address`, how many `pieces` came that way first, and whether it was `confirmed` by the time that the photo was saved, which is where a history ends. Then come the `events`, each with a time, an address and one of the turns below. After 10,000 events, the rest are only counted, in `events_left_out`, though the next 10,000 confirmations still show in `paths`.
 
 ## Orders and retakes
@@ -93,6 +95,7 @@ In a flood, copies of a list may go unanswered. So a phone that repeats a list s
 - **Takes.** A new transfer's take is higher than any of that courier, order and stage that was accepted before, and accepting it ends every such take that's incomplete. An ask is answered with what's stored of the courier's highest take, or zeros if there's none.
 - **Lists.** A list counts just its own courier's unfinished uploads from the number that it gives. Its entries are what's stored of the first 12, in rising order. One that's cut short keeps its count and at least one entry. Either way it skips no upload up to its last entry, and its count is more than its entries if any come after. It's only tested that a confirmed address gets all 12, and that going on from one reply to the next shows each upload once while others begin and end.
 - **Asking changes nothing.** An ask, a list and a refused request aren't challenged, and change no upload, path or expiry.
+- **Answering without saving.** A request that's answered with no change to the data is told just what the rules here say of what's stored. If the store refuses its batch, it's left unanswered only if it has something to save, or needs what can't be read. It's only tested that these replies go out while the disk is full, failing or stuck.
 - **Only the courier's key.** A request is acted on only if it has the right tag for the courier that it names. It changes only that transfer, and an earlier take that it ends. Every well-formed request with the right tag is understood, and until its transfer has ended, it's refused only for reasons 1 to 5, 8 and 9 above. Reading the file of keys is only tested, and nothing proves that HMAC can't be forged.
 - **The right photo.** A photo is its stored pieces, joined in order. Nothing is written unless they match the stored SHA-256, and it counts as saved only once its history and then the photo are on disk. An open gets `finished` only if its transfer has ended as finished, with that same size and SHA-256. It's only tested that the size and SHA-256 are stored as the first open gave them.
 - **The order's record.** A photo is filed under its order only once it's complete and saved, and then stays filed. It can't be finished before that. A record lists just the photos that were filed under its order as it was made, and counts as written only once it's on disk. It's only tested that the phone hears `finished` after that, and that an older record never replaces a newer one. So are the record's sorting and its `latest`.
@@ -104,11 +107,11 @@ Several of those rules share these gaps, which are only tested:
 - **Background work gets done, and its result is recorded truly.** That's saving a complete photo, writing its order's record, dropping an abandoned upload and removing a retaken one's pieces. The promise that a finished photo is on disk depends on that.
 - **The formats:** the files' names and JSON, and which number stands for each stage, state and refusal in a reply.
 
-The proofs trust the libraries that store the data and queue the background work. They also assume that the server starts on an empty data folder, or on one just as it left it, and it doesn't check all of that. "For good" and "never" last only as long as that folder does: it's only tested that the server won't start without it.
+The proofs trust the libraries that store the data, queue the background work and carry files to the threads that write them. That a change's replies wait until it's on disk rests on one step that's only tested: the change runs in a task of its own, and the call returns only if that task did. They also assume that the server starts on an empty data folder, or on one just as it left it, and it doesn't check all of that. "For good" and "never" last only as long as that folder does: it's only tested that the server won't start without it.
 
 These are checked as it runs: that a transfer has all its pieces before it counts as finished or damaged, that it's filed before it's recorded, that it has ended before its pieces are removed, that a list's count fits its byte, and, as well as being proved, the rules on changes in state.stet.
 
-The rest is only tested, including surviving crashes, power cuts and bad disks. That the last release's data can still be read is checked by the compiler, against saved/. src/main.tests also compares two couriers' replies, lists and histories, and which packets cause a write, with a plain model, over generated moves, replays and restarts, and their takes, asks, lists and records with another. test/run.py tries the built server and the demo phone with the largest photo, the longest list, kills, and 40 couriers at once, on one order too. slow/backlog.py, which is run by hand, times the replies while 100 of the largest photos are saved or retaken.
+The rest is only tested, including surviving crashes, power cuts, bad disks, data that can't be read and floods of copies. That the last release's data can still be read is checked by the compiler, against saved/. src/main.tests also compares two couriers' replies, lists and histories, and which packets cause a write, with a plain model, over generated moves, replays and restarts, and their takes, asks, lists and records with another. test/run.py tries the built server and the demo phone with the largest photo, the longest list, kills, and 40 couriers at once, on one order too. test/disks.py, which needs strace, gives it damaged data, reads that fail, and renames and syncs that hang. test/floods.py times an upload under floods of copied packets. slow/backlog.py, which is run by hand, times the replies while 100 of the largest photos are saved or retaken.
 
 ## What it leaves out
 - Photos are signed but not encrypted, and the SHA-256 library hasn't had a cryptographer's review.
@@ -118,11 +121,11 @@ The rest is only tested, including surviving crashes, power cuts and bad disks. 
 - A call that hangs in the folder of photos holds up no reply, but it keeps its place among the four photos or four records that are written at a time. Once those are all taken, the rest wait. SIGTERM still stops the server, though the system may keep its process until the call returns.
 - Time when the server is down, or its disk is full or failing, counts toward an upload's three days.
 - The folders inside the folder of photos can't be links out of it.
-- There's no limit on a sender's pace, or on a courier's finished photos. Backing off on a crowded network is the phone's job. A flood of copies of one packet needs no key, and slows the other uploads.
+- There's no limit on a sender's pace, or on a courier's finished photos. Backing off on a crowded network is the phone's job. A flood of copies of one packet needs no key, and slows the other uploads. It does so far more if that request needs data which can't be read, since each copy is tried and logged.
 
 ## The code
 - **route.stet** decides where replies go, and **progress.stet** tracks which pieces have arrived.
 - **state.stet** has the stored tables and their rules. **requests.stet** has what each request does to them, **takes.stet** each courier's highest takes, **lists.stet** their lists, and **ending.stet** how a transfer ends.
-- **talk.stet** receives and sends, and **copies.stet** thins out copied lists. **wire.stet** has the packets, **couriers.stet** their tags, and **transfer.stet** and **order.stet** the types that they carry.
+- **talk.stet** receives and sends, with or without a change, and **copies.stet** thins out copied lists. **wire.stet** has the packets, **couriers.stet** their tags, and **transfer.stet** and **order.stet** the types that they carry.
 - **main.stet** starts and stops the server, and **folders.stet** sees what its folders already hold.
 - **delivery.stet** writes finished photos, on threads of their own, and **history.stet** their histories. **recording.stet** does the same for the orders' records, and **record.stet** says what's in one.
