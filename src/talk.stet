@@ -228,8 +228,10 @@ fn handle_batch(
   fleet: Couriers,
   take batch: List<Arrival>,
 ) -> (List<Arrival>, Failure)? {
-  // Nothing is sent until the change is on disk.
+  // Nothing is sent until the change is on disk. The step from `save_apart` to `save_batch` is only
+  // tested, since a proof isn't told that `tasks.isolated` returns only if its task did.
   claim before Udp.reply { save_apart returned _ }
+  tested claim before Udp.reply { saved_state.Database.change returned _ }
   claim before answer_senders(_, _, saved, _, _) {
     last saved_state.Database<State>.state returned synced and identical(synced.value, saved)
   }
@@ -262,12 +264,7 @@ fn handle_batch(
 }
 
 // The store stops the task that needs a row which can't be read, so each change has its own.
-fn save_apart(batch: [Arrival]) -> List<Reply?> {
-  // This is `save_batch`'s claim. A proof isn't told that `isolated` returns only if its task did.
-  tested claim if succeeds { saved_state.Database.change returned _ }
-
-  tasks.isolated(() => save_batch(batch))
-}
+fn save_apart(batch: [Arrival]) -> List<Reply?> { tasks.isolated(() => save_batch(batch)) }
 
 fn save_batch(batch: [Arrival]) -> List<Reply?> {
   claim if succeeds { saved_state.Database.change returned _ }
