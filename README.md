@@ -18,7 +18,7 @@ A UDP server that keeps couriers' photo uploads alive as their phones change net
 
 With an order, the demo phone asks first. If the highest take is this same photo, unfinished or finished, it carries on with that, under its old transfer number. Otherwise it sends the next take, under the number that it was given, which has to be unused. With `--list`, it prints a line for each of the courier's unfinished uploads, so above it prints nothing.
 
-The file of couriers has a number and a key on each line, and is read at startup. Unfinished uploads are kept in `--data`, and carry on after a restart or an upgrade. A release from before orders won't start on data that has them.
+The file of couriers has a number and a key on each line, and is read at startup. Only those couriers may upload. Unfinished uploads are kept in `--data`, and carry on after a restart or an upgrade. A release from before orders won't start on data that has them.
 
 **The data has to be kept and backed up, even when no upload is unfinished.** It's all that remembers which transfer numbers and takes have been used, and which photos each order's record lists. If the data folder is missing or has no data, and the folder of photos has any photo, history or record, the server exits with 2. Restore the data, or use a new folder of photos. An older copy of the data, or another server's, may go unnoticed, and the server can then overwrite photos and records that it doesn't know of.
 
@@ -26,7 +26,7 @@ A request that needs stored data which can't be read gets no reply and changes n
 
 While the data's disk is full or failing, what can't be saved gets no reply. Requests that save nothing, such as an ask, a list or the open of a finished photo, are still answered from what's stored.
 
-A history lists the `paths`, each with its `address`, how many `pieces` came that way first, and whether it was `confirmed` by the time that the photo was saved, which is where a history ends. Then come the `events`, each with a time, an address and one of the turns below. After 10,000 events, the rest are only counted, in `events_left_out`, though the next 10,000 confirmations still show in `paths`.
+A history lists the `paths`, each with its `address`, how many `pieces` came that way first, and whether it was `confirmed` by the time that the photo was saved, which is where a history ends. Then come the `events`, each with a time, an address and one of the turns below. After 10,000 events, the rest are only counted, in `events_left_out`, though the next 10,000 confirmations still show in `paths`. A path that's first confirmed after those is listed as `confirmed: false`.
 
 ## Orders and retakes
 A photo that's opened by 0x04 has an order, a stage (`pickup` or `dropoff`) and a take, and its history has `order`, `stage` and `take` too. In the folder of photos, `orders/ORDER.json` lists the order's saved photos from all couriers, by stage (pickup first), courier and take. `latest` marks each courier's highest saved take of each stage. Apart from spacing, it's:
@@ -81,9 +81,9 @@ Progress goes by the confirmed path, with the newest packet's number. The other 
 
 An app that has lost its records can `ask`, and then repeat that take's open with a higher packet number than the status gives. Or it can `list` its unfinished uploads, which include those that have all their pieces but haven't ended. If the count is more than the entries, it lists again from the number after the last entry's.
 
-**An address that isn't confirmed gets only the first entry,** with the whole count, since two would be more than three times a list's 46 bytes. An address gets 12 while it's confirmed for any of that courier's unfinished uploads. So a phone has to go by the count, and not by whether it got 12. To get the rest sooner, it can repeat the open of an upload that it has found, and answer the challenge.
+**An address that isn't confirmed gets only the first entry,** with the whole count, since two would be more than three times a list's 46 bytes. An address gets 12 if it's still confirmed for any of that courier's unfinished uploads when the reply is sent. So a phone has to go by the count, and not by whether it got 12. To get the rest sooner, it can repeat the open of an upload that it has found, and answer the challenge.
 
-In a flood, copies of a list may go unanswered. So a phone that repeats a list should give it a new packet number.
+In a flood, a list that has come before, from any address, may get no reply. One with new numbers always does, so a phone that repeats a list should give it a new packet number.
 
 ## What's proved
 - **No flooding.** Whatever an address asks, its replies come to at most three times the bytes that it sent, and no datagram is answered twice. There are two exceptions, both for an address that's still confirmed as they're sent: a transfer's acknowledgments, and a list, if it's confirmed for any of that courier's unfinished uploads. The server sends nothing else.
@@ -118,9 +118,10 @@ The rest is only tested, including surviving crashes, power cuts, bad disks, dat
 - Someone who can read a phone's packets, and get a copy of each to the server first, can hold up its acknowledgments for as long as they keep that up. Their address is then in the history, with the pieces that they copied, and is confirmed if they pass their challenge on to the phone and copy its answer. They can't change or remove a piece.
 - Someone who has copied an ask can send it again, and hear of that courier's highest take of that order and stage.
 - Someone who has copied a list can send it again, and hear that courier's count and first unfinished upload from that number. By forging the phone's confirmed address, they can have the phone sent the whole reply, of up to 1,083 bytes.
+- A copy of an open that was refused for the limit of 100 can open its transfer later. It then counts as any other open, so it ends a lower take that's incomplete.
 - A call that hangs in the folder of photos holds up no reply, but it keeps its place among the four photos or four records that are written at a time. Once those are all taken, the rest wait. SIGTERM still stops the server, though the system may keep its process until the call returns.
 - Time when the server is down, or its disk is full or failing, counts toward an upload's three days.
-- The folders inside the folder of photos can't be links out of it.
+- The folders inside the folder of photos can't be links out of it, or their uploads never finish. The whole folder can be a link.
 - There's no limit on a sender's pace, or on a courier's finished photos. Backing off on a crowded network is the phone's job. A flood of copies of one packet needs no key, and slows the other uploads. It does so far more if that request needs data which can't be read, since each copy is tried and logged.
 
 ## The code
