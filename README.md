@@ -107,7 +107,7 @@ Several of those rules share these gaps, which are only tested:
 - **Background work gets done, and its result is recorded truly.** That's saving a complete photo, writing its order's record, dropping an abandoned upload and removing a retaken one's pieces. The promise that a finished photo is on disk depends on that.
 - **The formats:** the files' names and JSON, and which number stands for each stage, state and refusal in a reply.
 
-The proofs trust the libraries that store the data, queue the background work and carry files to the threads that write them. That a change's replies wait until it's on disk rests on one step that's only tested: the change runs in a task of its own, and the call returns only if that task did. They also assume that the server starts on an empty data folder, or on one just as it left it, and it doesn't check all of that. "For good" and "never" last only as long as that folder does: it's only tested that the server won't start without it.
+The proofs trust the libraries that store the data, queue the background work and carry files to the threads that write them. They also assume that the server starts on an empty data folder, or on one just as it left it, and it doesn't check all of that. "For good" and "never" last only as long as that folder does: it's only tested that the server won't start without it.
 
 These are checked as it runs: that a transfer has all its pieces before it counts as finished or damaged, that it's filed before it's recorded, that it has ended before its pieces are removed, that a list's count fits its byte, and, as well as being proved, the rules on changes in state.stet.
 

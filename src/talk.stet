@@ -228,10 +228,9 @@ fn handle_batch(
   fleet: Couriers,
   take batch: List<Arrival>,
 ) -> (List<Arrival>, Failure)? {
-  // Nothing is sent until the change is on disk. The step from `save_apart` to `save_batch` is only
-  // tested, since a proof isn't told that `tasks.isolated` returns only if its task did.
+  // Nothing is sent until the change is on disk.
   claim before Udp.reply { save_apart returned _ }
-  tested claim before Udp.reply { saved_state.Database.change returned _ }
+  claim before Udp.reply { saved_state.Database.change returned _ }
   claim before answer_senders(_, _, saved, _, _) {
     last saved_state.Database<State>.state returned synced and identical(synced.value, saved)
   }
