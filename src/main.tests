@@ -4,34 +4,24 @@ import server/scenarios {
   set_disk_fault, start, wait, write_file,
 }
 import io
-import json
 import sha256
 import sim
-import ./model { Model, Place }
-import ./phone {
+import ./support/harness {
+  all_files, compact, disk_changes, expect_prompt_shutdown, finish, finish_into_a_file, flags,
+  list_from, plain_shot, recorded_files, saved_history, send_together, shot, table_file,
+  with_server,
+}
+import ./support/model { Model, Place }
+import ./support/phone {
   dropoff, Heard, listen, listen_to_all, listing, no_take, Phone, photo_of, pickup, send,
 }
-import ./take_model { TakeModel }
+import ./support/take_model { TakeModel }
 
 with scenarios
 
-const flags = "--listen 127.0.0.1:8090 --couriers couriers --data data --photos photos"
-
-fn with_server(scene: fn()) {
-  scenarios.run(
-    main,
-    settings: flags.words().list(),
-    files: [("couriers", phone.couriers_file())],
-    scene,
-  )
-}
-
-// Counts the server's writes and syncs so far.
-fn disk_changes() -> Int { scenarios.main_host().edit_disk(disk => disk.changes_tried) }
-
 // ## Opening
 
-test "a transfer number stands for one photo, even after a power cut" {
+test "a transfer number stands for one photo, even after a power cut" with scenarios {
   with_server(() => {
     var first = Phone { photo: photo_of(10) }, second = Phone { photo: photo_of(11) }
     expect first.join("wifi") == :has([])
@@ -295,23 +285,6 @@ test "a photo that came by two paths is saved whole, and its transfer stays fini
   })
 }
 
-// Returns a line for each path and then each event. A path is named by its place in the list.
-fn saved_history(courier: u32 = 7) -> List<Text> {
-  saved = json.parse(read_file("photos/{courier}/42.json") else panic("there's no history"))
-  var addresses = List<Text>(), lines = List<Text>()
-  for path in saved.at("paths").items() {
-    addresses.push(path.at("address").text())
-    lines.push("{path.at("pieces").int()} pieces, confirmed {path.at("confirmed").bool()}")
-  }
-
-  for event in saved.at("events").items() {
-    path = addresses.find(event.at("address").text()) else panic("an event's path isn't listed")
-    lines.push("{event.at("turn").text()} {path}")
-  }
-
-  lines
-}
-
 test "a photo comes with the history of its paths, from before a restart too" {
   with_server(() => {
     var rider = Phone { photo: photo_of(5000) }
@@ -399,9 +372,7 @@ test "a folder of photos that hangs holds up no acknowledgment, and no shutdown"
     }
 
     if each(false, true) {
-      since = checkpoint()
-      send_sigterm()
-      expect since.exit_codes() == [0] and checkpoint().at - since.at < 1000
+      expect_prompt_shutdown()
       set_disk_fault(:ok)
       start([])
     }
@@ -510,25 +481,6 @@ test "couriers who upload at once, under the same number, each get their own pho
 
 // ## Orders
 
-// A phone with a photo of three pieces, which no other transfer has.
-fn shot(transfer: u64, take_number: u8, order: Str = "GF-1001", courier: u32 = 7) -> Phone {
-  var photo = photo_of(2500)
-  photo[0] = u8(courier)
-  photo[1..9].copy_from(transfer.be_bytes())
-  Phone { courier, transfer, photo, order: copy order.bytes, take_number }
-}
-
-// Opens the transfer, sends its photo, and waits to hear that it's finished.
-fn finish(edit rider: Phone, address: Str = "wifi") {
-  expect rider.join(address) is :has(_)
-  _ = rider.send_pieces(address)
-  wait(1s)
-  expect send(address, rider.open()) == rider.finished()
-}
-
-// Returns a file of JSON without its spacing.
-fn compact(path: Str) -> Text? { (try read_file(path)).replace("\n", "").replace(" ", "") }
-
 const bad_orders: List<Text> = [
   "gf-1",
   "../7",
@@ -540,7 +492,7 @@ const bad_orders: List<Text> = [
   "A".repeat(1124),
 ]
 
-test "a photo's history has its order, stage and take, unless its open was plain" {
+test "a photo's history has its order, stage and take, unless its open was plain" with scenarios {
   with_server(() => {
     var rider = shot(42, 255), plain = Phone { transfer: 43, photo: photo_of(2500) }
     rider.stage = pickup
@@ -722,17 +674,6 @@ test "takes that share a batch end each other, unless they're complete by then" 
 
 // ## Records
 
-// Returns each file that the order's record lists, with a star if it's marked as the latest.
-fn listed(order: Str = "GF-1001") -> List<Text> {
-  saved = json.parse(read_file("photos/orders/{order}.json") else return [])
-  var files = List<Text>()
-  for photo in saved.at("photos").items() {
-    files.push("{photo.at("file").text()}{if photo.at("latest").bool() { "*" } else { "" }}")
-  }
-
-  files
-}
-
 test "an order's record lists its saved photos, from every courier" {
   with_server(() => {
     var first = shot(42, 1)
@@ -752,9 +693,9 @@ test "an order's record lists its saved photos, from every courier" {
     _ = blurred.join("wifi")
     _ = send("wifi", blurred.piece(0))
     _ = sharp.join("wifi")
-    expect listed() == ["7/42.photo*"]
+    expect recorded_files() == ["7/42.photo*"]
     finish(edit sharp)
-    expect listed() == ["7/42.photo", "7/44.photo*"]
+    expect recorded_files() == ["7/42.photo", "7/44.photo*"]
 
     var riders = [Phone { ..shot(46, 1), stage: pickup }, shot(42, 1, courier: 8), shot(47, 5)]
     for edit rider in riders { expect rider.join("wifi") == :has([]) }
@@ -765,7 +706,7 @@ test "an order's record lists its saved photos, from every courier" {
 
     for at in 0..2 { _ = scenarios.write_bytes("wifi", riders[at].piece(2), 0ms) }
     wait(1s)
-    expect listed() == ["7/46.photo*", "7/42.photo", "7/44.photo*", "8/42.photo*"]
+    expect recorded_files() == ["7/46.photo*", "7/42.photo", "7/44.photo*", "8/42.photo*"]
 
     record = read_file("photos/orders/GF-1001.json")
     var plain = Phone { transfer: 50, photo: photo_of(2500) }
@@ -782,7 +723,7 @@ test "any order that's allowed has a record of its own" {
       finish(edit rider)
     }
 
-    for at, order in orders { expect listed(order) == ["7/{at}.photo*"] }
+    for at, order in orders { expect recorded_files(order) == ["7/{at}.photo*"] }
   })
 }
 
@@ -798,7 +739,7 @@ test "a damaged photo isn't recorded, and an earlier take stays the latest" {
       expect send("wifi", rider.piece(0)) == :refused(6)
     }
 
-    expect listed() == ["7/42.photo*"]
+    expect recorded_files() == ["7/42.photo*"]
     expect read_file("photos/orders/GF-1002.json") is none
   })
 }
@@ -817,12 +758,12 @@ test "complete takes wait for a folder that can't be written, and are recorded i
 
     for edit rider in takes { expect rider.join("wifi") == :has([0, 1, 2]) }
     expect send("wifi", takes[0].ask()) == takes[1].status(1, takes[1].last_packet)
-    expect listed("GF-3003") == []
+    expect recorded_files("GF-3003") == []
 
     remove_file(blocked)
     wait(1m)
     for edit rider in takes { expect send("wifi", rider.open()) == rider.finished() }
-    expect listed("GF-3003") == ["7/42.photo", "7/43.photo*"]
+    expect recorded_files("GF-3003") == ["7/42.photo", "7/43.photo*"]
   })
 }
 
@@ -841,15 +782,13 @@ test "a folder of records that hangs holds up no plain photo, and no shutdown" {
     finish(edit plain)
     for edit rider in riders { expect rider.join("wifi") == :has([0, 1, 2]) }
 
-    since = checkpoint()
-    send_sigterm()
-    expect since.exit_codes() == [0] and checkpoint().at - since.at < 1000
+    expect_prompt_shutdown()
     set_disk_fault(:ok)
     start([])
     wait(1m)
     for edit rider in riders {
       expect send("wifi", rider.open()) == rider.finished()
-      expect listed("GF-{rider.transfer}") == ["7/{rider.transfer}.photo*"]
+      expect recorded_files("GF-{rider.transfer}") == ["7/{rider.transfer}.photo*"]
     }
   })
 }
@@ -860,7 +799,7 @@ fn finish_and_check(edit rider: Phone, address: Str, tries: Int) -> Bool {
   for _ in 0..tries {
     wait(30ms)
     if send(address, rider.ask()) == rider.status(2) {
-      expect listed().has("{rider.courier}/{rider.transfer}.photo*")
+      expect recorded_files().has("{rider.courier}/{rider.transfer}.photo*")
       return true
     }
   }
@@ -891,7 +830,7 @@ test "photos of one order that finish at once are all in its record" {
     }))
 
     wait(1s)
-    expect listed() == riders.map(rider => "{rider.courier}/{rider.transfer}.photo*")
+    expect recorded_files() == riders.map(rider => "{rider.courier}/{rider.transfer}.photo*")
   })
 }
 
@@ -917,7 +856,7 @@ test "a record that's slow to write doesn't replace a newer one, even if its job
     set_disk_fault(:ok)
     _ = send("wifi", riders[1].piece(2))
     wait(1m)
-    expect listed() == ["7/2.photo*", "8/2.photo*"]
+    expect recorded_files() == ["7/2.photo*", "8/2.photo*"]
   })
 }
 
@@ -937,8 +876,8 @@ test "whatever fails, a record has every photo that's been called finished, and 
 
     power_loss()
     for at, rider in riders {
-      if told[at] { expect listed().has(files[at]) }
-      if listed().has(files[at]) {
+      if told[at] { expect recorded_files().has(files[at]) }
+      if recorded_files().has(files[at]) {
         expect read_file_bytes("photos/{rider.courier}/2.photo") == rider.photo
       }
     }
@@ -946,7 +885,7 @@ test "whatever fails, a record has every photo that's been called finished, and 
     start([])
     for edit rider in riders { _ = send("late", rider.piece(2)) }
     wait(1m)
-    expect listed() == files
+    expect recorded_files() == files
     for edit rider in riders { expect send("home", rider.open()) == rider.finished() }
   })
 }
@@ -1006,16 +945,6 @@ test "an ask isn't challenged, moves no replies, writes nothing and doesn't put 
 }
 
 // ## Listing
-
-fn plain_shot(transfer: u64, courier: u32 = 10) -> Phone {
-  Phone { courier, transfer, photo: photo_of(2500) }
-}
-
-// Lists as an app that has lost its records would.
-fn list_from(address: Str, lowest: u64 = 0, courier: u32 = 10) -> Heard {
-  var lost = plain_shot(0, courier)
-  send(address, lost.list(lowest))
-}
 
 // Expects one reply, which echoes the request's numbers. Returns its size.
 fn reply_size(address: Str, request: [u8]) -> Int {
@@ -1475,7 +1404,9 @@ test "couriers' takes get the replies, lists and records of a model" (steps: Tak
         expect list_from("asker", lowest, rider.courier) == expected.list(rider.courier, lowest)
       }
 
-      for each_order in ["A", "A-1"] { expect listed(each_order) == expected.record(each_order) }
+      for each_order in ["A", "A-1"] {
+        expect recorded_files(each_order) == expected.record(each_order)
+      }
     }
 
     for at, earlier in riders {
@@ -1531,29 +1462,6 @@ test "an upload that has ended no longer counts against its courier" {
 
 // ## Data that can't be read
 
-// Finishes a photo for each of so many orders, and stops the server once they're in a table's file.
-fn finish_into_a_file(count: Int) -> List<Phone> {
-  var riders = List.filled_by(count, at => {
-    Phone { ..shot(u64(1000 + at), 1, "ORDER-{at}", courier: 12), photo: [u8(at)] }
-  })
-
-  for edit rider in riders {
-    _ = send("elsewhere", rider.open())
-    _ = send("elsewhere", rider.piece(0))
-  }
-
-  wait(day * 2, jumps: 10)
-  send_sigterm()
-  riders
-}
-
-// Returns the path and the bytes of the data's only such file.
-fn table_file() -> (Text, List<u8>) {
-  [name] = io.list_names("data/store").filter(name => name.ends_with(".table"))[..]
-    else panic("there should be one")
-  ("data/store/{name}", io.read("data/store/{name}"))
-}
-
 fn flip_bit(at: Int) {
   (path, bytes) = table_file()
   var altered = copy bytes
@@ -1583,19 +1491,6 @@ test "a finished photo whose entry is damaged gets no reply, until that's repair
     expect send("wifi", rider.ask()) == rider.status(2)
     expect send("wifi", rider.open()) == rider.finished()
   })
-}
-
-// The server finds these waiting for it, so they share a batch. Returns what each sender hears.
-fn send_together(datagrams: [List<u8>]) -> List<List<Heard>> {
-  pause = 50ms * datagrams.size
-  scenarios.main_host().pause(pause)
-  for at, datagram in datagrams {
-    scenarios.udp_connect_to("phone-{at}", 8090)
-    expect scenarios.write_bytes("phone-{at}", datagram, 0ms).bytes().is_empty()
-  }
-
-  wait(pause + 1s)
-  List.filled_by(datagrams.size, at => listen_to_all("phone-{at}"))
 }
 
 fn without_token(heard: Heard) -> Heard {
@@ -1780,19 +1675,11 @@ test "a shutdown doesn't wait for an upload" {
   with_server(() => {
     var rider = Phone { photo: photo_of(10) }
     _ = rider.join("wifi")
-    since = checkpoint()
-    send_sigterm()
-    expect since.exit_codes() == [0] and checkpoint().at - since.at < 1000
+    expect_prompt_shutdown()
   })
 }
 
 // ## Starting without the data
-
-fn all_files(with_data: Bool) -> Map<Text, List<u8>> {
-  var files = scenarios.main_host().edit_disk(disk => copy disk.files)
-  files.retain((path, _) => with_data or not path.starts_with("data/"))
-  files
-}
 
 // Returns false if the server starts, and stops it again. A refusal has to say what to do, and
 // leave every file as it was, except those of a store that it has opened to find it empty.
@@ -1825,7 +1712,7 @@ test "the server won't start without its data, and carries on once that's put ba
     io.rename("kept", "data")
     start([])
     finish(edit second)
-    expect listed("GF-5005") == ["12/42.photo*", "13/1.photo*"]
+    expect recorded_files("GF-5005") == ["12/42.photo*", "13/1.photo*"]
     first.photo[0] += 1
     expect send("wifi", first.open()) == :refused(2)
   })
