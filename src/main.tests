@@ -8,8 +8,8 @@ import sha256
 import sim
 import ./support/harness {
   all_files, compact, disk_changes, expect_prompt_shutdown, finish, finish_into_a_file, flags,
-  list_from, plain_shot, recorded_files, saved_history, send_together, shot, table_file,
-  with_server,
+  list_from, plain_shot, recorded_files, replies_to_batch, saved_history, send_together, shot,
+  table_file, with_server,
 }
 import ./support/model { Model, Place }
 import ./support/phone {
@@ -231,28 +231,37 @@ test "each trial has a token of its own" {
 
 test "requests that share a batch each get their own reply, and their transfer gets one acknowledgment" {
   with_server(() => {
-    var rider = Phone { photo: photo_of(9000) }, other = Phone { courier: 8, photo: photo_of(10) }
+    var rider = Phone { photo: photo_of(9000) }
     _ = rider.join("wifi")
-
-    // These wait for the first one's sync, and are then handled together.
-    set_disk_fault(:slow(3s))
-    _ = send("cafe", other.open())
     stolen = rider.piece(0)
-    for (address, datagram) in [
+    send_together([
       ("victim", stolen),
       ("victim", stolen),
       ("thief", rider.piece(1)),
       ("stray", rider.packet(0x02, [0, 2])),
       ("thief", stolen),
-    ] {
-      expect send(address, datagram) == :nothing
-    }
+    ])
 
-    set_disk_fault(:ok)
-    wait(10s)
     [:challenge(victims)] = listen_to_all("victim")[..] else panic("it should get one challenge")
     [:challenge(thiefs)] = listen_to_all("thief")[..] else panic("it should get one challenge")
     expect victims != thiefs
+    expect listen_to_all("stray") == [:refused(5)]
+    expect listen_to_all("wifi") == [:has([0, 1])]
+  })
+}
+
+test "pieces that arrive during a slow sync wait for it, even a bad one, and are then answered together" {
+  with_server(() => {
+    var rider = Phone { photo: photo_of(9000) }, other = Phone { courier: 8, photo: photo_of(10) }
+    _ = rider.join("wifi")
+    set_disk_fault(:slow(3s))
+    expect send("cafe", other.open()) == :nothing
+    for index in 0..2 { expect send("mobile", rider.piece(u16(index))) == :nothing }
+    expect send("stray", rider.packet(0x02, [0, 2])) == :nothing
+
+    set_disk_fault(:ok)
+    wait(10s)
+    expect listen_to_all("mobile")[..] is [:challenge(_), :challenge(_)]
     expect listen_to_all("stray") == [:refused(5)]
     expect listen_to_all("wifi") == [:has([0, 1])]
   })
@@ -649,22 +658,16 @@ test "a retake frees a place only if it ends an upload, and a refused one change
 
 test "takes that share a batch end each other, unless they're complete by then" {
   with_server(() => {
-    var other = Phone { courier: 8, photo: photo_of(10) }
     var takes = [1, 2, 3, 4].map(number => shot(u64(number), u8(number)))
     _ = takes[0].join("wifi")
 
-    // These wait for the first one's sync, and are then handled together.
-    set_disk_fault(:slow(3s))
-    _ = send("cafe", other.open())
+    var datagrams = List<(Text, List<u8>)>()
     for at, piece_count in [3, 2, 3, 0] {
-      _ = scenarios.write_bytes("wifi", takes[at].open(), 1ms)
-      for index in 0..piece_count {
-        _ = scenarios.write_bytes("wifi", takes[at].piece(u16(index)), 1ms)
-      }
+      datagrams.push(("wifi", takes[at].open()))
+      for index in 0..piece_count { datagrams.push(("wifi", takes[at].piece(u16(index)))) }
     }
 
-    set_disk_fault(:ok)
-    wait(10s)
+    send_together(datagrams)
     expect send("mobile", takes[0].open()) == takes[0].finished()
     expect send("mobile", takes[1].open()) == :refused(9)
     expect send("mobile", takes[2].open()) == takes[2].finished()
@@ -1170,7 +1173,7 @@ test "a flood of copied lists is thinned out, and every other request among them
     for _ in 0..120 { expect send("thief", copied) == whole }
 
     ask = lost.ask()
-    heard = send_together(List.filled_by(120, _ => copy copied) + [lost.list(), ask, ask])
+    heard = replies_to_batch(List.filled_by(120, _ => copy copied) + [lost.list(), ask, ask])
     for at in 0..120 {
       expect heard[at] == if at < 100 { [whole] } else { [] }
     }
@@ -1545,7 +1548,7 @@ test "wherever the data is damaged, a request is answered truly, or changes noth
       together = while_damaged(
         files,
         at,
-        () => send_together(requests.map(request => copy request.0)),
+        () => replies_to_batch(requests.map(request => copy request.0)),
       ) else panic("it started before")
 
       flip_bit(at)
@@ -1586,7 +1589,7 @@ test "on a full disk, a courier can still learn that a photo is safe" {
     ] {
       for _ in 0..3 {
         expect send("cafe", other.piece(1)) == :nothing
-        expect send_together([other.piece(1), retake.open(), request]) == [[], [], [reply]]
+        expect replies_to_batch([other.piece(1), retake.open(), request]) == [[], [], [reply]]
       }
     }
 
@@ -1654,7 +1657,7 @@ test "while nothing can be saved, each request that saves nothing is answered fr
 
     set_disk_fault(if failure is :full { :full } else { :error })
     expect send("cafe", next.open()) == :nothing
-    expect send_together(requests.map(request => copy request.0))
+    expect replies_to_batch(requests.map(request => copy request.0))
       == requests.map(request => copy request.1)
     has_copy = needs.any(need => need is :copied_open | :copied_piece | :copied_answer)
     expect listen_to_all("wifi") == if has_copy { [:has([0])] } else { [] }

@@ -53,16 +53,21 @@ pub fn list_from(address: Str, lowest: u64 = 0, courier: u32 = 10) -> Heard {
   send(address, lost.list(lowest))
 }
 
-// The server finds these waiting for it, so they share a batch. Returns what each sender hears.
-pub fn send_together(datagrams: [List<u8>]) -> List<List<Heard>> {
+// Sends each datagram from its address. The server finds them all waiting, so they share a batch.
+pub fn send_together(datagrams: [(Text, List<u8>)]) {
   pause = 50ms * datagrams.size
   scenarios.main_host().pause(pause)
-  for at, datagram in datagrams {
-    scenarios.udp_connect_to("phone-{at}", 8090)
-    expect scenarios.write_bytes("phone-{at}", datagram, 0ms).bytes().is_empty()
+  for (address, datagram) in datagrams {
+    scenarios.udp_connect_to(address, 8090)
+    expect scenarios.write_bytes(address, datagram, 0ms).bytes().is_empty()
   }
 
   wait(pause + 1s)
+}
+
+// Sends them together, each from an address of its own, and returns what each address hears.
+pub fn replies_to_batch(datagrams: [List<u8>]) -> List<List<Heard>> {
+  send_together(List.filled_by(datagrams.size, at => ("phone-{at}", copy datagrams[at])))
   List.filled_by(datagrams.size, at => listen_to_all("phone-{at}"))
 }
 
