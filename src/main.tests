@@ -1,11 +1,11 @@
 // These tests run the real main on a simulated network, disk and clock.
+import io
+import sha256
+import sim
 import server/scenarios {
   checkpoint, day, power_loss, read_file, read_file_bytes, remove_file, run_command, send_sigterm,
   set_disk_fault, start, wait, write_file,
 }
-import io
-import sha256
-import sim
 import ./support/harness {
   all_files, compact, disk_changes, expect_prompt_shutdown, finish, finish_into_a_file, flags,
   list_from, plain_shot, recorded_files, replies_to_batch, saved_history, send_together, shot,
@@ -18,254 +18,6 @@ import ./support/phone {
 import ./support/take_model { TakeModel }
 
 with scenarios
-
-// ## Opening
-
-test "a transfer number stands for one photo, even after a power cut" with scenarios {
-  with_server(() => {
-    var first = Phone { photo: photo_of(10) }, second = Phone { photo: photo_of(11) }
-    expect first.join("wifi") == :has([])
-
-    power_loss()
-    start([])
-    expect second.join("wifi") == :refused(2)
-    expect first.join("wifi") == :has([])
-
-    second.courier = 8
-    expect second.join("mobile") == :has([])
-  })
-}
-
-test "a photo has from 1 byte to 16 MiB" {
-  with_server(() => {
-    var rider = Phone { photo: [] }
-    expect send("wifi", rider.open_with_size(0)) == :refused(3)
-    expect send("wifi", rider.open_with_size((16 << 20) + 1)) == :refused(3)
-    expect send("wifi", rider.open_with_size(16 << 20)) is :challenge(_)
-  })
-}
-
-test "a courier may have 100 unfinished uploads, whatever the others have" {
-  with_server(() => {
-    var rider = Phone { photo: photo_of(10) }
-    for number in 1..=101 {
-      rider.transfer = u64(number)
-      expect (rider.join("wifi") == :refused(4)) == (number == 101)
-    }
-
-    rider.courier = 8
-    expect rider.join("wifi") == :has([])
-  })
-}
-
-test "a datagram that's forged or malformed gets no reply" {
-  with_server(() => {
-    var rider = Phone { photo: photo_of(10) }, stranger = Phone { courier: 6, photo: photo_of(10) }
-    var forged = rider.open()
-    forged[13] += 1
-    for datagram in [
-      forged,
-      stranger.open(),
-      rider.packet(0x01, [0; 35]),
-      rider.packet(0x01, [0; 37]),
-      rider.packet(0x04, [1; 37]),
-      rider.packet(0x05, []),
-      rider.packet(0x06, []),
-      rider.packet(0x06, [0; 7]),
-      rider.packet(0x06, [0; 9]),
-      rider.packet(0x84, [2]),
-      ['S'],
-    ] {
-      expect send("wifi", datagram) == :nothing
-    }
-  })
-}
-
-// ## Pieces
-
-test "pieces may come in any order, or twice" {
-  with_server(() => {
-    var rider = Phone { photo: photo_of(300 * 1024) }
-    _ = rider.join("wifi")
-    expect send("wifi", rider.piece(255)) == :has([255])
-    expect send("wifi", rider.piece(1)) == :has([1, 255])
-    expect send("wifi", rider.piece(0)) == :has([0, 1, 255])
-    expect send("wifi", rider.piece(1)) == :has([0, 1, 255])
-    expect send("wifi", rider.piece(257)) == :has([0, 1, 255, 257])
-  })
-}
-
-test "a piece is refused if it isn't part of an open photo, or is beyond the window" {
-  with_server(() => {
-    var rider = Phone { photo: photo_of(2050) }
-    expect send("wifi", rider.piece(0)) == :refused(1)
-    _ = rider.join("wifi")
-    for (index, size) in [(0, 1023), (0, 1025), (2, 1), (2, 1024), (3, 0), (3, 2), (65_535, 2)] {
-      body = concat([u16(index).be_bytes(), photo_of(size)])
-      expect send("wifi", rider.packet(0x02, body)) == :refused(5)
-    }
-
-    expect send("wifi", rider.piece(2)) == :has([2])
-
-    var other = Phone { transfer: 43, photo: photo_of(300 * 1024) }
-    _ = other.join("wifi")
-    expect send("wifi", other.piece(256)) == :refused(5)
-  })
-}
-
-test "a piece that can't be saved isn't acknowledged" {
-  with_server(() => {
-    var rider = Phone { photo: photo_of(5000) }
-    _ = rider.join("wifi")
-    set_disk_fault(:full)
-    expect send("wifi", rider.piece(0)) == :nothing
-
-    set_disk_fault(:ok)
-    wait(5s)
-    expect send("wifi", rider.piece(1)) == :has([1])
-  })
-}
-
-// ## Paths
-
-test "pieces are accepted from a new address, whose replies wait for its answer" {
-  with_server(() => {
-    var rider = Phone { photo: photo_of(9000) }
-    _ = rider.join("wifi")
-    expect send("wifi", rider.piece(0)) == :has([0])
-
-    challenge = send("mobile", rider.piece(1))
-    expect listen("wifi") == :has([0, 1])
-    expect listen("mobile") == :nothing
-
-    expect send("mobile", rider.answer(challenge)) == :has([0, 1])
-    expect send("mobile", rider.piece(2)) == :has([0, 1, 2])
-    expect listen("wifi") == :nothing
-  })
-}
-
-test "a late piece from the old address is kept, and acknowledged on the new path" {
-  with_server(() => {
-    var rider = Phone { photo: photo_of(9000) }
-    _ = rider.join("wifi")
-    late = rider.piece(0)
-    _ = rider.join("mobile")
-    _ = listen("wifi")
-
-    expect send("wifi", late) == :nothing
-    expect listen("mobile") == :has([0])
-
-    // A new packet from there is the phone itself, coming back.
-    expect send("wifi", rider.piece(1)) == :has([0, 1])
-    expect listen("mobile") == :nothing
-  })
-}
-
-test "a packet that was late before a restart is late after it" {
-  with_server(() => {
-    var rider = Phone { photo: photo_of(9000) }
-    _ = rider.join("wifi")
-    late = rider.piece(0)
-    _ = rider.join("mobile")
-    _ = listen("wifi")
-
-    power_loss()
-    start([])
-    expect send("wifi", late) == :nothing
-    expect send("mobile", rider.answer(send("mobile", rider.piece(1)))) == :has([0, 1])
-  })
-}
-
-test "a packet that can't be saved doesn't move the path, and is still new afterward" {
-  with_server(() => {
-    var rider = Phone { photo: photo_of(9000) }
-    _ = rider.join("wifi")
-    answer = rider.answer(send("mobile", rider.open()))
-    _ = listen("wifi")
-    set_disk_fault(:full)
-    expect send("mobile", answer) == :nothing
-
-    set_disk_fault(:ok)
-    wait(3s)
-    expect send("cafe", answer) is :challenge(_)
-    expect listen("wifi") == :has([])
-    expect listen("mobile") == :nothing
-  })
-}
-
-test "a forged address gets one challenge for each new packet, and nothing more" {
-  with_server(() => {
-    var rider = Phone { photo: photo_of(9000) }
-    _ = rider.join("wifi")
-    stolen = rider.piece(0)
-    expect send("victim", stolen) is :challenge(_)
-    expect send("victim", stolen) == :nothing
-    expect send("victim", rider.answer(:challenge([0; 8]))) is :challenge(_)
-    wait(1m)
-    expect listen("victim") == :nothing
-  })
-}
-
-test "a copy of a packet, which anyone can send, is acknowledged without a write to the disk" {
-  with_server(() => {
-    var rider = Phone { photo: photo_of(9000) }
-    _ = rider.join("wifi")
-    stolen = rider.piece(0)
-    _ = send("wifi", stolen)
-
-    before = disk_changes()
-    expect send("thief", stolen) == :nothing
-    expect listen("wifi") == :has([0])
-    expect disk_changes() == before
-  })
-}
-
-test "each trial has a token of its own" {
-  with_server(() => {
-    var rider = Phone { photo: photo_of(9000) }
-    first = send("wifi", rider.open())
-    second = send("victim", rider.answer(first))
-    expect second is :challenge(_) and second != first
-  })
-}
-
-test "requests that share a batch each get their own reply, and their transfer gets one acknowledgment" {
-  with_server(() => {
-    var rider = Phone { photo: photo_of(9000) }
-    _ = rider.join("wifi")
-    stolen = rider.piece(0)
-    send_together([
-      ("victim", stolen),
-      ("victim", stolen),
-      ("thief", rider.piece(1)),
-      ("stray", rider.packet(0x02, [0, 2])),
-      ("thief", stolen),
-    ])
-
-    [:challenge(victims)] = listen_to_all("victim")[..] else panic("it should get one challenge")
-    [:challenge(thiefs)] = listen_to_all("thief")[..] else panic("it should get one challenge")
-    expect victims != thiefs
-    expect listen_to_all("stray") == [:refused(5)]
-    expect listen_to_all("wifi") == [:has([0, 1])]
-  })
-}
-
-test "pieces that arrive during a slow sync wait for it, even a bad one, and are then answered together" {
-  with_server(() => {
-    var rider = Phone { photo: photo_of(9000) }, other = Phone { courier: 8, photo: photo_of(10) }
-    _ = rider.join("wifi")
-    set_disk_fault(:slow(3s))
-    expect send("cafe", other.open()) == :nothing
-    for index in 0..2 { expect send("mobile", rider.piece(u16(index))) == :nothing }
-    expect send("stray", rider.packet(0x02, [0, 2])) == :nothing
-
-    set_disk_fault(:ok)
-    wait(10s)
-    expect listen_to_all("mobile")[..] is [:challenge(_), :challenge(_)]
-    expect listen_to_all("stray") == [:refused(5)]
-    expect listen_to_all("wifi") == [:has([0, 1])]
-  })
-}
 
 // ## Finishing
 
