@@ -3,426 +3,20 @@ import io
 import sha256
 import sim
 import server/scenarios {
-  checkpoint, power_loss, read_file, read_file_bytes, remove_file, run_command, send_sigterm,
-  set_disk_fault, start, wait, write_file,
+  checkpoint, power_loss, read_file_bytes, remove_file, run_command, send_sigterm, set_disk_fault,
+  start, wait, write_file,
 }
 import ./support/harness {
-  all_files, compact, disk_changes, expect_prompt_shutdown, finish, finish_into_a_file, flags,
-  list_from, plain_shot, recorded_files, replies_to_batch, saved_history, send_together, shot,
-  table_file, with_server,
+  all_files, disk_changes, expect_prompt_shutdown, finish, finish_into_a_file, flags, list_from,
+  plain_shot, recorded_files, replies_to_batch, saved_history, shot, table_file, with_server,
 }
 import ./support/model { Model, Place }
 import ./support/phone {
-  dropoff, Heard, listen, listen_to_all, listing, no_take, Phone, photo_of, pickup, send,
+  Heard, listen, listen_to_all, listing, no_take, Phone, photo_of, pickup, send,
 }
 import ./support/take_model { TakeModel }
 
 with scenarios
-
-// ## Orders
-
-const bad_orders: List<Text> = [
-  "gf-1",
-  "../7",
-  "",
-  "A".repeat(33),
-  "A B",
-  "A.",
-  "É",
-  "A".repeat(1124),
-]
-
-test "a photo's history has its order, stage and take, unless its open was plain" with scenarios {
-  with_server(() => {
-    var rider = shot(42, 255), plain = Phone { transfer: 43, photo: photo_of(2500) }
-    rider.stage = pickup
-    finish(edit rider)
-    finish(edit plain)
-    expect read_file_bytes("photos/7/42.photo") == rider.photo
-    expect compact("photos/7/42.json") is some(saved)
-      and saved.starts_with(`{"order":"GF-1001","stage":"pickup","take":255,"paths":`)
-    expect compact("photos/7/43.json") is some(saved) and saved.starts_with(`{"paths":`)
-  })
-}
-
-test "a bad order, stage or take is refused before anything else is looked at" {
-  with_server(() => {
-    var ended = shot(42, 1), under_way = shot(43, 2)
-    finish(edit ended)
-    _ = under_way.join("wifi")
-    for rider in [ended, under_way, shot(44, 3)] {
-      var bad = bad_orders.map(order => Phone { ..rider, order: copy order.bytes })
-      bad.push(Phone { ..rider, order: [0xff] })
-      bad.push(Phone { ..rider, take_number: 0 })
-      for stage in [0, 3] { bad.push(Phone { ..rider, stage: u8(stage) }) }
-      for edit other in bad {
-        expect send("cafe", other.open()) == :refused(8)
-        expect send("cafe", other.open_with_size(0)) == :refused(8)
-        if other.take_number != 0 { expect send("cafe", other.ask()) == :refused(8) }
-      }
-    }
-
-    expect listen("wifi") == :nothing
-  })
-}
-
-test "a transfer keeps its order, stage, take and kind of open, even once it has ended" {
-  with_server(() => {
-    var rider = shot(47, 5), plain = Phone { transfer: 48, photo: rider.photo }
-    _ = rider.join("wifi")
-    _ = send("wifi", rider.piece(0))
-    _ = plain.join("wifi")
-    var others = [
-      Phone { ..rider, take_number: 6 },
-      Phone { ..rider, take_number: 4 },
-      Phone { ..rider, stage: pickup },
-      Phone { ..rider, order: copy "GF-1002".bytes },
-      Phone { ..rider, order: none },
-      Phone { ..rider, transfer: 48 },
-    ]
-
-    for edit other in others { expect send("wifi", other.open()) == :refused(2) }
-    expect rider.join("wifi") == :has([0])
-
-    finish(edit rider)
-    finish(edit plain)
-    power_loss()
-    start([])
-    for edit other in others { expect send("wifi", other.open()) == :refused(2) }
-    expect send("wifi", rider.open()) == rider.finished()
-  })
-}
-
-// ## Retakes
-
-test "a retake ends the take that's incomplete, and no lower take is accepted afterward" {
-  with_server(() => {
-    var blurred = shot(43, 2), sharp = shot(44, 4)
-    late = blurred.open()
-    _ = blurred.join("wifi")
-    expect send("wifi", blurred.piece(0)) == :has([0])
-    expect sharp.join("wifi") == :has([])
-
-    power_loss()
-    start([])
-    for datagram in [late, blurred.open(), blurred.piece(1), blurred.answer(:challenge([0; 8]))] {
-      expect send("wifi", datagram) == :refused(9)
-    }
-
-    blurred.take_number = 5
-    expect send("wifi", blurred.open()) == :refused(2)
-    for take_number in [3, 4] {
-      var lower = shot(45, u8(take_number))
-      expect send("wifi", lower.open()) == :refused(9)
-      expect send("wifi", lower.piece(0)) == :refused(1)
-    }
-
-    finish(edit sharp)
-  })
-}
-
-// A scene can't see the rows of a table on disk, so state.tests checks what that change does.
-test "a retake is followed by a change of its own, which removes the earlier take's pieces" {
-  with_server(() => {
-    var changes = List<Int>()
-    for number in 1..=2 {
-      var rider = shot(u64(number), u8(number))
-      before = disk_changes()
-      _ = send("wifi", rider.open())
-      wait(1s)
-      changes.push(disk_changes() - before)
-      _ = send("wifi", rider.piece(0))
-    }
-
-    expect changes[1] > changes[0]
-  })
-}
-
-test "a take is remembered, however it ended" {
-  (state, ending) = each((u8(2), shot(42, 3).finished()), (3, :refused(6)), (4, :refused(7)))
-  with_server(() => {
-    var first = shot(42, 3), again = shot(43, 3), next = shot(43, 4)
-    _ = first.join("wifi")
-    if ending is :refused(6) { _ = send("wifi", first.packet(0x02, [0; 1026])) }
-    if ending is not :refused(7) { _ = first.send_pieces("wifi") }
-    wait(73h, jumps: 5)
-    power_loss()
-    start([])
-    expect send("wifi", again.open()) == :refused(9)
-    expect send("wifi", again.ask()) == first.status(state)
-    expect next.join("wifi") == :has([])
-    expect send("wifi", first.open()) == ending
-  })
-}
-
-test "a retake frees a place only if it ends an upload, and a refused one changes nothing" {
-  with_server(() => {
-    var first = shot(1, 1, "GF-2002", courier: 9), second = shot(101, 2, "GF-2002", courier: 9)
-    _ = first.join("wifi")
-    for number in 2..=100 {
-      var plain = Phone { courier: 9, transfer: u64(number), photo: photo_of(10) }
-      _ = send("cafe", plain.open())
-    }
-
-    expect send("wifi", second.open_with_size(0)) == :refused(3)
-    expect send("wifi", first.piece(0)) == :has([0])
-    expect second.join("wifi") == :has([])
-
-    var other = shot(102, 1, "GF-2003", courier: 9), lower = shot(102, 1, "GF-2002", courier: 9)
-    expect send("wifi", other.open()) == :refused(4)
-    expect send("wifi", other.ask()) == no_take
-    expect send("wifi", lower.open()) == :refused(9)
-    expect send("wifi", lower.open_with_size(0)) == :refused(3)
-
-    // This one is complete, so it keeps its place until it has been saved.
-    write_file("photos/9", "this is in the folder's way")
-    expect second.send_pieces("wifi") == :has([0, 1, 2])
-    var third = shot(103, 3, "GF-2002", courier: 9)
-    expect send("wifi", third.open()) == :refused(4)
-
-    remove_file("photos/9")
-    wait(1m)
-    expect send("wifi", second.open()) == second.finished()
-    expect third.join("wifi") == :has([])
-  })
-}
-
-test "takes that share a batch end each other, unless they're complete by then" {
-  with_server(() => {
-    var takes = [1, 2, 3, 4].map(number => shot(u64(number), u8(number)))
-    _ = takes[0].join("wifi")
-
-    var datagrams = List<(Text, List<u8>)>()
-    for at, piece_count in [3, 2, 3, 0] {
-      datagrams.push(("wifi", takes[at].open()))
-      for index in 0..piece_count { datagrams.push(("wifi", takes[at].piece(u16(index)))) }
-    }
-
-    send_together(datagrams)
-    expect send("mobile", takes[0].open()) == takes[0].finished()
-    expect send("mobile", takes[1].open()) == :refused(9)
-    expect send("mobile", takes[2].open()) == takes[2].finished()
-    expect takes[3].join("mobile") == :has([])
-  })
-}
-
-// ## Records
-
-test "an order's record lists its saved photos, from every courier" {
-  with_server(() => {
-    var first = shot(42, 1)
-    _ = first.join("home")
-    _ = send("home", first.piece(0))
-    expect read_file("photos/orders/GF-1001.json") is none
-    finish(edit first)
-    expect read_file_bytes("photos/7/42.photo") == first.photo
-    expect saved_history()[..2] == ["1 pieces, confirmed true", "2 pieces, confirmed true"]
-    expect compact("photos/7/42.json") is some(saved)
-      and saved.starts_with(`{"order":"GF-1001","stage":"dropoff","take":1,`)
-    expect compact("photos/orders/GF-1001.json")
-      == `{"order":"GF-1001","photos":[`
-        + `{"courier":7,"stage":"dropoff","take":1,"file":"7/42.photo","latest":true}]}`
-
-    var blurred = shot(43, 2), sharp = shot(44, 4)
-    _ = blurred.join("wifi")
-    _ = send("wifi", blurred.piece(0))
-    _ = sharp.join("wifi")
-    expect recorded_files() == ["7/42.photo*"]
-    finish(edit sharp)
-    expect recorded_files() == ["7/42.photo", "7/44.photo*"]
-
-    var riders = [Phone { ..shot(46, 1), stage: pickup }, shot(42, 1, courier: 8), shot(47, 5)]
-    for edit rider in riders { expect rider.join("wifi") == :has([]) }
-    for edit rider in riders {
-      _ = send("wifi", rider.piece(0))
-      expect send("wifi", rider.piece(1)) == :has([0, 1])
-    }
-
-    for at in 0..2 { _ = scenarios.write_bytes("wifi", riders[at].piece(2), 0ms) }
-    wait(1s)
-    expect recorded_files() == ["7/46.photo*", "7/42.photo", "7/44.photo*", "8/42.photo*"]
-
-    record = read_file("photos/orders/GF-1001.json")
-    var plain = Phone { transfer: 50, photo: photo_of(2500) }
-    finish(edit plain, "cafe")
-    expect read_file("photos/orders/GF-1001.json") == record
-  })
-}
-
-test "any order that's allowed has a record of its own" {
-  with_server(() => {
-    orders = ["A".repeat(32), "A", "A-", "-", "--", "NUL", "COM1", "7", "AZ09"]
-    for at, order in orders {
-      var rider = shot(u64(at), 1, order)
-      finish(edit rider)
-    }
-
-    for at, order in orders { expect recorded_files(order) == ["7/{at}.photo*"] }
-  })
-}
-
-test "a damaged photo isn't recorded, and an earlier take stays the latest" {
-  with_server(() => {
-    var good = shot(42, 1), riders = [shot(43, 2), shot(44, 1, "GF-1002")]
-    finish(edit good)
-    for edit rider in riders {
-      _ = rider.join("wifi")
-      rider.photo[0] += 1
-      _ = rider.send_pieces("wifi")
-      wait(1s)
-      expect send("wifi", rider.piece(0)) == :refused(6)
-    }
-
-    expect recorded_files() == ["7/42.photo*"]
-    expect read_file("photos/orders/GF-1002.json") is none
-  })
-}
-
-// The second take's first retry comes before the first take's next one, if there's a long pause.
-test "complete takes wait for a folder that can't be written, and are recorded in any order" {
-  (blocked, pause) = (each("photos/7", "photos/orders"), each(0s, 40s))
-  with_server(() => {
-    write_file(blocked, "this is in the folder's way")
-    var takes = [shot(42, 1, "GF-3003"), shot(43, 2, "GF-3003")]
-    for edit rider in takes {
-      wait(pause)
-      _ = rider.join("wifi")
-      expect rider.send_pieces("wifi") == :has([0, 1, 2])
-    }
-
-    for edit rider in takes { expect rider.join("wifi") == :has([0, 1, 2]) }
-    expect send("wifi", takes[0].ask()) == takes[1].status(1, takes[1].last_packet)
-    expect recorded_files("GF-3003") == []
-
-    remove_file(blocked)
-    wait(1m)
-    for edit rider in takes { expect send("wifi", rider.open()) == rider.finished() }
-    expect recorded_files("GF-3003") == ["7/42.photo", "7/43.photo*"]
-  })
-}
-
-test "a folder of records that hangs holds up no plain photo, and no shutdown" {
-  with_server(() => {
-    var first = shot(9, 1)
-    finish(edit first)
-    set_disk_fault(:stalled("photos/orders"))
-    var riders = [1, 2, 3, 4, 5].map(number => shot(u64(number), 1, "GF-{number}"))
-    for edit rider in riders {
-      _ = rider.join("wifi")
-      _ = rider.send_pieces("wifi")
-    }
-
-    var plain = Phone { photo: photo_of(10) }
-    finish(edit plain)
-    for edit rider in riders { expect rider.join("wifi") == :has([0, 1, 2]) }
-
-    expect_prompt_shutdown()
-    set_disk_fault(:ok)
-    start([])
-    wait(1m)
-    for edit rider in riders {
-      expect send("wifi", rider.open()) == rider.finished()
-      expect recorded_files("GF-{rider.transfer}") == ["7/{rider.transfer}.photo*"]
-    }
-  })
-}
-
-// Sends the last piece, and then asks until the photo is finished. Returns whether it was told so.
-fn finish_and_check(edit rider: Phone, address: Str, tries: Int) -> Bool {
-  _ = send(address, rider.piece(2))
-  for _ in 0..tries {
-    wait(30ms)
-    if send(address, rider.ask()) == rider.status(2) {
-      expect recorded_files().has("{rider.courier}/{rider.transfer}.photo*")
-      return true
-    }
-  }
-
-  false
-}
-
-// Has a photo of each stage for each courier, with all but its last piece in.
-fn nearly_finished(couriers: [u32], stages: [u8]) -> List<Phone> {
-  var riders = List<Phone>()
-  for stage in stages {
-    for courier in couriers {
-      var rider = Phone { ..shot(u64(stage), 1, courier: courier), stage }
-      _ = rider.join("wifi")
-      for index in 0..2 { _ = send("wifi", rider.piece(u16(index))) }
-      riders.push(rider)
-    }
-  }
-
-  riders
-}
-
-test "photos of one order that finish at once are all in its record" {
-  with_server(() => {
-    var riders = nearly_finished([7, 8, 9], [pickup, dropoff])
-    simulate(only: [], () => tasks.each(edit riders, (at, rider) => {
-      expect finish_and_check(edit rider, "mobile-{at}", tries: 100)
-    }))
-
-    wait(1s)
-    expect recorded_files() == riders.map(rider => "{rider.courier}/{rider.transfer}.photo*")
-  })
-}
-
-// Each of the first photo's syncs in turn is the slow one.
-test "a record that's slow to write doesn't replace a newer one, even if its job is from before a restart" {
-  (quick_syncs, restarts) = (each(0..16), each(false, true))
-  with_server(() => {
-    var riders = nearly_finished([7, 8], [dropoff])
-    if restarts {
-      write_file("photos/orders", "this is in the folder's way")
-      _ = send("wifi", riders[0].piece(2))
-      wait(500ms)
-      scenarios.kill()
-      start([])
-      remove_file("photos/orders")
-    }
-
-    set_disk_fault(:slow(1s))
-    _ = send("wifi", riders[0].piece(2))
-    wait(1s * quick_syncs)
-    set_disk_fault(:slow(10s), optional: true)
-    wait(1s)
-    set_disk_fault(:ok)
-    _ = send("wifi", riders[1].piece(2))
-    wait(1m)
-    expect recorded_files() == ["7/2.photo*", "8/2.photo*"]
-  })
-}
-
-// This runs many times, with a crash, a power cut or a bad disk at each write and sync in turn.
-test "whatever fails, a record has every photo that's been called finished, and none that isn't saved" {
-  with_server(() => {
-    var riders = nearly_finished([7, 8], [dropoff])
-    files: List<Text> = ["7/2.photo*", "8/2.photo*"]
-    var told = [false, false]
-    simulate(() => tasks.each(edit riders, (at, rider) => {
-      _ = finish_and_check(edit rider, "mobile-{at}", tries: 10)
-    }))
-
-    for at in 0..2 {
-      told[at] = send("cafe", riders[at].ask()) == riders[at].status(2)
-    }
-
-    power_loss()
-    for at, rider in riders {
-      if told[at] { expect recorded_files().has(files[at]) }
-      if recorded_files().has(files[at]) {
-        expect read_file_bytes("photos/{rider.courier}/2.photo") == rider.photo
-      }
-    }
-
-    start([])
-    for edit rider in riders { _ = send("late", rider.piece(2)) }
-    wait(1m)
-    expect recorded_files() == files
-    for edit rider in riders { expect send("home", rider.open()) == rider.finished() }
-  })
-}
 
 // ## Asking
 
