@@ -1,11 +1,14 @@
 // Saving a complete photo and its history.
+import io
 import tasks
 import server/scenarios {
   day, power_loss, read_file, read_file_bytes, remove_file, send_sigterm, set_disk_fault, start,
   wait, write_file,
 }
-import ../support/harness { expect_prompt_shutdown, saved_history, with_server }
-import ../support/phone { Heard, listen, Phone, photo_of, send }
+import ../support/harness {
+  expect_prompt_shutdown, plain_shot, saved_history, send_together, shot, with_server,
+}
+import ../support/phone { Heard, listen, Phone, listen_to_all, photo_of, send }
 
 with scenarios
 
@@ -62,6 +65,39 @@ test "a photo comes with the history of its paths, from before a restart too" {
       "challenged 2",
       "confirmed 2",
     ]
+  })
+}
+
+test "a phone that never answers a challenge still finishes, on a path that isn't confirmed" {
+  with_server(() => {
+    var rider = plain_shot(2, courier: 18)
+    var datagrams: List<(Text, List<u8>)> = [("cafe", rider.open())]
+    for index in 0..3 { datagrams.push(("cafe", rider.piece(u16(index)))) }
+    send_together(datagrams)
+    heard = listen_to_all("cafe")
+    expect heard.size == 4 and heard[0] is :challenge(_) and heard.all(reply => reply == heard[0])
+
+    wait(1s)
+    expect send("cafe", rider.open()) == rider.finished()
+    expect saved_history(18, transfer: 2) == ["3 pieces, confirmed false", "challenged 0"]
+  })
+}
+
+test "a history ends when its photo is saved, though the phone moves while it waits for the record" {
+  with_server(() => {
+    io.make_folders("photos/orders/GF-9009.json")
+    var rider = shot(3, 1, "GF-9009", courier: 19)
+    _ = rider.join("wifi")
+    _ = rider.send_pieces("wifi")
+    wait(1s)
+    expect read_file_bytes("photos/19/3.photo") == rider.photo
+    expect send("mobile", rider.answer(send("mobile", rider.open()))) == :has([0, 1, 2])
+
+    io.remove_tree("photos/orders/GF-9009.json")
+    wait(1m)
+    expect send("mobile", rider.open()) == rider.finished()
+    expect saved_history(19, transfer: 3)
+      == ["3 pieces, confirmed true", "challenged 0", "confirmed 0"]
   })
 }
 

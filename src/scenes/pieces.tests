@@ -1,6 +1,6 @@
 // Which pieces are accepted and acknowledged.
 import server/scenarios { set_disk_fault, wait }
-import ../support/harness { with_server }
+import ../support/harness { plain_shot, with_server }
 import ../support/phone { Phone, photo_of, send }
 
 with scenarios
@@ -32,6 +32,18 @@ test "a piece is refused if it isn't part of an open photo, or is beyond the win
     var other = Phone { transfer: 43, photo: photo_of(300 * 1024) }
     _ = other.join("wifi")
     expect send("wifi", other.piece(256)) == :refused(5)
+  })
+}
+
+test "a piece that's too long is refused, unless its datagram is over 1,200 bytes" {
+  with_server(() => {
+    var rider = plain_shot(1, courier: 18)
+    _ = rider.join("wifi")
+    _ = send("wifi", rider.piece(0))
+    longest = rider.packet(0x02, concat([[0, 1], photo_of(1160)]))
+    expect longest.size == 1200 and send("wifi", longest) == :refused(5)
+    expect send("wifi", rider.packet(0x02, concat([[0, 1], photo_of(1161)]))) == :nothing
+    expect send("wifi", rider.piece(1)) == :has([0, 1])
   })
 }
 

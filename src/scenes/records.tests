@@ -109,6 +109,20 @@ test "a damaged photo isn't recorded, and an earlier take stays the latest" {
   })
 }
 
+test "a photo whose files are removed stays finished and in its record, and isn't written again" {
+  with_server(() => {
+    var first = shot(1, 255, "GF-8008", courier: 19)
+    var second = Phone { ..shot(2, 1, "GF-8008", courier: 19), stage: pickup }
+    finish(edit first)
+    for file in ["19/1.photo", "19/1.json", "orders/GF-8008.json"] { remove_file("photos/{file}") }
+    expect send("wifi", first.open()) == first.finished()
+
+    finish(edit second)
+    expect recorded_files("GF-8008") == ["19/2.photo*", "19/1.photo*"]
+    expect read_file_bytes("photos/19/1.photo") is none and read_file("photos/19/1.json") is none
+  })
+}
+
 // The second take's first retry comes before the first take's next one, if there's a long pause.
 test "complete takes wait for a folder that can't be written, and are recorded in any order" {
   (blocked, pause) = (each("photos/7", "photos/orders"), each(0s, 40s))

@@ -65,6 +65,14 @@ test "a take is remembered, however it ended" {
   })
 }
 
+test "no take can follow take 255" {
+  with_server(() => {
+    var last = shot(1, 255, "GF-8008", courier: 19), again = shot(2, 255, "GF-8008", courier: 19)
+    finish(edit last)
+    expect send("wifi", again.open()) == :refused(9)
+  })
+}
+
 test "a retake frees a place only if it ends an upload, and a refused one changes nothing" {
   with_server(() => {
     var first = shot(1, 1, "GF-2002", courier: 9), second = shot(101, 2, "GF-2002", courier: 9)

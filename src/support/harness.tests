@@ -86,8 +86,8 @@ pub fn all_files(with_data: Bool) -> Map<Text, List<u8>> {
 pub fn compact(path: Str) -> Text? { (try read_file(path)).replace("\n", "").replace(" ", "") }
 
 // Returns a line for each path and then each event. A path is named by its place in the list.
-pub fn saved_history(courier: u32 = 7) -> List<Text> {
-  saved = json.parse(read_file("photos/{courier}/42.json") else panic("there's no history"))
+pub fn saved_history(courier: u32 = 7, transfer: u64 = 42) -> List<Text> {
+  saved = json.parse(read_file("photos/{courier}/{transfer}.json") else panic("there's no history"))
   var addresses = List<Text>(), lines = List<Text>()
   for path in saved.at("paths").items() {
     addresses.push(path.at("address").text())

@@ -29,7 +29,7 @@ pub data Phone {
 fn key_of(courier: u32) -> [u8; 32] { sha256.sha256("key {courier}") }
 
 pub fn couriers_file() -> Text {
-  [u32(7), 8, 9, 10, 11, 12, 13, 14]
+  [u32(7), 8, 9, 10, 11, 12, 13, 14, 18, 19]
     .map(courier => "{courier} {codec.hex(key_of(courier))}\n")
     .join("")
 }
