@@ -154,10 +154,19 @@ class Phone:
         self.in_flight = {index: at for index, at in self.in_flight.items()
                           if index >= self.first_missing and index not in self.ahead}
 
-    def send_pieces(self):
-        """Sends the pieces that are new or overdue. An acknowledged one is never sent again."""
+    def follow_reply(self):
+        """Returns the next reply's kind and body. It answers a challenge, and notes progress."""
+        kind, body = self.receive() or (None, b"")
+        if kind == CHALLENGE:
+            self.send(self.packet(ANSWER, body))
+        if kind == PROGRESS:
+            self.note_progress(body)
+        return kind, body
+
+    def send_pieces(self, end):
+        """Sends the pieces before `end` that are new or overdue, and none that's acknowledged."""
         now = time.monotonic()
-        for index in range(self.first_missing, min(self.first_missing + WINDOW, self.piece_count)):
+        for index in range(self.first_missing, min(self.first_missing + WINDOW, end)):
             if index in self.in_flight:
                 is_due = now - self.in_flight[index] >= RESEND_AFTER
             else:
@@ -173,23 +182,19 @@ class Phone:
         hopped_at, heard_at = 0, time.monotonic()
         self.send(self.open_packet())
         while time.monotonic() - heard_at < GIVE_UP_AFTER:
-            kind, body = self.receive() or (None, b"")
+            kind, body = self.follow_reply()
             if kind is not None:
                 heard_at = time.monotonic()
             if kind == FINISHED and body == self.digest:
                 return
             if kind == REFUSED:
                 raise Failed("refused: " + REFUSALS[body[0]])
-            if kind == CHALLENGE:
-                self.send(self.packet(ANSWER, body))
-            if kind == PROGRESS:
-                self.note_progress(body)
             acknowledged = self.first_missing + len(self.ahead)
             if hop_every and hopped_at + hop_every <= acknowledged < self.piece_count:
                 hopped_at = acknowledged
                 self.hop()
             if self.is_open and self.first_missing < self.piece_count:
-                self.send_pieces()
+                self.send_pieces(self.piece_count)
             elif kind is None:
                 self.send(self.open_packet())
         raise Failed("the server doesn't answer")

@@ -11,8 +11,9 @@ from concurrent.futures import ThreadPoolExecutor
 from pathlib import Path
 
 sys.dont_write_bytecode = True
-from harness import check_saved, listed, new_phone, run, send_part, server
-from phone import ANSWER, CHALLENGE, FINISHED, LISTING, PROGRESS, RESEND_AFTER, STATUS
+from harness import (check_saved, last_piece, new_phone, recorded_files, run,
+                     send_all_but_the_last_piece, send_next, send_part, server)
+from phone import FINISHED, LISTING, PROGRESS, RESEND_AFTER, STATUS
 
 READS, RENAMES = "pread64,preadv,preadv2", "renameat,renameat2"
 
@@ -109,7 +110,6 @@ def an_entry_that_cant_be_read_silences_only_the_requests_that_need_it():
 def a_piece_that_needs_what_cant_be_read_holds_up_none_of_its_batch():
     stuck, other = new_phone(16, 1, 16 << 20), new_phone(17, 1, 2500)
     send_part(stuck, 4000)
-    stuck.piece_count = 16384
     new_phone(16, 2, 16 << 20).upload()  # so that those pieces are in a file
     server.stop()
     server.start()
@@ -118,12 +118,7 @@ def a_piece_that_needs_what_cant_be_read_holds_up_none_of_its_batch():
         tries = 0
         while tries < 5:
             before = stuck.first_missing
-            stuck.send_pieces()
-            kind, body = stuck.receive() or (None, b"")
-            if kind == CHALLENGE:
-                stuck.send(stuck.packet(ANSWER, body))
-            if kind == PROGRESS:
-                stuck.note_progress(body)
+            kind = send_next(stuck, stuck.piece_count)
             tries = 0 if stuck.first_missing > before else tries + (kind is None)
     assert stuck.first_missing < stuck.piece_count
 
@@ -131,17 +126,12 @@ def a_piece_that_needs_what_cant_be_read_holds_up_none_of_its_batch():
         # The others wait for the first one's sync, and then share a batch.
         other.send(other.open_packet())
         time.sleep(0.05)
-        stuck.send_pieces()
+        stuck.send_pieces(stuck.piece_count)
         other.send(other.open_packet())
         stuck.send(stuck.piece_packet(stuck.first_missing))
         check_heard(other, PROGRESS, seconds=5)
     stuck.upload()
     check_saved(stuck)
-
-
-def send_all_but_the_last_piece(phone):
-    send_part(phone, 2)
-    phone.piece_count = 3
 
 
 def a_rename_that_hangs_holds_up_no_reply():
@@ -154,14 +144,14 @@ def a_rename_that_hangs_holds_up_no_reply():
         send_all_but_the_last_piece(phone)
         with fault({RENAMES: "delay_enter=12s:when=1"}, [folder]):
             began = time.monotonic()
-            check_reply(phone, phone.piece_packet(2), PROGRESS)
+            check_reply(phone, last_piece(phone), PROGRESS)
             while time.monotonic() - began < 11:
                 check_reply(phone, phone.open_packet(), PROGRESS)
                 check_reply(other, other.piece_packet(0), PROGRESS)
                 time.sleep(0.3)
         assert phone.request(phone.open_packet(), FINISHED) == phone.digest
         check_saved(phone)
-    assert listed("GF-5005") == [("12/44.photo", True), ("12/42.photo", True)]
+    assert recorded_files("GF-5005") == [("12/44.photo", True), ("12/42.photo", True)]
 
 
 def a_rename_that_hangs_holds_up_no_other_photo_and_no_shutdown():
@@ -169,7 +159,7 @@ def a_rename_that_hangs_holds_up_no_other_photo_and_no_shutdown():
         phone = new_phone(12, transfer, 2500, order=b"GF-%d" % transfer)
         send_all_but_the_last_piece(phone)
         with fault({RENAMES: "delay_enter=60s"}, [folder]):
-            phone.send(phone.piece_packet(2))
+            phone.send(last_piece(phone))
             time.sleep(1)
             began = time.monotonic()
             # A plain photo has no record, so it needs no rename in either folder.
@@ -185,7 +175,7 @@ def a_rename_that_hangs_holds_up_no_other_photo_and_no_shutdown():
         server.start()
         assert phone.request(phone.open_packet(), FINISHED) == phone.digest
         check_saved(phone)
-        assert listed(f"GF-{transfer}") == [(f"12/{transfer}.photo", True)]
+        assert recorded_files(f"GF-{transfer}") == [(f"12/{transfer}.photo", True)]
 
 
 # The store also keeps a change waiting, for 10 s at a time, once damage has stopped its merges.

@@ -8,7 +8,7 @@ import sys
 import time
 
 sys.path.insert(0, os.path.join(os.path.dirname(os.path.abspath(__file__)), "..", "demo"))
-from phone import ANSWER, CHALLENGE, PROGRESS, Phone
+from phone import Phone
 
 SERVER = ("127.0.0.1", int(os.environ["PORT"]))
 COURIERS = range(1, 41)
@@ -52,27 +52,35 @@ def check_saved(phone):
     return history
 
 
-def listed(order):
+def recorded_files(order):
     """Returns each file in the order's record, with whether it's the latest."""
     with open(f"photos/orders/{order}.json") as text:
         return [(photo["file"], photo["latest"]) for photo in json.load(text)["photos"]]
+
+
+def send_next(phone, end):
+    """Sends the open, or else the pieces before `end` that are due. Returns the reply's kind."""
+    if phone.is_open:
+        phone.send_pieces(end)
+    else:
+        phone.send(phone.open_packet())
+    return phone.follow_reply()[0]
 
 
 def send_part(phone, piece_count):
     """Opens the phone's upload or next take, and stops once so many pieces are acknowledged."""
     if phone.order is not None:
         phone.choose_take()
-    phone.piece_count = piece_count
     while not phone.is_open or phone.first_missing < piece_count:
-        if phone.is_open:
-            phone.send_pieces()
-        else:
-            phone.send(phone.open_packet())
-        kind, body = phone.receive() or (None, b"")
-        if kind == CHALLENGE:
-            phone.send(phone.packet(ANSWER, body))
-        if kind == PROGRESS:
-            phone.note_progress(body)
+        send_next(phone, piece_count)
+
+
+def send_all_but_the_last_piece(phone):
+    send_part(phone, phone.piece_count - 1)
+
+
+def last_piece(phone):
+    return phone.piece_packet(phone.piece_count - 1)
 
 
 def run(tests):

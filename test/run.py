@@ -9,8 +9,8 @@ import time
 from concurrent.futures import ThreadPoolExecutor
 
 sys.dont_write_bytecode = True
-from harness import (COURIERS, SERVER, check_saved, key_of, listed, new_phone, run, send_part,
-                     server)
+from harness import (COURIERS, SERVER, check_saved, key_of, new_phone, recorded_files, run,
+                     send_part, server)
 import phone as demo
 from phone import ANSWER, CHALLENGE, LISTING, Failed
 
@@ -103,7 +103,8 @@ def the_demo_phone_carries_on_or_sends_the_next_take():
     except Failed as failure:
         assert str(failure) == "refused: damaged"
     assert run_demo(16, photo) == "finished take 5, as transfer 16\n"
-    assert listed(order) == [("2/10.photo", False), ("2/14.photo", False), ("2/16.photo", True)]
+    assert recorded_files(order) == [("2/10.photo", False), ("2/14.photo", False),
+                                     ("2/16.photo", True)]
 
 
 def many_couriers_retake_one_order_at_once_through_a_kill():
@@ -111,20 +112,20 @@ def many_couriers_retake_one_order_at_once_through_a_kill():
         for transfer in range(20, 25):
             phone = new_phone(courier, transfer, 2500, loss=0.05, order=b"GF-1")
             phone.upload()
-            assert (f"{courier}/{transfer}.photo", True) in listed("GF-1")
+            assert (f"{courier}/{transfer}.photo", True) in recorded_files("GF-1")
             assert check_saved(phone)["take"] == transfer - 19
 
     with ThreadPoolExecutor(len(COURIERS)) as pool:
         results = pool.map(send_takes, COURIERS)
         for _ in range(6000):
-            if os.path.exists("photos/orders/GF-1.json") and len(listed("GF-1")) >= 60:
+            if os.path.exists("photos/orders/GF-1.json") and len(recorded_files("GF-1")) >= 60:
                 break
             time.sleep(0.005)
         server.kill()
         server.start()
         list(results)
-    assert listed("GF-1") == [(f"{courier}/{transfer}.photo", transfer == 24)
-                              for courier in COURIERS for transfer in range(20, 25)]
+    assert recorded_files("GF-1") == [(f"{courier}/{transfer}.photo", transfer == 24)
+                                      for courier in COURIERS for transfer in range(20, 25)]
 
 
 def the_demo_phone_prints_the_longest_list():
