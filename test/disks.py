@@ -12,7 +12,7 @@ from pathlib import Path
 
 sys.dont_write_bytecode = True
 from harness import (check_saved, last_piece, new_phone, recorded_files, run,
-                     send_all_but_the_last_piece, send_next, send_part, server)
+                     send_all_but_the_last_piece, send_next, send_part, server, serving)
 from phone import FINISHED, LISTING, PROGRESS, RESEND_AFTER, STATUS
 
 READS, RENAMES = "pread64,preadv,preadv2", "renameat,renameat2"
@@ -201,8 +201,10 @@ if not shutil.which("strace"):
     Path(os.environ["SKIP_FILE"]).write_text("it needs strace")
     sys.exit()
 
-run([an_entry_that_cant_be_read_silences_only_the_requests_that_need_it,
-     a_piece_that_needs_what_cant_be_read_holds_up_none_of_its_batch,
-     a_rename_that_hangs_holds_up_no_reply,
-     a_rename_that_hangs_holds_up_no_other_photo_and_no_shutdown,
-     a_change_that_waits_holds_up_no_request_that_saves_nothing])
+
+with serving():
+    run([an_entry_that_cant_be_read_silences_only_the_requests_that_need_it,
+         a_piece_that_needs_what_cant_be_read_holds_up_none_of_its_batch,
+         a_rename_that_hangs_holds_up_no_reply,
+         a_rename_that_hangs_holds_up_no_other_photo_and_no_shutdown,
+         a_change_that_waits_holds_up_no_request_that_saves_nothing])

@@ -7,11 +7,15 @@ import multiprocessing
 import socket
 import sys
 import time
+from collections import namedtuple
 from pathlib import Path
 
 sys.dont_write_bytecode = True
-from harness import SERVER, check_saved, new_phone, run, send_part, server
+from harness import SERVER, check_saved, new_phone, run, send_part, server, serving
 from phone import ANSWER, CHALLENGE, LISTING
+
+# How many copies are sent each second, and how many seconds an upload may take under them.
+Pace = namedtuple("Pace", ["rate", "time_limit"])
 
 transfers = itertools.count(1)
 
@@ -34,7 +38,7 @@ def replay(datagrams, senders, rate, seconds):
 
 
 @contextlib.contextmanager
-def flood(datagrams, senders):
+def flood(datagrams, senders, rate):
     stranger = multiprocessing.get_context("fork").Process(
         target=replay, args=(datagrams, senders, rate, 20))
     stranger.start()
@@ -58,52 +62,61 @@ def time_upload():
     return time.monotonic() - began
 
 
-def measure_copied_asks():
-    """The rate is 100,000 a second, unless this machine or build can't easily keep up with that."""
-    global owner, rate, time_limit
+def open_100_uploads():
+    """Gives courier 9 the longest list, and returns the phone whose packets are to be copied."""
     phones = [new_phone(9, at, 2500, order=b"%032d" % at) for at in range(100)]
     for phone in phones:
         send_part(phone, 1)
-    owner = phones[-1]
+    return phones[-1]
+
+
+def measure_pace(owner):
+    """Goes by copied asks. The rate is 100,000, unless the server can't easily keep up with that."""
     before = processor_time()
     sent = replay([owner.ask_packet()], [new_socket()], 10_000, 1)
     rate = min(100_000, 0.5 * sent / (processor_time() - before))
-    with flood([owner.ask_packet()], [new_socket()]):
+    with flood([owner.ask_packet()], [new_socket()], rate):
         time_limit = max(3, 3 * time_upload())
     print(f"{rate:.0f} copies a second, and {time_limit:.1f} s for 3 MiB")
+    return Pace(rate, time_limit)
 
 
-def check_flood(datagrams, senders):
-    with flood(datagrams, senders):
-        assert time_upload() < time_limit
+def check_flood(pace, datagrams, senders):
+    with flood(datagrams, senders, pace.rate):
+        assert time_upload() < pace.time_limit
         phone, began = new_phone(9, 0, 1), time.monotonic()
         assert phone.request(phone.list_packet(0), LISTING)[0] == 100
         assert time.monotonic() - began < 3
 
 
-def a_copied_list_stalls_nobody():
-    check_flood([owner.list_packet(0)], [new_socket()])
+def a_copied_list_stalls_nobody(owner, pace):
+    check_flood(pace, [owner.list_packet(0)], [new_socket()])
 
 
-def nor_does_any_other_kind_of_copy():
+def nor_does_any_other_kind_of_copy(owner, pace):
     done, refused = new_phone(8, 1, 10), new_phone(9, 100, 10)
     done.upload()
     for datagram in [owner.open_packet(), owner.piece_packet(0), owner.packet(ANSWER, bytes(8)),
                      done.open_packet(), refused.open_packet()]:
-        check_flood([datagram], [new_socket()])
+        check_flood(pace, [datagram], [new_socket()])
 
 
-def nor_do_many_lists_or_many_addresses():
+def nor_do_many_lists_or_many_addresses(owner, pace):
     for datagrams in [[owner.list_packet(0)], [owner.list_packet(at % 10) for at in range(5000)]]:
-        check_flood(datagrams, [new_socket() for _ in range(499)])
+        check_flood(pace, datagrams, [new_socket() for _ in range(499)])
 
         # The phone's own address may be forged, and it gets the longest replies.
         owner.hop()
         owner.send(owner.packet(ANSWER, owner.request(owner.open_packet(), CHALLENGE)))
-        check_flood(datagrams, [owner.socket])
+        check_flood(pace, datagrams, [owner.socket])
 
 
-run([measure_copied_asks,
-     a_copied_list_stalls_nobody,
-     nor_does_any_other_kind_of_copy,
-     nor_do_many_lists_or_many_addresses])
+def main():
+    owner = open_100_uploads()
+    run([a_copied_list_stalls_nobody,
+         nor_does_any_other_kind_of_copy,
+         nor_do_many_lists_or_many_addresses], owner, measure_pace(owner))
+
+
+with serving():
+    main()

@@ -1,4 +1,5 @@
 """What the scripts in this folder share: the built server, and phones that talk to it."""
+import contextlib
 import hashlib
 import json
 import os
@@ -42,6 +43,19 @@ class Server:
 server = Server()
 
 
+@contextlib.contextmanager
+def serving(log=None):
+    """Runs the server in the current folder."""
+    with open("couriers", "w") as couriers:
+        couriers.writelines(f"{courier} {key_of(courier).hex()}\n" for courier in COURIERS)
+    server.start(log)
+    try:
+        yield
+        server.stop()
+    finally:
+        server.kill()
+
+
 def check_saved(phone):
     """Checks the photo's file, and returns its history."""
     name = f"photos/{phone.courier}/{phone.transfer}"
@@ -83,16 +97,9 @@ def last_piece(phone):
     return phone.piece_packet(phone.piece_count - 1)
 
 
-def run(tests):
-    """Runs the tests in order, on one server."""
-    with open("couriers", "w") as couriers:
-        couriers.writelines(f"{courier} {key_of(courier).hex()}\n" for courier in COURIERS)
-    server.start()
-    try:
-        for test in tests:
-            began = time.monotonic()
-            test()
-            print(f"{test.__name__}: {time.monotonic() - began:.1f} s")
-        server.stop()
-    finally:
-        server.kill()
+def run(tests, *arguments):
+    """Runs the tests in order, and gives each the same arguments."""
+    for test in tests:
+        began = time.monotonic()
+        test(*arguments)
+        print(f"{test.__name__}: {time.monotonic() - began:.1f} s")

@@ -10,7 +10,7 @@ from concurrent.futures import ThreadPoolExecutor
 
 sys.dont_write_bytecode = True
 from harness import (COURIERS, SERVER, check_saved, key_of, new_phone, recorded_files, run,
-                     send_part, server)
+                     send_part, server, serving)
 import phone as demo
 from phone import ANSWER, CHALLENGE, LISTING, Failed
 
@@ -153,10 +153,11 @@ def the_demo_phone_prints_the_longest_list():
     assert run_demo() == lines
 
 
-run([the_largest_photo_survives_hops_and_a_kill,
-     many_couriers_hop_at_once_on_lossy_networks,
-     an_address_that_never_answers_gets_at_most_three_times_its_bytes,
-     a_long_history_counts_the_events_that_it_leaves_out,
-     the_demo_phone_carries_on_or_sends_the_next_take,
-     many_couriers_retake_one_order_at_once_through_a_kill,
-     the_demo_phone_prints_the_longest_list])
+with serving():
+    run([the_largest_photo_survives_hops_and_a_kill,
+         many_couriers_hop_at_once_on_lossy_networks,
+         an_address_that_never_answers_gets_at_most_three_times_its_bytes,
+         a_long_history_counts_the_events_that_it_leaves_out,
+         the_demo_phone_carries_on_or_sends_the_next_take,
+         many_couriers_retake_one_order_at_once_through_a_kill,
+         the_demo_phone_prints_the_longest_list])
