@@ -11,7 +11,7 @@ from concurrent.futures import ThreadPoolExecutor
 from pathlib import Path
 
 sys.dont_write_bytecode = True
-from harness import (check_saved, last_piece, new_phone, recorded_files, run,
+from harness import (check_saved, last_piece, new_phone, recorded_files, reply_to, run,
                      send_all_but_the_last_piece, send_next, send_part, server, serving)
 from phone import FINISHED, LISTING, PROGRESS, RESEND_AFTER, STATUS
 
@@ -33,11 +33,6 @@ def fault(effects, paths=()):
             yield
         finally:
             tracer.kill()  # If it were asked to stop, it would wait for a call that it was holding.
-
-
-def reply_to(phone, datagram):
-    phone.send(datagram)
-    return phone.receive()
 
 
 def check_heard(phone, kind, seconds=1):

@@ -1,17 +1,29 @@
-"""What the scripts in this folder share: the built server, and phones that talk to it."""
+"""What the scripts here and in slow/ share: the built server, and phones that talk to it."""
 import contextlib
 import hashlib
 import json
 import os
 import random
+import socket
 import subprocess
 import sys
 import time
+from pathlib import Path
 
-sys.path.insert(0, os.path.join(os.path.dirname(os.path.abspath(__file__)), "..", "demo"))
+PROJECT = Path(__file__).resolve().parent.parent
+sys.path.insert(0, str(PROJECT / "demo"))
 from phone import Phone
 
-SERVER = ("127.0.0.1", int(os.environ["PORT"]))
+
+def free_port():
+    with socket.socket(socket.AF_INET, socket.SOCK_DGRAM) as probe:
+        probe.bind(("127.0.0.1", 0))
+        return probe.getsockname()[1]
+
+
+# `stet test` sets these two variables. A script that's run by hand gets what `stet build` wrote.
+PROGRAM = os.environ.get("PROGRAM") or PROJECT / "tmp" / "main"
+SERVER = ("127.0.0.1", int(os.environ.get("PORT") or free_port()))
 COURIERS = range(1, 41)
 
 
@@ -27,7 +39,7 @@ def new_phone(courier, transfer, size, loss=0.0, order=None, stage="dropoff"):
 class Server:
     def start(self, log=None):
         self.process = subprocess.Popen(
-            [os.environ["PROGRAM"], "--listen", "%s:%d" % SERVER, "--couriers", "couriers",
+            [PROGRAM, "--listen", "%s:%d" % SERVER, "--couriers", "couriers",
              "--data", "data", "--photos", "photos"], stdout=subprocess.PIPE, stderr=log)
         assert self.process.stdout.readline().startswith(b"listening")
 
@@ -70,6 +82,15 @@ def recorded_files(order):
     """Returns each file in the order's record, with whether it's the latest."""
     with open(f"photos/orders/{order}.json") as text:
         return [(photo["file"], photo["latest"]) for photo in json.load(text)["photos"]]
+
+
+def reply_to(phone, datagram, seconds=0):
+    """Sends it once, and returns the next reply, or none. It waits for at least so many seconds."""
+    phone.send(datagram)
+    deadline = time.monotonic() + seconds
+    while (reply := phone.receive()) is None and time.monotonic() < deadline:
+        pass
+    return reply
 
 
 def send_next(phone, end):
