@@ -55,11 +55,17 @@ class Server:
 server = Server()
 
 
+def write_keys(new_keys):
+    """Writes the file of couriers. Those who aren't given a new key have their usual one."""
+    with open("couriers", "w") as couriers:
+        for courier in COURIERS:
+            print(courier, new_keys.get(courier, key_of(courier)).hex(), file=couriers)
+
+
 @contextlib.contextmanager
 def serving(log=None):
     """Runs the server in the current folder."""
-    with open("couriers", "w") as couriers:
-        couriers.writelines(f"{courier} {key_of(courier).hex()}\n" for courier in COURIERS)
+    write_keys({})
     server.start(log)
     try:
         yield

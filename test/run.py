@@ -7,12 +7,26 @@ import subprocess
 import sys
 import time
 from concurrent.futures import ThreadPoolExecutor
+from pathlib import Path
 
 sys.dont_write_bytecode = True
-from harness import (COURIERS, SERVER, check_saved, key_of, new_phone, recorded_files, run,
-                     send_part, server, serving)
+from harness import (COURIERS, SERVER, check_saved, key_of, new_phone, recorded_files, reply_to,
+                     run, send_part, server, serving, write_keys)
 import phone as demo
-from phone import ANSWER, CHALLENGE, LISTING, Failed
+from phone import ANSWER, CHALLENGE, LISTING, PROGRESS, Failed
+
+
+def run_demo(courier, *arguments):
+    """Returns the demo phone's exit code, its output and its errors."""
+    Path("key").write_text(key_of(courier).hex())
+    command = [sys.executable, demo.__file__, "%s:%d" % SERVER, str(courier), "key", *arguments]
+    ended = subprocess.run(command, capture_output=True, text=True)
+    return ended.returncode, ended.stdout, ended.stderr
+
+
+def send_by_demo(courier, transfer, photo, order, stage):
+    Path("photo").write_bytes(photo)
+    return run_demo(courier, str(transfer), "photo", "--order", order, "--stage", stage)
 
 
 def the_largest_photo_survives_hops_and_a_kill():
@@ -79,22 +93,17 @@ def a_long_history_counts_the_events_that_it_leaves_out():
 def the_demo_phone_carries_on_or_sends_the_next_take():
     order = "Z" * 32
 
-    def run_demo(transfer, photo):
-        with open("key", "w") as key, open("photo", "wb") as file:
-            key.write(key_of(2).hex())
-            file.write(photo)
-        return subprocess.check_output(
-            [sys.executable, demo.__file__, "%s:%d" % SERVER, "2", "key", str(transfer), "photo",
-             "--order", order, "--stage", "pickup"], text=True)
+    def check_demo(transfer, photo, line):
+        assert send_by_demo(2, transfer, photo, order, "pickup") == (0, line + "\n", "")
 
     lost = new_phone(2, 10, 16 << 20, order=order.encode(), stage="pickup")
     lost.last_packet = 2**63  # far ahead of the clock that the next run starts from
     send_part(lost, 8000)
     for transfer in [11, 12]:  # while it's unfinished, and then once it's finished
-        assert run_demo(transfer, lost.photo) == "finished take 1, as transfer 10\n"
+        check_demo(transfer, lost.photo, "finished take 1, as transfer 10")
 
     send_part(new_phone(2, 13, 16 << 20, order=order.encode(), stage="pickup"), 16_383)
-    assert run_demo(14, b"sharp") == "finished take 3, as transfer 14\n"
+    check_demo(14, b"sharp", "finished take 3, as transfer 14")
 
     damaged = new_phone(2, 15, 10, order=order.encode(), stage="pickup")
     photo, damaged.photo = damaged.photo, bytes(10)
@@ -102,9 +111,20 @@ def the_demo_phone_carries_on_or_sends_the_next_take():
         damaged.upload()
     except Failed as failure:
         assert str(failure) == "refused: damaged"
-    assert run_demo(16, photo) == "finished take 5, as transfer 16\n"
+    check_demo(16, photo, "finished take 5, as transfer 16")
     assert recorded_files(order) == [("2/10.photo", False), ("2/14.photo", False),
                                      ("2/16.photo", True)]
+
+
+def the_demo_phone_sends_no_take_after_the_last():
+    last = new_phone(19, 1, 2500, order=b"GF-8008")
+    last.take = 255
+    last.request(last.open_packet(), CHALLENGE)
+    last.upload()
+    assert send_by_demo(19, 2, bytes(2500), "GF-8008", "dropoff") == (
+        1, "", "this order and stage have had their last take\n")
+    assert send_by_demo(19, 2, last.photo, "GF-8008", "dropoff") == (
+        0, "finished take 255, as transfer 1\n", "")
 
 
 def many_couriers_retake_one_order_at_once_through_a_kill():
@@ -129,14 +149,10 @@ def many_couriers_retake_one_order_at_once_through_a_kill():
 
 
 def the_demo_phone_prints_the_longest_list():
-    def run_demo():
-        with open("key", "w") as key:
-            key.write(key_of(3).hex())
-        return subprocess.check_output(
-            [sys.executable, demo.__file__, "%s:%d" % SERVER, "3", "key", "--list", "--loss", "0.02"],
-            text=True).splitlines()
+    def check_demo(lines):
+        assert run_demo(3, "--list", "--loss", "0.02") == (0, "".join(lines), "")
 
-    assert run_demo() == []
+    check_demo([])
     phones = [new_phone(3, 2**64 - 100 + at, 1, order=b"%032d" % at) for at in range(99)]
     phones.append(new_phone(3, 2**64 - 1, 16 << 20))
     lines = []
@@ -144,13 +160,31 @@ def the_demo_phone_prints_the_longest_list():
         send_part(phone, 0)
         label = f", order {phone.order.decode()}, dropoff, take 1" if phone.order else ""
         lines.append(f"transfer {phone.transfer}, packet {phone.last_packet}, "
-                     f"size {len(phone.photo)}, SHA-256 {phone.digest.hex()}{label}")
+                     f"size {len(phone.photo)}, SHA-256 {phone.digest.hex()}{label}\n")
 
     # The demo's own address isn't confirmed, so it gets one entry at a time, and this gets 12.
     confirmed = phones[-1]
     assert len(confirmed.request(confirmed.list_packet(0), LISTING)) == 1 + 12 * 87
     assert [entry[0] for entry in confirmed.list_uploads()] == [phone.transfer for phone in phones]
-    assert run_demo() == lines
+    check_demo(lines)
+
+
+def an_upload_carries_on_under_a_new_key_and_not_the_old():
+    phone, new_key = new_phone(18, 1, 2500), os.urandom(32)
+    send_part(phone, 2)
+    server.stop()
+    write_keys({18: new_key})
+    server.start()
+    phone.hop()  # so that no earlier reply is waiting
+    phone.send(phone.piece_packet(2))
+    phone.send(phone.list_packet(0))
+    assert not select.select([phone.socket], [], [], 1)[0]
+
+    phone.key = new_key
+    token = phone.request(phone.open_packet(), CHALLENGE)
+    assert phone.request(phone.packet(ANSWER, token), PROGRESS) == bytes([0, 2]) + bytes(32)
+    phone.upload()
+    check_saved(phone)
 
 
 with serving():
@@ -159,5 +193,7 @@ with serving():
          an_address_that_never_answers_gets_at_most_three_times_its_bytes,
          a_long_history_counts_the_events_that_it_leaves_out,
          the_demo_phone_carries_on_or_sends_the_next_take,
+         the_demo_phone_sends_no_take_after_the_last,
          many_couriers_retake_one_order_at_once_through_a_kill,
-         the_demo_phone_prints_the_longest_list])
+         the_demo_phone_prints_the_longest_list,
+         an_upload_carries_on_under_a_new_key_and_not_the_old])
