@@ -19,6 +19,7 @@ import ./couriers { Couriers }
 import ./delivery
 import ./folders
 import ./recording
+import ./sending
 import ./state { database }
 import ./talk
 import ./wire
@@ -28,14 +29,16 @@ claim never uses Udp except [
   net.listen_udp,
   Udp.receive,
   Udp.close,
-  talk.answer_senders,
-  talk.acknowledge,
+  sending.answer_senders,
+  sending.acknowledge,
 ]
 
 // Nor is there a way round the claims of these.
 claim never uses wire.parse except [talk.receive_requests]
 claim never uses state.State.receive except [talk.apply_request]
-claim never uses talk.acknowledge except [talk.handle_batch, talk.answer_from_store]
+claim never uses sending.answer_senders except [sending.answer_batch]
+claim never uses sending.acknowledge except [sending.answer_batch]
+claim never uses sending.answer_batch except [talk.handle_batch, talk.answer_from_store]
 claim never uses state.State.settle except [delivery.run]
 claim never uses state.State.finish_recorded except [recording.run]
 
