@@ -11,6 +11,7 @@ import server/saved_state
 import server/store
 import ./copies { Copies }
 import ./couriers { Couriers }
+import ./logging
 import ./sending
 import ./state { Arrival, database, State }
 import ./transfer { TransferId }
@@ -18,7 +19,6 @@ import ./wire { Reply }
 
 const max_batch_size = 1024
 const max_waiting = 4 * max_batch_size
-const min_log_interval = 1s
 
 shared port Inbox = queue.Queue<Arrival> { handle }
 
@@ -110,7 +110,7 @@ fn answer_from_store(
   ) catch _ {
     batch.map(
       arrival => store.read_state(saved, state => judge(state, arrival, has_had_turn)) catch e {
-        log_unread(arrival, "{e}")
+        logging.unreadable(arrival, "{e}")
         Verdict.unreadable
       }
     )
@@ -155,22 +155,12 @@ fn judge(saved: State, arrival: Arrival, has_had_turn: Bool) -> Verdict {
   }
 }
 
-fn log_unread(arrival: Arrival, reason: LogLine) {
-  if tasks.is_canceled() { return }
-  courier = arrival.request.header.id.courier
-  Log.line("courier {courier} gets no reply, because stored data can't be read: {reason}")
-}
-
 // ## Requests that need a change
 
 fn save_requests(socket: net.Socket, fleet: Couriers) {
-  var logged_at: MonotonicTime? = none
+  var store_errors = logging.StoreErrors()
   while queue.pop_many(unsaved, max_batch_size) is :ok(batch) {
-    refusal = handle_in_parts(socket, fleet, batch) else continue
-    now = Clock.monotonic()
-    if logged_at is some(earlier) and now - earlier < min_log_interval { continue }
-    Log.line("can't save what has arrived: {refusal}")
-    logged_at = now
+    if handle_in_parts(socket, fleet, batch) is some(e) { store_errors.log(e) }
   }
 }
 
@@ -191,7 +181,7 @@ fn handle_in_parts(socket: net.Socket, fleet: Couriers, take batch: List<Arrival
         _ = answer_from_store(socket, fleet, failed, has_had_turn: true)
         refusal = e
       }
-      some((failed, :stopped(report))) if failed.size == 1 => log_stop(failed[0], report)
+      some((failed, :stopped(report))) if failed.size == 1 => logging.stopped(failed[0], report)
       some((failed, :stopped(_))) => {
         var first = failed
         parts.push(first.split_off(first.size / 2))
@@ -201,14 +191,6 @@ fn handle_in_parts(socket: net.Socket, fleet: Couriers, take batch: List<Arrival
   }
 
   refusal
-}
-
-fn log_stop(arrival: Arrival, report: tasks.StopReport) {
-  if report.code is some(code) {
-    log_unread(arrival, "{code}")
-  } else {
-    Log.line("courier {arrival.request.header.id.courier} gets no reply: {report}")
-  }
 }
 
 // If the change fails, it sends nothing, and returns the batch.
