@@ -18,6 +18,7 @@ import server/store
 import ./couriers { Couriers }
 import ./delivery
 import ./folders
+import ./judging
 import ./recording
 import ./sending
 import ./state { database }
@@ -38,7 +39,7 @@ claim never uses wire.parse except [talk.receive_requests]
 claim never uses state.State.receive except [talk.apply_request]
 claim never uses sending.answer_senders except [sending.answer_batch]
 claim never uses sending.acknowledge except [sending.answer_batch]
-claim never uses sending.answer_batch except [talk.handle_batch, talk.answer_from_store]
+claim never uses sending.answer_batch except [talk.handle_batch, judging.answer_from_store]
 claim never uses state.State.settle except [delivery.run]
 claim never uses state.State.finish_recorded except [recording.run]
 

@@ -8,9 +8,9 @@ import queue
 import tasks
 import server/rules
 import server/saved_state
-import server/store
 import ./copies { Copies }
 import ./couriers { Couriers }
+import ./judging { Judged }
 import ./logging
 import ./sending
 import ./state { Arrival, database, State }
@@ -85,73 +85,15 @@ fn sort_requests(socket: net.Socket, fleet: Couriers) {
     copies.begin_batch()
     batch.retain(arrival => copies.admits(arrival.request))
 
+    var ready = List<Judged>(), waiting = List<Arrival>()
+    for judged in take judging.judge_batch(batch) {
+      if judged.waits_its_turn() { waiting.push(judged.into_arrival()) } else { ready.push(judged) }
+    }
+
+    judging.answer_from_store(socket, fleet, ready)
+
     // If too many are waiting, the rest are dropped, and their phones send them again.
-    for arrival in take answer_from_store(socket, fleet, batch, has_had_turn: false) {
-      _ = queue.try_put(unsaved, arrival)
-    }
-  }
-}
-
-type Verdict = reply(Reply) | acknowledge | needs_change | unreadable
-
-// Returns the requests that it has left for a change.
-fn answer_from_store(
-  socket: net.Socket,
-  fleet: Couriers,
-  take batch: List<Arrival>,
-  has_had_turn: Bool,
-) -> List<Arrival> {
-  claim never uses saved_state.Database.change
-
-  saved = database.state()
-  verdicts = store.read_state(
-    saved,
-    state => batch.map(arrival => judge(state, arrival, has_had_turn)),
-  ) catch _ {
-    batch.map(
-      arrival => store.read_state(saved, state => judge(state, arrival, has_had_turn)) catch e {
-        logging.unreadable(arrival, "{e}")
-        Verdict.unreadable
-      }
-    )
-  }
-
-  var answered = List<Arrival>(), replies = List<Reply?>(), left = List<Arrival>()
-  var repeated = Set<TransferId>()
-  for at, arrival in take batch {
-    match verdicts[at] {
-      :reply(reply) => {
-        answered.push(arrival)
-        replies.push(reply)
-      }
-      :acknowledge => repeated.add(arrival.request.header.id)
-      :needs_change => left.push(arrival)
-      :unreadable => {}
-    }
-  }
-
-  sending.answer_batch(socket, fleet, answered, replies, repeated)
-  left
-}
-
-fn judge(saved: State, arrival: Arrival, has_had_turn: Bool) -> Verdict {
-  // A request is told just what it would be in a change. Once it has had its turn, it's left only
-  // if it has something to save.
-  claim match result {
-    :reply(reply) => saved.may_reply(arrival.request.header.id, arrival.request.message, reply)
-    :acknowledge => saved.would_accept(arrival.request.header.id, arrival.request.message)
-      and saved.is_repeat(arrival)
-    :needs_change => not has_had_turn
-      or (saved.would_accept(arrival.request.header.id, arrival.request.message)
-        and not saved.is_repeat(arrival))
-    :unreadable => false
-  }
-
-  match saved.reply_without_change(arrival.request.header.id, arrival.request.message) {
-    // The open or the pieces that were sent just before it may still be waiting to be saved.
-    some(:refused(:unknown | :bad_piece)) if not has_had_turn => :needs_change
-    some(reply) => :reply(reply)
-    none => if saved.is_repeat(arrival) { :acknowledge } else { :needs_change }
+    for arrival in take waiting { _ = queue.try_put(unsaved, arrival) }
   }
 }
 
@@ -178,7 +120,7 @@ fn handle_in_parts(socket: net.Socket, fleet: Couriers, take batch: List<Arrival
       none => {}
       some((failed, :refused(e))) => {
         // Those that needed the change get no reply, so their phones will send them again.
-        _ = answer_from_store(socket, fleet, failed, has_had_turn: true)
+        judging.answer_from_store(socket, fleet, judging.judge_batch(failed))
         refusal = e
       }
       some((failed, :stopped(report))) if failed.size == 1 => logging.stopped(failed[0], report)
