@@ -20,6 +20,7 @@ import ./delivery
 import ./folders
 import ./judging
 import ./recording
+import ./saving
 import ./sending
 import ./state { database }
 import ./talk
@@ -36,10 +37,10 @@ claim never uses Udp except [
 
 // Nor is there a way round the claims of these.
 claim never uses wire.parse except [talk.receive_requests]
-claim never uses state.State.receive except [talk.apply_request]
+claim never uses state.State.receive except [saving.apply_request]
 claim never uses sending.answer_senders except [sending.answer_batch]
 claim never uses sending.acknowledge except [sending.answer_batch]
-claim never uses sending.answer_batch except [talk.handle_batch, judging.answer_from_store]
+claim never uses sending.answer_batch except [saving.commit_then_answer, judging.answer_from_store]
 claim never uses state.State.settle except [delivery.run]
 claim never uses state.State.finish_recorded except [recording.run]
 
