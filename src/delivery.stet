@@ -7,6 +7,7 @@ import tasks
 import server/jobs { Queue }
 import server/mailbox
 import server/store
+import ./layout
 import ./state { Assembled, database, Deliveries }
 import ./transfer { TransferId }
 
@@ -93,9 +94,9 @@ fn save_if_whole(photos: Path, id: TransferId, upload: Assembled) -> Bool {
     is_durable
       and sha256.sha256(upload.bytes) == upload.promised.digest
       and if io.save returned _ {
-        path == file_of(photos, id, "photo") and bytes == upload.bytes
+        path == layout.photo_file(photos, id) and bytes == upload.bytes
       } else {
-        path == file_of(photos, id, "json") and bytes == upload.history.to_json().bytes
+        path == layout.history_file(photos, id) and bytes == upload.history.to_json().bytes
       }
   }
 
@@ -108,12 +109,8 @@ fn save_if_whole(photos: Path, id: TransferId, upload: Assembled) -> Bool {
 
   if sha256.sha256(upload.bytes) != upload.promised.digest { return false }
 
-  io.make_folders("{photos}/{id.courier}")
-  io.save(file_of(photos, id, "json"), upload.history.to_json())
-  io.save(file_of(photos, id, "photo"), upload.bytes)
+  io.make_folders(layout.courier_folder(photos, id.courier))
+  io.save(layout.history_file(photos, id), upload.history.to_json())
+  io.save(layout.photo_file(photos, id), upload.bytes)
   true
-}
-
-fn file_of(photos: Path, id: TransferId, kind: Str) -> Path {
-  "{photos}/{id.courier}/{id.number}.{kind}"
 }

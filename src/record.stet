@@ -1,5 +1,6 @@
 // An order's record, which lists its saved photos.
 import json { Json }
+import ./layout
 import ./order { Label, OrderCode, Stage, TakeNumber }
 import ./transfer { CourierId, TransferId }
 
@@ -23,10 +24,8 @@ pub spec fn Entry.describes(self, id: TransferId, label: Label) -> Bool {
   @courier == id.courier
     and @stage == label.subject.stage
     and @take_number == label.take_number
-    and @file == file_of(id)
+    and @file == layout.relative_photo_file(id)
 }
-
-fn file_of(id: TransferId) -> Text { "{id.courier}/{id.number}.photo" }
 
 // `saved` has the order's photos, in any order.
 pub fn Record.new(order: OrderCode, saved: [SavedPhoto]) -> Record {
@@ -54,7 +53,7 @@ pub fn Record.new(order: OrderCode, saved: [SavedPhoto]) -> Record {
       courier: photo.id.courier,
       stage: photo.label.subject.stage,
       take_number: photo.label.take_number,
-      file: file_of(photo.id),
+      file: layout.relative_photo_file(photo.id),
       latest: not is_retaken,
     })
   }

@@ -7,6 +7,7 @@ import server/jobs { Queue }
 import server/mailbox
 import server/store
 import ./delivery
+import ./layout
 import ./record { Record }
 import ./state { database, Recordings }
 import ./transfer { TransferId }
@@ -62,14 +63,14 @@ fn write(photos: Path, latest: Record) -> error.Error? {
 fn save_record(photos: Path, latest: Record) {
   claim if succeeds { io.save returned _ }
   claim before io.save(path, bytes, is_durable) {
-    is_durable and path == file_of(photos, latest.order) and bytes == latest.to_json().bytes
+    is_durable
+      and path == layout.record_file(photos, latest.order)
+      and bytes == latest.to_json().bytes
   }
 
   // The claims above see every write.
   claim never uses files except [io.make_folders, io.save]
 
-  io.make_folders("{photos}/orders")
-  io.save(file_of(photos, latest.order), latest.to_json())
+  io.make_folders(layout.records_folder(photos))
+  io.save(layout.record_file(photos, latest.order), latest.to_json())
 }
-
-fn file_of(photos: Path, order: Str) -> Path { "{photos}/orders/{order}.json" }
