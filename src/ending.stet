@@ -90,23 +90,27 @@ fn State.join_pieces(
   (bytes, sources)
 }
 
+// A photo is damaged if its pieces don't match its SHA-256, and then nothing is written.
+pub type Outcome = saved | damaged
+
 // Ends a transfer whose delivery has saved its photo, or has found it damaged. But a saved photo
 // that has a label is filed instead, and isn't finished until its order's record lists it.
-pub fn State.settle(edit self, edit tx: Tx, id: TransferId, is_saved: Bool) {
-  claim if is_saved and (old @uploads).row(id)?.label is some(label) {
+pub fn State.settle(edit self, edit tx: Tx, id: TransferId, outcome: Outcome) {
+  claim if outcome is :saved and (old @uploads).row(id)?.label is some(label) {
     @filed.row((label.subject.order, id)) == label and identical(@receipts, old @receipts)
   } else {
     identical(@filed, old @filed)
-      and @receipts.row(id)?.ending == if is_saved { Ending.finished } else { Ending.damaged }
+      and @receipts.row(id)?.ending
+        == if outcome is :saved { Ending.finished } else { Ending.damaged }
   }
 
   upload = @uploads.get(id) else panic("only its delivery ends a complete upload")
   if not upload.is_complete() { panic("only a complete upload is delivered") }
-  if is_saved and upload.label is some(label) {
+  if outcome is :saved and upload.label is some(label) {
     @filed.insert((label.subject.order, id), label)
     Recordings {}.add(edit tx, label.subject.order, id)
   } else {
-    @end(id, if is_saved { :finished } else { :damaged })
+    @end(id, if outcome is :saved { :finished } else { :damaged })
     @discard(id)
   }
 }

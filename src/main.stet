@@ -25,6 +25,7 @@ import ./sending
 import ./state { database }
 import ./talk
 import ./wire
+import ./writers { PhotoWriters, RecordWriters }
 
 // There's no way to send but these two, and each has its own claims.
 claim never uses Udp except [
@@ -95,7 +96,7 @@ fn refuse_finished_work(photos: Path) {
 
 // Each photo or record that's being written has a thread, so one that hangs holds up nothing else.
 fn serve_on_threads(address: net.Address, fleet: Couriers, photos: Path) {
-  with delivery.Writers = mailbox.new(), recording.Writers = mailbox.new() {
+  with PhotoWriters = mailbox.new(), RecordWriters = mailbox.new() {
     cores.each(1 + 2 * delivery.max_at_once, thread => {
       if thread == 0 {
         database.upkeep().run(() => serve_until_stopped(address, fleet))
@@ -103,9 +104,9 @@ fn serve_on_threads(address: net.Address, fleet: Couriers, photos: Path) {
         // Returning would wait for the writers. The next start writes whatever they hadn't.
         tasks.quit(0)
       } else if thread <= delivery.max_at_once {
-        delivery.serve_as_writer(photos)
+        writers.serve(PhotoWriters, photos)
       } else {
-        recording.serve_as_writer(photos)
+        writers.serve(RecordWriters, photos)
       }
     })
   }
