@@ -10,7 +10,15 @@ import ./writers { PhotoWriters }
 // Each holds its photo in memory, and the replies wait while its pieces are removed.
 pub const max_at_once = 4
 
-const options = jobs.Options { ..writers.job_options, max_concurrent: max_at_once }
+// This leaves a place for the others, whatever one courier's backlog is.
+const max_per_courier = 3
+
+// A job's owner is its courier.
+const options = jobs.Options {
+  ..writers.job_options,
+  max_concurrent: max_at_once,
+  max_concurrent_per_owner: max_per_courier,
+}
 
 // Returns once it's canceled.
 pub fn run() {

@@ -94,20 +94,24 @@ fn refuse_finished_work(photos: Path) {
   }
 }
 
+type Role = server | photo_writer | record_writer
+
 // Each photo or record that's being written has a thread, so one that hangs holds up nothing else.
+const thread_roles: List<Role> = [Role.server]
+  + List.filled(delivery.max_at_once, Role.photo_writer)
+  + List.filled(recording.max_at_once, Role.record_writer)
+
 fn serve_on_threads(address: net.Address, fleet: Couriers, photos: Path) {
   with PhotoWriters = mailbox.new(), RecordWriters = mailbox.new() {
-    cores.each(1 + 2 * delivery.max_at_once, thread => {
-      if thread == 0 {
+    cores.each(thread_roles.size, thread => match thread_roles[thread] {
+      :server => {
         database.upkeep().run(() => serve_until_stopped(address, fleet))
 
         // Returning would wait for the writers. The next start writes whatever they hadn't.
         tasks.quit(0)
-      } else if thread <= delivery.max_at_once {
-        writers.serve(PhotoWriters, photos)
-      } else {
-        writers.serve(RecordWriters, photos)
       }
+      :photo_writer => writers.serve(PhotoWriters, photos)
+      :record_writer => writers.serve(RecordWriters, photos)
     })
   }
 }

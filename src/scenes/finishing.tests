@@ -6,7 +6,7 @@ import server/scenarios {
   wait, write_file,
 }
 import ../support/harness {
-  expect_prompt_shutdown, plain_shot, saved_history, send_together, shot, with_server,
+  expect_prompt_shutdown, finish, plain_shot, saved_history, send_together, shot, with_server,
 }
 import ../support/phone { Heard, listen, Phone, listen_to_all, photo_of, send }
 
@@ -169,6 +169,23 @@ test "a folder of photos that hangs holds up no acknowledgment, and no shutdown"
   })
 }
 
+test "a courier whose folder hangs leaves a place for another's photo" {
+  with_server(() => {
+    io.make_folders("photos/7")
+    set_disk_fault(:stalled("photos/7"))
+    for transfer in 0..5 {
+      var rider = plain_shot(u64(transfer), courier: 7)
+      _ = rider.join("wifi")
+      _ = rider.send_pieces("wifi")
+    }
+
+    var other = plain_shot(0, courier: 8)
+    finish(edit other, "cafe")
+    expect read_file_bytes("photos/7/0.photo") is none
+    set_disk_fault(:ok)
+  })
+}
+
 type Backlog = completed_together | found_at_start
 
 // Each photo that's being saved takes memory, and the replies wait behind its last change. That
@@ -204,7 +221,7 @@ test "however many photos are waiting, and whoever's they are, they're saved a f
         read_file_bytes("photos/{rider.courier}/{rider.transfer}.photo") is not none
       })
 
-      expect saved - before <= 4
+      expect saved - before <= if couriers == 1 { 3 } else { 4 }
       wait(sync_time)
     }
 
