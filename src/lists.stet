@@ -81,14 +81,14 @@ fn State.entry_for(self, id: TransferId) -> ListEntry {
 
 // Whether the address has answered a challenge for one of this courier's uploads.
 pub spec fn State.has_answered_for(self, courier: CourierId, peer: net.Peer) -> Bool {
-  any number: u64 { @has_confirmed(TransferId { courier, number }, peer) }
+  any number: u64 { @has_answered(TransferId { courier, number }, peer) }
 }
 
 // Whether it's also still confirmed for that upload.
 pub spec fn State.trusts_for(self, courier: CourierId, peer: net.Peer, at: MonotonicTime) -> Bool {
   any number: u64 {
     id = TransferId { courier, number }
-    @uploads.row(id) is not none and @has_confirmed(id, peer) and @trusts(id, peer, at)
+    @uploads.row(id) is not none and @has_answered(id, peer) and @trusts(id, peer, at)
   }
 }
 

@@ -6,10 +6,12 @@ spec fn State.acknowledges(self, id: TransferId, index: Int) -> Bool {
   @uploads.row(id) is some(upload) and upload.received.has(index)
 }
 
-spec fn State.has_confirmed(self, id: TransferId, peer: net.Peer) -> Bool {
+// Whether the address has answered a challenge at some time. It may no longer be confirmed.
+spec fn State.has_answered(self, id: TransferId, peer: net.Peer) -> Bool {
   @routes.row(id) is some(way) and way.answered.has(peer)
 }
 
+// Whether the address is still confirmed.
 spec fn State.trusts(self, id: TransferId, peer: net.Peer, at: MonotonicTime) -> Bool {
   @routes.row(id) is some(way) and way.trusts(peer, at)
 }
@@ -57,6 +59,16 @@ pub spec fn State.would_accept(self, id: TransferId, message: Message) -> Bool {
   message is not :ask(_) | :list(_) and @rejection_of(id, message) is none
 }
 
+// Whether the transfer's receipt says that it's finished, and is for the photo that's meant.
+spec fn State.has_finished(self, id: TransferId, message: Message, digest: Digest) -> Bool {
+  @receipts.row(id) is some(receipt)
+    and receipt.ending is :finished
+    and receipt.photo.digest == digest
+    and if message is :open(size, promised, label) {
+      size == receipt.photo.size and promised == digest and label == receipt.label
+    }
+}
+
 // Whether this is the right reply to an ask, a list, or a request that isn't accepted.
 pub spec fn State.may_reply(self, id: TransferId, message: Message, reply: Reply) -> Bool {
   match message {
@@ -64,6 +76,7 @@ pub spec fn State.may_reply(self, id: TransferId, message: Message, reply: Reply
       and if @is_valid() { @has_status(id.courier, subject, status) }
     :list(lowest) => reply is :listing(listing) and @has_listing(id.courier, lowest, listing)
     else => @rejection_of(id, message) == reply
+      and if reply is :finished(digest) { @has_finished(id, message, digest) }
   }
 }
 
@@ -125,15 +138,10 @@ pub fn State.receive(edit self, edit tx: Tx, arrival: Arrival, new_token: Token)
   claim @follows_by_requests(old self)
 
   // An ask or a list is answered, and any other request is accepted unless there's a reason not to.
-  claim if arrival.request.message is :ask(subject) {
-    result is some(:status(status))
-      and if @is_valid() { @has_status(header.id.courier, subject, status) }
-  } else if arrival.request.message is :list(lowest) {
-    result is some(:listing(listing)) and @has_listing(header.id.courier, lowest, listing)
-  } else if (old self).rejection_of(header.id, arrival.request.message) is some(rejection) {
-    result == rejection
-  } else {
+  claim if (old self).would_accept(header.id, arrival.request.message) {
     is_accepted(result) and @uploads.row(header.id) is not none
+  } else {
+    result is some(reply) and (old self).may_reply(header.id, arrival.request.message, reply)
   }
 
   // A request touches only the transfer that it names and a take that it ends, which are its own
@@ -259,16 +267,6 @@ pub fn State.receive(edit self, edit tx: Tx, arrival: Arrival, new_token: Token)
     @path_of(header.id) == arrival.sender
   }
 
-  // The phone is told that its photo is finished only if its receipt says so, and of that photo.
-  claim if result is some(:finished(digest)) {
-    @receipts.row(header.id) is some(receipt)
-      and receipt.ending is :finished
-      and receipt.photo.digest == digest
-      and if arrival.request.message is :open(size, promised, label) {
-        size == receipt.photo.size and promised == digest and label == receipt.label
-      }
-  }
-
   // No request but a retake ends a transfer, and none begins one again that has ended.
   claim if dropped is some(earlier) { @receipts.row(earlier)?.ending == :superseded }
   claim every other: TransferId {
@@ -288,7 +286,7 @@ pub fn State.receive(edit self, edit tx: Tx, arrival: Arrival, new_token: Token)
 
   // An address is confirmed only by a datagram of its own, with the token that it was sent.
   claim every other: TransferId, peer: net.Peer {
-    if @has_confirmed(other, peer) and not (old self).has_confirmed(other, peer) {
+    if @has_answered(other, peer) and not (old self).has_answered(other, peer) {
       other == header.id and peer == arrival.sender and (old self).is_answered_by(arrival)
     }
   }
@@ -332,17 +330,8 @@ pub fn State.reply_without_change(self, id: TransferId, message: Message) -> Rep
     @would_accept(id, message)
   }
 
-  // Nothing that's answered here is challenged, and the phone is told that its photo is finished
-  // only if its receipt says so, and of that photo.
+  // Nothing that's answered here is challenged or acknowledged.
   claim result is not some(:challenge(_) | :progress(_))
-  claim if result is some(:finished(digest)) {
-    @receipts.row(id) is some(receipt)
-      and receipt.ending is :finished
-      and receipt.photo.digest == digest
-      and if message is :open(size, promised, label) {
-        size == receipt.photo.size and promised == digest and label == receipt.label
-      }
-  }
 
   if message is :open(_, _, _) | :piece(_, _) | :answer(_)
       and not @uploads.has(id)
@@ -360,7 +349,8 @@ pub fn State.reply_without_change(self, id: TransferId, message: Message) -> Rep
   }
 }
 
-// A phone may repeat an open.
+// Returns why an open is refused, or none if it repeats an unfinished upload's or may begin a new
+// one. The transfer mustn't have ended.
 fn State.refusal_of_open(
   self,
   id: TransferId,
