@@ -1,5 +1,5 @@
 // The stored data, and the rules that every change to it has to keep.
-part requests, takes, lists, ending
+part requests, promises, takes, lists, ending
 
 import addr { Endpoint }
 import net
