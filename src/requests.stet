@@ -4,182 +4,40 @@ part of state
 // Returns what to tell the sender, whose address may not be confirmed. Acknowledgments are
 // separate, since they go by the transfer's route.
 pub fn State.receive(edit self, edit tx: Tx, arrival: Arrival, new_token: Token) -> Reply? {
-  spec header = arrival.request.header
-  spec dropped = (old self).dropped_by(header.id, arrival.request.message)
-
-  claim if (old self).is_valid() { @is_valid() }
-  claim @follows_by_requests(old self)
+  spec named = arrival.request.header.id
+  spec sent = arrival.request.message
 
   // An ask or a list is answered, and any other request is accepted unless there's a reason not to.
-  claim if (old self).would_accept(header.id, arrival.request.message) {
-    is_accepted(result) and @uploads.row(header.id) is not none
+  // Only one that's accepted changes anything.
+  claim if (old self).would_accept(named, sent) {
+    is_accepted(result) and @uploads.row(named) is not none
   } else {
-    result is some(reply) and (old self).may_reply(header.id, arrival.request.message, reply)
-  }
-
-  // A request touches only the transfer that it names and a take that it ends, which are its own
-  // courier's. An ask or a list changes nothing, nor does a request that's refused or whose
-  // transfer has ended.
-  claim every other: TransferId {
-    if other != header.id and dropped != other { @agrees_with(old self, other) }
+    result is some(reply) and (old self).may_reply(named, sent, reply)
   }
 
   claim if not is_accepted(result) { identical(self, old self) }
 
-  // An upload is dropped just when it's incomplete, and its courier's higher take is accepted.
-  claim if (old self).is_valid() {
-    every other: TransferId {
-      if (old @uploads).row(other) is some(upload) {
-        (@uploads.row(other) is none)
-          == (upload.received.first_missing * 1024 < upload.photo.size
-            and other.courier == header.id.courier
-            and is_accepted(result)
-            and upload.label is some(earlier)
-            and arrival.request.message is :open(_, _, some(later))
-            and later.subject == earlier.subject
-            and later.take_number > earlier.take_number)
-      }
-    }
-  }
+  // The transfers.
+  claim if (old self).is_valid() { @is_valid() }
+  claim @follows_by_requests(old self)
+  claim @leaves_others_alone(old self, named, sent)
+  claim @drops_just_the_retaken(old self, named, sent, result)
+  claim @opens_as_asked(old self, named, sent, result)
+  claim @keeps_endings(old self, named, sent)
 
-  // A new transfer is what its open said, and its take is higher than any that was accepted before.
-  claim if arrival.request.message is :open(_, _, label) and is_accepted(result) {
-    @label_of(header.id) == label
-  }
+  // The pieces.
+  claim @keeps_pieces(old self, named, sent)
+  claim @stores_what_it_acknowledges(old self, arrival)
+  claim @accepts_good_piece(old self, named, sent)
 
-  claim if (old self).is_valid() and (old @uploads).row(header.id) is none {
-    every other: TransferId {
-      if @uploads.row(header.id)?.label is some(later)
-          and other.courier == header.id.courier
-          and (old self).label_of(other) is some(earlier)
-          and earlier.subject == later.subject {
-        earlier.take_number < later.take_number
-      }
-    }
-  }
-
-  // No packet, from any address, discards a piece or changes one. Only a retake takes back its
-  // acknowledgment.
-  claim every key: (TransferId, Int) {
-    if (old @pieces).row(key) is some(piece) { @pieces.row(key) == piece }
-  }
-
-  claim every other: TransferId, index: Int {
-    if (old self).acknowledges(other, index) and dropped != other { @acknowledges(other, index) }
-  }
-
-  // A piece is acknowledged only when its bytes are stored, with the address that they came from.
-  claim every other: TransferId, index: Int {
-    if @acknowledges(other, index) and not (old self).acknowledges(other, index) {
-      other == header.id
-        and arrival.request.message is :piece(sent_index, bytes)
-        and sent_index == index
-        and @pieces.row((other, index)) is some(piece)
-        and piece.bytes == bytes
-        and piece.source == arrival.sender.endpoint()
-    }
-  }
-
-  // A good piece is accepted, whether or not its address is confirmed.
-  claim if arrival.request.message is :piece(index, bytes)
-      and (old @uploads).row(header.id) is some(upload)
-      and 0 < bytes.size == min(1024, upload.photo.size - index * 1024)
-      and index < upload.received.first_missing + 256 {
-    @acknowledges(header.id, index)
-  }
-
-  // A late packet from an old address leaves the route as it was. So does another transfer's,
-  // unless it's a retake of this one.
-  claim every other: TransferId {
-    if (old @routes).row(other) is some(was)
-        and dropped != other
-        and (other != header.id
-          or (header.packet <= was.newest and was.newest_sender != arrival.sender)) {
-      @routes.row(other) is some(way) and identical(way, was)
-    }
-  }
-
-  // A packet is late for good, since the highest number that's been accepted is saved.
-  claim if (old self).is_valid() and is_accepted(result) {
-    @uploads.row(header.id)?.newest_packet
-      == max(header.packet, (old @uploads).row(header.id)?.newest_packet else 0)
-  }
-
-  // After a restart there's no route. A late packet then isn't challenged, and starts one that
-  // knows no address at all.
-  claim if (old @routes).row(header.id) is none
-      and (old @uploads).row(header.id) is some(upload)
-      and header.packet <= upload.newest_packet {
-    result is not some(:challenge(_))
-      and if @routes.row(header.id) is some(way) {
-        way.current is none
-          and way.previous is none
-          and way.trial is none
-          and way.newest_sender is none
-      }
-  }
-
-  // Restart or not, replies move only to the sender of the highest number so far.
-  claim if (old self).is_valid() and @path_of(header.id) != (old self).path_of(header.id) {
-    @path_of(header.id) == arrival.sender
-      and (old @uploads).row(header.id) is some(upload)
-      and (header.packet > upload.newest_packet
-        or (old @routes).row(header.id)?.newest_sender == arrival.sender)
-  }
-
-  // The phone is followed. A new packet is challenged unless the replies now go to its sender, and
-  // they go there once it has answered.
-  claim if (old self).is_valid()
-      and is_accepted(result)
-      and header.packet > ((old @uploads).row(header.id)?.newest_packet else 0) {
-    @routes.row(header.id)?.newest_sender == arrival.sender
-      and (result is not none or @path_of(header.id) == arrival.sender)
-  }
-
-  claim if (old self).is_valid() and (old self).is_answered_by(arrival) {
-    @path_of(header.id) == arrival.sender
-  }
-
-  // No request but a retake ends a transfer, and none begins one again that has ended.
-  claim if dropped is some(earlier) { @receipts.row(earlier)?.ending == :superseded }
-  claim every other: TransferId {
-    (dropped == other or @receipts.row(other) == (old @receipts).row(other))
-      and if @receipts.row(other) is not none and (old @uploads).row(other) is none {
-        @uploads.row(other) is none
-      }
-  }
-
-  // A token is shown only to the address that it tests.
-  claim if result is some(:challenge(token)) {
-    @routes.row(header.id)?.trial is some(trial)
-      and trial.address == arrival.sender
-      and trial.token == token
-      and (token == new_token or (old @routes).row(header.id)?.trial == trial)
-  }
-
-  // An address is confirmed only by a datagram of its own, with the token that it was sent.
-  claim every other: TransferId, peer: net.Peer {
-    if @has_answered(other, peer) and not (old self).has_answered(other, peer) {
-      other == header.id and peer == arrival.sender and (old self).is_answered_by(arrival)
-    }
-  }
-
-  // It stays confirmed for 30 s after that, or after a new packet that it sends in that time.
-  claim every peer: net.Peer, later: MonotonicTime {
-    if @trusts(header.id, peer, later) and not (old self).trusts(header.id, peer, later) {
-      peer == arrival.sender
-        and later - arrival.at < 30s
-        and ((old self).is_answered_by(arrival)
-          or ((old self).trusts(header.id, peer, arrival.at)
-            and (old @routes).row(header.id) is some(was)
-            and header.packet > was.newest))
-    }
-  }
-
-  // A challenge's 10 s begin with the packet that caused it.
-  claim if @routes.row(header.id)?.trial is some(trial) {
-    (old @routes).row(header.id)?.trial == trial or trial.began_at == arrival.at
-  }
+  // The paths.
+  claim @ignores_late_sender(old self, arrival)
+  claim @keeps_packets_late(old self, arrival, result)
+  claim @moves_only_to_newest(old self, arrival)
+  claim @follows_the_phone(old self, arrival, result)
+  claim @tests_only_the_sender(old self, arrival, result, new_token)
+  claim @confirms_only_by_answer(old self, arrival)
+  claim @limits_trust(old self, arrival)
 
   id = arrival.request.header.id
   message = arrival.request.message
