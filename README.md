@@ -1,52 +1,101 @@
 # Uploads from a moving scooter
-A UDP server that keeps couriers' photo uploads alive as their phones change network addresses. It recognizes an upload by its transfer number, keeps accepting its pieces from a new address, and moves its replies there only once that address has answered a challenge. Each finished photo is saved with a history of the paths that it used. A photo can be filed under an order, where dispatch can find it and its courier can retake it.
+This is a UDP server for couriers who upload delivery photos while their phones hop between networks. It recognizes an upload by its transfer number, so it keeps accepting the photo's pieces from a new address. It moves its replies there only once that address has answered a challenge, which makes the address *confirmed*.
 
-## Running it
-`stet build` writes the server to tmp/main. This gives courier 7 a key, starts the server, and has a demo phone upload a photo over a lossy network, changing its address about every 100 pieces:
+Each finished photo is saved with a history of the paths that it used. A photo can also be filed under an order, where dispatch can find it and its courier can retake it.
 
-    mkdir -p run && cd run
-    python3 -c 'import secrets; print(secrets.token_hex(32))' > key
-    echo "7 $(cat key)" > couriers
-    head -c 300000 /dev/urandom > doorstep.jpg
-    ../tmp/main --listen 127.0.0.1:9000 --couriers couriers --data data --photos photos &
-    python3 ../demo/phone.py 127.0.0.1:9000 7 key 42 doorstep.jpg --hop-every 100 --loss 0.05
-    cmp doorstep.jpg photos/7/42.photo && cat photos/7/42.json
-    python3 ../demo/phone.py 127.0.0.1:9000 7 key 43 doorstep.jpg --order GF-1001 --stage dropoff
-    cat photos/orders/GF-1001.json
-    python3 ../demo/phone.py 127.0.0.1:9000 7 key --list
-    kill $!
+## Trying it
+You need `stet` and Python 3. Run all of these commands in one shell, starting at the project's top.
 
-With an order, the demo phone asks first. If the highest take is this same photo, unfinished or finished, it carries on with that, under its old transfer number. Otherwise it sends the next take, under the number that it was given, which has to be unused. With `--list`, it prints a line for each of the courier's unfinished uploads, so above it prints nothing.
+First build the server, give courier 7 a key, and start the server in a scratch folder. It warns that it has no data and no backup, as you'd expect on a first run, and prints `listening on 127.0.0.1:9000`.
 
-The file of couriers has a number and a key on each line, and is read at startup. Only those couriers may upload. Unfinished uploads are kept in `--data`, and carry on after a restart or an upgrade. A release from before orders won't start on data that has them.
+```sh
+stet build
+project=$PWD
+cd "$(mktemp -d)"
+python3 -c 'import secrets; print(secrets.token_hex(32))' > key
+echo "7 $(cat key)" > couriers
+"$project/tmp/main" --listen 127.0.0.1:9000 --couriers couriers --data data --photos photos &
+```
 
-**The data has to be kept and backed up, even when no upload is unfinished.** It's all that remembers which transfer numbers and takes have been used, and which photos each order's record lists. If the data folder is missing or has no data, and the folder of photos has any photo, history or record, the server exits with 2. Restore the data, or use a new folder of photos. An older copy of the data, or another server's, may go unnoticed, and the server can then overwrite photos and records that it doesn't know of.
+Then have the demo phone upload a made-up photo as transfer 42. The phone loses 5% of its datagrams, and changes its address about every 100 pieces.
 
-A request that needs stored data which can't be read gets no reply and changes nothing. The log says so, and names the file. Other requests are answered as usual, and so is that one once the disk can be read again. **Damage that isn't repaired can leave an upload stuck, and in the end stops new pieces** for every courier. So stop the server, and restore the file that the log names from a backup.
+```sh
+phone() { python3 "$project/demo/phone.py" 127.0.0.1:9000 7 key "$@"; }
+head -c 300000 /dev/urandom > doorstep.jpg
+phone 42 doorstep.jpg --hop-every 100 --loss 0.05
+cmp doorstep.jpg photos/7/42.photo && cat photos/7/42.json
+```
 
-While the data's disk is full or failing, what can't be saved gets no reply. Requests that save nothing, such as an ask, a list or the open of a finished photo, are still answered from what's stored.
+Within a few seconds, the phone prints `finished`. The saved photo is the same as the original, so the last line prints its history, which usually has three paths.
 
-A history lists the `paths`, each with its `address`, how many `pieces` came that way first, and whether it was `confirmed` by the time that the photo was saved, which is where a history ends. Then come the `events`, each with a time, an address and one of the turns below. After 10,000 events, the rest are only counted, in `events_left_out`, though the next 10,000 confirmations still show in `paths`. A path that's first confirmed after those is listed as `confirmed: false`.
+Lastly, upload the photo under an order, and stop the server.
 
-## Orders and retakes
-A photo that's opened by 0x04 has an order, a stage (`pickup` or `dropoff`) and a take, and its history has `order`, `stage` and `take` too. In the folder of photos, `orders/ORDER.json` lists the order's saved photos from all couriers, by stage (pickup first), courier and take. `latest` marks each courier's highest saved take of each stage. Apart from spacing, it's:
+```sh
+phone 43 doorstep.jpg --order GF-1001 --stage dropoff
+cat photos/orders/GF-1001.json
+phone --list
+kill $!
+```
+
+The phone prints `finished take 1, as transfer 43`, and the order's record lists `7/43.photo`. The `--list` prints nothing, because the courier has no unfinished upload.
+
+With an order, the demo phone first asks for the highest take. If that's this same photo, finished or not, it carries on under that take's transfer number. Otherwise it sends the next take, under the number that you gave, which has to be unused.
+
+## What's proved, and what's only tested
+The server's three main promises are proved.
+
+1. **An unconfirmed address never receives more than three times the bytes that it sent.** No datagram is answered twice. Only acknowledgments and lists may go over that limit, and only to an address that's still confirmed as they're sent.
+2. **A late packet from an old address never drags the transfer back.** Acknowledgments only ever move to the sender of the newest packet, even after a restart.
+3. **Changing paths never discards an acknowledged piece.** A good piece is accepted from any address, and is kept unchanged until its transfer has ended. An acknowledgment names exactly the stored pieces, and nothing is sent about a change until that change is on disk. This proof, like the others about stored data, trusts the storage library and assumes that the data folder is as the server left it. It's only tested that pieces survive crashes, power cuts and bad disks, and that an acknowledgment is sent just when one is due.
+
+These other rules are proved too, as far as each row says.
+
+| What's proved | What isn't |
+|-|-|
+| An address that a phone moves to is challenged, and is confirmed only by echoing its own random token within 10 s. Acknowledgments then move there, and it stays confirmed for only 30 s of silence. | It's only tested that every request is handled, and that each reply goes to its own sender. Keeping a token or a list from other people depends on that. |
+| A request counts only if its courier signed it. Until its transfer ends, it's refused only for the protocol's reasons. It changes only its own transfer, and a take that it ends. | Reading the file of keys is only tested, and so are the codes in replies. Nothing proves that HMAC can't be forged. |
+| An ask, a list or a refused request changes nothing, and its answer is true of what's stored. | It's only tested that these are answered on a full, failing or stuck disk, and that floods and unreadable data hold up no other request. |
+| An upload is dropped only if it's incomplete, and has been retaken or silent for three days. How a transfer ended never changes. | It's only tested that abandoned and retaken uploads get cleared away, and that the server won't start without the data that remembers them. |
+| A photo is its pieces in order, and is written only if they match its SHA-256. It counts as saved only once it's on disk with its history. A phone hears `finished` only for a transfer that ended so. | The libraries that queue this work and carry it between threads are trusted. It's only tested that the work gets done and is recorded truly, that the SHA-256 is stored as given, and that the files' names and JSON are right. |
+| A history counts each piece once, for the address that it first came from. | Its events are only tested, and so is which paths it calls confirmed. |
+| A new take is higher than any before it, and ends an earlier one that's incomplete. A photo is filed under its order after it's saved and before it's finished. A record lists just the photos that were filed when it was made, and counts as written only once it's on disk. | It's only tested that `finished` comes after the record, and that an older record never replaces a newer one. So are the record's sorting and its `latest`. |
+| A list counts just its courier's unfinished uploads. It has at least one entry if there is any, and skips none up to its last. | It's only tested that a confirmed address gets all 12 entries, and that going on shows each upload once while others begin and end. |
+
+## Running a server
+The server needs four flags, and stops on SIGTERM.
+
+| Flag | What it names |
+|-|-|
+| `--listen` | Phones send their datagrams to this host and port. |
+| `--couriers` | This file has a line for each courier who may upload, with a number and a key of 64 hex digits. It's read at startup. |
+| `--data` | This folder holds the server's data, so uploads carry on after a restart or an upgrade. A release from before orders won't start on data that has them. |
+| `--photos` | This folder gets the finished photos, their histories and the orders' records. |
+
+| Exit code | What happened |
+|-|-|
+| 0 | It was stopped by SIGTERM. |
+| 1 | It failed for a reason that isn't below, such as a port that's in use. |
+| 2 | A flag or the file of couriers is bad or missing, or the data is missing. |
+| 3 | Another server is using the data. |
+| 4 | It found the data damaged as it started. |
+
+### Warnings
+**Keep the data and back it up, even when no upload is unfinished.** It's all that remembers which transfer numbers and takes have been used, and which photos each order's record lists. If the data folder is missing or has no data, and the folder of photos has any photo, history or record, the server exits with 2. Restore the data, or use a new folder of photos. An older copy of the data, or another server's, may go unnoticed, and the server can then overwrite photos and records that it doesn't know of.
+
+**Repair damaged data promptly.** A request that needs data which can't be read gets no reply and changes nothing. The log says so, and names the file. Other requests are answered as usual, and so is that one once the disk can be read again. But damage that stays can leave an upload stuck, and in the end stops new pieces for every courier. So stop the server, and restore that file from a backup.
+
+**Don't leave the server down, or its disk full or failing.** That time counts toward the three days after which a silent upload is dropped, and so does a clock that jumps ahead. On such a disk, what can't be saved gets no reply. Requests that save nothing, such as an ask, a list or the open of a finished photo, are still answered from what's stored.
+
+**Don't put links in the folder of photos.** If a folder inside it is a link to somewhere outside, its uploads never finish. The whole folder can be a link.
+
+### The folder of photos
+`COURIER/TRANSFER.photo` is a finished photo, and `COURIER/TRANSFER.json` is its history, which ends when the photo is saved. A history lists the `paths`, each with its `address`, how many `pieces` came that way first, and whether it was `confirmed`. Then come the `events`, each with a time, an address and one of the [turns](#how-the-path-changes). If the photo has an order, its history has `order`, `stage` and `take` too.
+
+After 10,000 events, the rest are only counted, in `events_left_out`. The next 10,000 confirmations still show in `paths`, but a path that's first confirmed after those is listed as `confirmed: false`.
+
+`orders/ORDER.json` is an order's record. It lists the order's saved photos from all couriers, by stage (`pickup` before `dropoff`), courier and take. `latest` marks each courier's highest saved take of each stage. Apart from spacing, it looks like this:
 
     {"order":"GF-1001","photos":[{"courier":7,"stage":"dropoff","take":1,"file":"7/42.photo","latest":true}]}
-
-Takes count separately for each courier, order and stage. A new transfer's take has to be higher than any that was accepted before. Accepting it ends an earlier take that's incomplete, while one that has all its pieces is still saved.
-
-## How the path changes
-Each packet has a number. It's *new* if that's higher than any before it in its transfer, and otherwise it's *late*. Pieces are kept either way, but only a new packet says where the phone is.
-
-| What arrives | What happens | Turn |
-|-|-|-|
-| A new packet from an unconfirmed address | That address is sent a challenge, and again for each new packet. Acknowledgments stay on the old path | `challenged` |
-| The challenge's token, from that address, within 10 s | Acknowledgments move there | `confirmed` |
-| A new packet from elsewhere, or after those 10 s | The challenge no longer counts | `abandoned` |
-| A new packet on the current path during a challenge, or on the previous path | Acknowledgments go there, with no challenge | `returned` |
-| A late packet from an old address | The path stays as it is | |
-
-Only the current path and the previous one are confirmed. Each stays so for 30 s after its answer or its last new packet, or until the server restarts.
 
 ## The protocol
 Numbers are big-endian. Every datagram, in either direction, is:
@@ -72,6 +121,7 @@ The tag is the first half of the HMAC-SHA-256 of all that's before it, under the
 
 Reason 8 comes before all others, and 9 just before 4.
 
+### Uploading
 Progress goes by the confirmed path, with the newest packet's number. The other replies go to the sender of the packet that they answer, with its number. The server never repeats anything by itself, so a phone has to:
 1. Choose a transfer number that it has never used, and repeat `open` until it gets `progress`.
 2. Send pieces, only among the 256 from the first that's missing, and repeat those that aren't acknowledged.
@@ -79,39 +129,27 @@ Progress goes by the confirmed path, with the newest packet's number. The other 
 4. Once all are acknowledged, repeat `open` until it gets `finished` with its photo's SHA-256. Only then may it delete the photo.
 5. Give every datagram, even a repeat, a higher packet number than the last, starting above 0. That includes after the app restarts.
 
+Takes count separately for each courier, order and stage. A new transfer's take has to be higher than any that was accepted before. Accepting it ends an earlier take that's incomplete, while one that has all its pieces is still saved.
+
+### Asking and listing
 An app that has lost its records can `ask`, and then repeat that take's open with a higher packet number than the status gives. Or it can `list` its unfinished uploads, which include those that have all their pieces but haven't ended. If the count is more than the entries, it lists again from the number after the last entry's.
 
 **An address that isn't confirmed gets only the first entry,** with the whole count, since two would be more than three times a list's 46 bytes. An address gets 12 if it's still confirmed for any of that courier's unfinished uploads when the reply is sent. So a phone has to go by the count, and not by whether it got 12. To get the rest sooner, it can repeat the open of an upload that it has found, and answer the challenge.
 
 In a flood, a list that has come before, from any address, may get no reply. One with new numbers always does, so a phone that repeats a list should give it a new packet number.
 
-## What's proved
-- **No flooding.** Whatever an address asks, its replies come to at most three times the bytes that it sent, and no datagram is answered twice. There are two exceptions, both for an address that's still confirmed as they're sent: a transfer's acknowledgments, and a list, if it's confirmed for any of that courier's unfinished uploads. The server sends nothing else.
-- **Testing each path.** An address is confirmed for a transfer only by echoing its own token within 10 s. That lasts 30 s, and only another answer, or a new packet from it in that time, renews it. Each token is random, and makes no difference to what another address is told.
-- **No dragging back.** Acknowledgments only ever move to the sender of the newest packet, and a late packet from any other address leaves the path as it was. After a restart, a late packet is still neither challenged nor followed.
-- **Following the phone.** Every new packet that's accepted is challenged, unless acknowledgments then go to its sender. A right answer in time moves them there.
-- **No lost pieces.** A piece is accepted from any address, if it fits its photo and is among the 256 from the first that's missing. An acknowledgment names every stored piece of its transfer and no other, and is sent only once they're on disk. A stored piece is never altered, or removed before its transfer has ended.
-- **No early ending.** An incomplete upload is dropped only if it has had no new packet accepted for three days by the machine's clock, or its own courier's higher take of its order and stage has been accepted. A complete one can end only as finished or damaged. How a transfer ended never changes.
-- **Takes.** A new transfer's take is higher than any of that courier, order and stage that was accepted before, and accepting it ends every such take that's incomplete. An ask is answered with what's stored of the courier's highest take, or zeros if there's none.
-- **Lists.** A list counts just its own courier's unfinished uploads from the number that it gives. Its entries are what's stored of the first 12, in rising order. One that's cut short keeps its count and at least one entry. Either way it skips no upload up to its last entry, and its count is more than its entries if any come after. It's only tested that a confirmed address gets all 12, and that going on from one reply to the next shows each upload once while others begin and end.
-- **Asking changes nothing.** An ask, a list and a refused request aren't challenged, and change no upload, path or expiry.
-- **Answering without saving.** A request that's answered with no change to the data is told just what the rules here say of what's stored. If the store refuses its batch, it's left unanswered only if it has something to save, or needs what can't be read. It's only tested that these replies go out while the disk is full, failing or stuck.
-- **Only the courier's key.** A request is acted on only if it has the right tag for the courier that it names. It changes only that transfer, and an earlier take that it ends. Every well-formed request with the right tag is understood, and until its transfer has ended, it's refused only for reasons 1 to 5, 8 and 9 above. Reading the file of keys is only tested, and nothing proves that HMAC can't be forged.
-- **The right photo.** A photo is its stored pieces, joined in order. Nothing is written unless they match the stored SHA-256, and it counts as saved only once its history and then the photo are on disk. An open gets `finished` only if its transfer has ended as finished, with that same size and SHA-256. It's only tested that the size and SHA-256 are stored as the first open gave them.
-- **The order's record.** A photo is filed under its order only once it's complete and saved, and then stays filed. It can't be finished before that. A record lists just the photos that were filed under its order as it was made, and counts as written only once it's on disk. It's only tested that the phone hears `finished` after that, and that an older record never replaces a newer one. So are the record's sorting and its `latest`.
-- **The history's pieces.** A history's counts add up to the photo's pieces, and each piece is counted for the address that it first came from. No address is listed twice. It has the order, stage and take that its transfer was opened with. Which events it has, and so which paths it calls confirmed, is only tested.
+### How the path changes
+Each packet has a number. It's *new* if that's higher than any before it in its transfer, and otherwise it's *late*. Pieces are kept either way, but only a new packet says where the phone is.
 
-Several of those rules share these gaps, which are only tested:
-- **Each reply reaches the right phone.** The proofs say what a request's reply is. They don't say that every request is handled, or that its reply goes to its own sender and not to another whose request came at the same time. Keeping a token or a list from other people depends on that.
-- **Progress is sent when it should be:** after an accepted packet, and not after an ask, a list or a refusal.
-- **Background work gets done, and its result is recorded truly.** That's saving a complete photo, writing its order's record, dropping an abandoned upload and removing a retaken one's pieces. The promise that a finished photo is on disk depends on that.
-- **The formats:** the files' names and JSON, and which number stands for each stage, state and refusal in a reply.
+| What arrives | What happens | Turn |
+|-|-|-|
+| A new packet from an unconfirmed address | That address is sent a challenge, and again for each new packet. Acknowledgments stay on the old path | `challenged` |
+| The challenge's token, from that address, within 10 s | Acknowledgments move there | `confirmed` |
+| A new packet from elsewhere, or after those 10 s | The challenge no longer counts | `abandoned` |
+| A new packet on the current path during a challenge, or on the previous path | Acknowledgments go there, with no challenge | `returned` |
+| A late packet from an old address | The path stays as it is | |
 
-The proofs trust the libraries that store the data, queue the background work and carry files to the threads that write them. They also assume that the server starts on an empty data folder, or on one just as it left it, and it doesn't check all of that. "For good" and "never" last only as long as that folder does: it's only tested that the server won't start without it.
-
-These are checked as it runs: that a transfer has all its pieces before it counts as finished or damaged, that it's filed before it's recorded, that it has ended before its pieces are removed, that a list's count fits its byte, and, as well as being proved, the rules on changes in state.stet.
-
-The rest is only tested, including surviving crashes, power cuts, bad disks, data that can't be read and floods of copies. That the last release's data can still be read is checked by the compiler, against saved/. src/main.tests also compares two couriers' replies, lists and histories, and which packets cause a write, with a plain model, over generated moves, replays and restarts, and their takes, asks, lists and records with another. test/run.py tries the built server and the demo phone with the largest photo, the longest list, kills, and 40 couriers at once, on one order too. test/disks.py, which needs strace, gives it damaged data, reads that fail, and renames and syncs that hang. test/floods.py times an upload under floods of copied packets. slow/backlog.py, which is run by hand, times the replies while 100 of the largest photos are saved or retaken.
+Only the current path and the previous one are confirmed. Each stays so for 30 s after its answer or its last new packet, or until the server restarts.
 
 ## What it leaves out
 - Photos are signed but not encrypted, and the SHA-256 library hasn't had a cryptographer's review.
@@ -120,13 +158,25 @@ The rest is only tested, including surviving crashes, power cuts, bad disks, dat
 - Someone who has copied a list can send it again, and hear that courier's count and first unfinished upload from that number. By forging the phone's confirmed address, they can have the phone sent the whole reply, of up to 1,083 bytes.
 - A copy of an open that was refused for the limit of 100 can open its transfer later. It then counts as any other open, so it ends a lower take that's incomplete.
 - A call that hangs in the folder of photos holds up no reply, but it keeps its place among the four photos or four records that are written at a time. Once those are all taken, the rest wait. SIGTERM still stops the server, though the system may keep its process until the call returns.
-- Time when the server is down, or its disk is full or failing, counts toward an upload's three days.
-- The folders inside the folder of photos can't be links out of it, or their uploads never finish. The whole folder can be a link.
 - There's no limit on a sender's pace, or on a courier's finished photos. Backing off on a crowded network is the phone's job. A flood of copies of one packet needs no key, and slows the other uploads. It does so far more if that request needs data which can't be read, since each copy is tried and logged.
 
 ## The code
-- **route.stet** decides where replies go, and **progress.stet** tracks which pieces have arrived.
-- **state.stet** has the stored tables and their rules. **requests.stet** has what each request does to them, **takes.stet** each courier's highest takes, **lists.stet** their lists, and **ending.stet** how a transfer ends.
-- **talk.stet** receives and sends, with or without a change, and **copies.stet** thins out copied lists. **wire.stet** has the packets, **couriers.stet** their tags, and **transfer.stet** and **order.stet** the types that they carry.
-- **main.stet** starts and stops the server, and **folders.stet** sees what its folders already hold.
-- **delivery.stet** writes finished photos, on threads of their own, and **history.stet** their histories. **recording.stet** does the same for the orders' records, and **record.stet** says what's in one.
+| Files in src/ | What they do |
+|-|-|
+| main, folders | They start and stop the server, and see what its folders already hold. |
+| talk, copies | They receive and sort requests, and thin out copied lists. |
+| judging, saving | They answer requests, without a change to the data or after one. |
+| sending, logging | They send the replies, and log the requests that get none. |
+| wire, couriers, transfer, order | They have the packets, their tags and the types that they carry. |
+| state | It has the stored tables and their rules. |
+| requests, takes, lists, ending | They have what each request does to the tables, and how a transfer ends. |
+| promises | It says what a request may do, for the claims in requests. |
+| route, progress | They decide where replies go, and track which pieces have arrived. |
+| delivery, recording, writers | They save photos and records in the background, on threads of their own. |
+| layout, history, record | They give the names and contents of the files in the folder of photos. |
+
+`stet prove` proves the claims, and `stet test --scripts` runs the tests. As it runs, the server also checks each change against the rules in state.stet, and the order of the steps that end a transfer.
+
+- **src/scenes/** has a file of tests for each subject, which run the whole server on a simulated network, disk and clock. Two of them compare it with plain models. Their phone, the models and the shared helpers are in **src/support/**. A module's own tests are beside it.
+- **test/** has scripts for the built server, which share harness.py. run.py tries the largest sizes, many couriers and the demo phone. disks.py, which needs strace, gives it disks that are damaged, fail or hang. floods.py times it under floods of copied packets.
+- **slow/backlog.py** is run by hand, and times the replies while 100 of the largest photos are saved or retaken.
