@@ -71,7 +71,7 @@ def open_100_uploads():
 
 
 def measure_pace(owner):
-    """Goes by copied asks. The rate is 100,000, unless the server can't easily keep up with that."""
+    """The rate is 100,000, unless the server can't easily keep up with so many copied asks."""
     before = processor_time()
     sent = replay([owner.ask_packet()], [new_socket()], 10_000, 1)
     rate = min(100_000, 0.5 * sent / (processor_time() - before))
